@@ -1,0 +1,29 @@
+const make = Id { pid: 10, started: 1 }
+const shell = Id { pid: 11, started: 2 }
+const compiler = Id { pid: 12, started: 3 }
+
+test "a charge reaches each ancestor once" {
+  parents = Map.of_pairs([(shell, make), (compiler, shell)])
+  var tally = Tally.new()
+  tally.charge(parents, compiler, 40)
+  tally.charge(parents, shell, 2)
+  expect tally.use_of(compiler) == Use { own: 40 }
+  expect tally.use_of(shell) == Use { own: 2, below: 40 }
+  expect tally.use_of(make) == Use { below: 42 }
+  expect tally.total == 42
+}
+
+test "a branch brings its ticks to a parent that's found later" {
+  before = Map.of_pairs([(compiler, shell)])
+  var tally = Tally.new()
+  tally.charge(before, compiler, 40)
+  tally.graft(proof_only(before), Map.of_pairs([(compiler, shell), (shell, make)]), shell)
+  expect tally.use_of(make) == Use { below: 40 } and tally.total == 40
+}
+
+test "the largest readings add up" {
+  parents = Map.of_pairs([(shell, make), (compiler, make)])
+  var tally = Tally.new()
+  for id in [make, shell, compiler] { tally.charge(parents, id, Int.max_value()) }
+  expect tally.use_of(make).branch() == i128(Int.max_value()) * 3
+}
