@@ -1,0 +1,81 @@
+// Turns cumulative readings into the ticks that were used between one snapshot and the next.
+import ./record { Id, Ticks }
+import ./tally { Parents, Tally }
+
+pub const history_size = 20
+
+pub type Length = Int where it > 0
+
+// The time between two snapshots, and what was used in it.
+pub data Interval { length: Length, tally: Tally }
+
+pub type Ledger {
+  pub readonly parents: Parents = Map(),
+  // Everything that each process has used. A process that has exited stays here, so that a late or
+  // repeated record of it can't be counted again.
+  pub readonly lifetime: Tally = Tally.new(),
+  // What has been charged since the last interval was closed.
+  pub readonly open: Tally = Tally.new(),
+  // The latest intervals, oldest first.
+  pub readonly history: List<Interval> = [],
+}
+  claim @lifetime.adds_up(@parents)
+  claim @open.adds_up(@parents)
+  claim every interval in @history { interval.tally.adds_up(@parents) }
+
+pub fn Ledger.new() -> Ledger { Ledger {} }
+
+// Records that a process has used `ticks` in all. Any that haven't been counted yet go in its
+// lifetime's total, and if `is_current`, in the open interval too.
+pub fn Ledger.count(edit self, id: Id, ticks: Ticks, is_current: Bool) {
+  // A reading that's repeated or out of date adds nothing, and takes nothing away.
+  claim @lifetime.use_of(id).own == max((old @lifetime).use_of(id).own, i128(ticks))
+  claim @open.use_of(id).own - (old @open).use_of(id).own
+    == if is_current { @lifetime.use_of(id).own - (old @lifetime).use_of(id).own } else { 0 }
+
+  // No other process gets them as its own, even one that has the same number.
+  claim every other: Id {
+    if other.pid != id.pid or other.started != id.started {
+      @lifetime.use_of(other).own == (old @lifetime).use_of(other).own
+        and @open.use_of(other).own == (old @open).use_of(other).own
+    }
+  }
+
+  claim identical(@history, old @history) and identical(@parents, old @parents)
+
+  counted = @lifetime.use_of(id).own
+  if ticks <= counted { return }
+  uncounted = Int(ticks - counted)
+  @lifetime.charge(@parents, id, uncounted)
+  if is_current { @open.charge(@parents, id, uncounted) }
+}
+
+// Gives a root its parent, who is charged for the whole branch, in the intervals when it was busy.
+// The parent mustn't be in that branch.
+pub fn Ledger.link(edit self, child: Id, parent: Id) {
+  require not @parents.has(child)
+  claim every id: Id {
+    @parents.get(id) == if id == child { parent } else { (old @parents).get(id) }
+  }
+
+  claim every id: Id {
+    @lifetime.use_of(id).own == (old @lifetime).use_of(id).own
+      and @open.use_of(id).own == (old @open).use_of(id).own
+  }
+
+  spec before = @parents
+  @parents[child] = parent
+  @lifetime.graft(proof_only(before), @parents, child)
+  @open.graft(proof_only(before), @parents, child)
+  for edit interval in @history { interval.tally.graft(proof_only(before), @parents, child) }
+}
+
+pub fn Ledger.close_interval(edit self, length: Length) {
+  // No tick is carried over into the next interval.
+  claim @history.last() is some(closed) and identical(closed.tally, old @open)
+  claim @open.uses.is_empty()
+  claim identical(@lifetime, old @lifetime) and identical(@parents, old @parents)
+
+  if @history.size == history_size { @history.remove(0) }
+  @history.push(Interval { length, tally: replace(edit @open, Tally.new()) })
+}

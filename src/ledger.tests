@@ -1,0 +1,44 @@
+const make = Id { pid: 10, started: 1 }
+const compiler = Id { pid: 12, started: 3 }
+
+fn Ledger.branch_history(self, id: Id) -> List<i128> {
+  @history.map(interval => interval.tally.use_of(id).branch())
+}
+
+fn after_readings(readings: [Ticks]) -> Ledger {
+  var ledger = Ledger.new()
+  for ticks in readings {
+    ledger.count(compiler, ticks, true)
+    ledger.close_interval(100)
+  }
+
+  ledger
+}
+
+test "an interval has what was used since the reading before" {
+  expect after_readings([10, 30, 30, 35]).branch_history(compiler) == [10, 20, 0, 5]
+}
+
+test "a reading that dips doesn't get the same ticks counted twice" {
+  expect after_readings([30, 10, 35]).branch_history(compiler) == [30, 0, 5]
+}
+
+test "old ticks are in the lifetime's total, but aren't current use" {
+  var ledger = Ledger.new()
+  ledger.count(make, 9000, false)
+  ledger.count(make, 9004, true)
+  ledger.close_interval(100)
+  expect ledger.lifetime.total == 9004 and ledger.branch_history(make) == [4]
+}
+
+test "a parent that's found late is charged in the right intervals" {
+  var ledger = after_readings([10, 30])
+  ledger.link(compiler, make)
+  expect ledger.branch_history(make) == [10, 20] and ledger.lifetime.use_of(make).below == 30
+}
+
+test "only the latest intervals are kept" {
+  ledger = after_readings(List.filled_by(25, i => (i + 1) * (i + 1)))
+  expect ledger.branch_history(compiler) == List.filled_by(20, i => i128(11 + 2 * i))
+  expect ledger.lifetime.total == 625
+}
