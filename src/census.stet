@@ -1,0 +1,52 @@
+// Every process that has been seen, and which of them held each number when.
+import ./record { Id, Pid, Reading, Ticks }
+
+pub type Status =
+  | running
+  | missing(since: Ticks)  // A snapshot left it out. A later one may still list it.
+  | exited(at: Ticks)      // It has an exit record, which is final.
+
+// `ppid` is the one that it was first seen with.
+pub data Process { name: Text, ppid: Pid, status: Status }
+
+pub type Census {
+  pub readonly processes: Map<Id, Process> = Map(),
+  // When each holder of a number started, in order.
+  starts: Map<Pid, List<Ticks>> = Map(),
+}
+
+pub fn Census.new() -> Census { Census {} }
+
+// Adds or updates a process. Returns true if it's new, or its status has changed.
+pub fn Census.enter(edit self, reading: Reading, status: Status) -> Bool {
+  if edit @processes.get(reading.id()) is some(known) {
+    // A snapshot can list a zombie, or be written just after an exit that it didn't see.
+    if known.status is :exited(_) { return false }
+    known.name = reading.name
+    return replace(edit known.status, status) != status
+  }
+
+  @processes[reading.id()] = Process { name: reading.name, ppid: reading.ppid, status }
+  edit starts = @starts.get_or_insert(reading.pid, [])
+  starts.insert(starts.partition_point(start => start < reading.started), reading.started)
+  true
+}
+
+pub fn Census.is_running(self, id: Id) -> Bool { @processes[id].status is :running }
+
+pub fn Census.mark_missing(edit self, id: Id, since: Ticks) {
+  require @is_running(id)
+
+  @processes[id].status = :missing(since)
+}
+
+// Returns the process that had this number at that time, as far as is known yet.
+pub fn Census.holder(self, pid: Pid, time: Ticks) -> Id? {
+  starts = try @starts.get(pid)
+  started = try starts[..starts.partition_point(start => start <= time)].last()
+  id = Id { pid, started }
+  match @processes[id].status {
+    :running => id
+    :missing(ended) | :exited(ended) => if time <= ended { id } else { none }
+  }
+}

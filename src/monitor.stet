@@ -1,0 +1,107 @@
+// Rebuilds the family tree from records, and charges each reading to the ledger.
+import ./census { Census, Status }
+import ./ledger { Ledger }
+import ./record { Exit, Id, Pid, Reading, Record, Snapshot, Ticks }
+
+// The times of the first snapshot and of the latest.
+pub data Span { first: Ticks, latest: Ticks }
+
+pub data StaleSnapshot { latest: Ticks }
+
+pub type Monitor {
+  pub readonly census: Census = Census.new(),
+  pub readonly ledger: Ledger = Ledger.new(),
+  pub readonly span: Span? = none,
+  pub readonly running: Set<Id> = Set(),
+  // The processes whose end was reported in the latest interval.
+  pub readonly just_ended: Set<Id> = Set(),
+  // Exits wait for the snapshot that ends their interval, so that all the numbers change together.
+  pub readonly pending_exits: List<Exit> = [],
+  // Roots, by the number of a parent that may yet turn up.
+  awaiting_parent: Map<Pid, List<Id>> = Map(),
+}
+
+pub fn Monitor.new() -> Monitor { Monitor {} }
+
+pub fn Monitor.apply(edit self, take entry: Record) {
+  claim fails
+    == (entry is :snapshot(snapshot) and old @span is some(span) and snapshot.at <= span.latest)
+  claim if fails { identical(self, old self) }
+
+  match entry {
+    :exit(exit) => @pending_exits.push(exit)
+    :snapshot(snapshot) => {
+      if @span is some(span) and snapshot.at <= span.latest {
+        fail StaleSnapshot { latest: span.latest }
+      }
+
+      @advance(snapshot)
+    }
+  }
+}
+
+fn Monitor.advance(edit self, snapshot: Snapshot) {
+  var unplaced = List<Id>()
+  @just_ended.clear()
+  for exit in replace(edit @pending_exits, []) {
+    @take_reading(exit.last_reading(), :exited(exit.at), edit unplaced)
+  }
+
+  for reading in snapshot.processes { @take_reading(reading, :running, edit unplaced) }
+  @update_running(snapshot)
+
+  // Parents are looked for last, because a child's record often comes before its parent's.
+  for id in unplaced { @place(id) }
+
+  if @span is some(span) { @ledger.close_interval(snapshot.at - span.latest) }
+  @span = Span { first: @span?.first else snapshot.at, latest: snapshot.at }
+}
+
+// Adds to `unplaced` the processes whose parents are worth looking for after this reading.
+fn Monitor.take_reading(edit self, reading: Reading, status: Status, edit unplaced: List<Id>) {
+  id = reading.id()
+  is_new = not @census.processes.has(id)
+  if is_new { unplaced.push(id) }
+  if @census.enter(reading, status) {
+    if @awaiting_parent.swap_remove(id.pid) is some(children) { unplaced.append(children) }
+    if status is :exited(_) { @just_ended.add(id) }
+  }
+
+  // There's no telling when a process that's older than the file used its first reading's ticks.
+  is_current = @span is some(span) and (not is_new or id.started >= span.first)
+  @ledger.count(id, reading.ticks, is_current)
+}
+
+fn Monitor.update_running(edit self, snapshot: Snapshot) {
+  var listed = Set.of(snapshot.processes.map(reading => reading.id()))
+  listed.retain(id => @census.is_running(id))
+  for id in @running {
+    if not listed.has(id) and @census.is_running(id) {
+      @census.mark_missing(id, snapshot.at)
+      @just_ended.add(id)
+    }
+  }
+
+  @running = listed
+}
+
+fn Monitor.place(edit self, child: Id) {
+  ppid = @census.processes[child].ppid
+  if @census.holder(ppid, child.started) is some(parent) and not @is_in_branch(parent, child) {
+    @ledger.link(child, parent)
+  } else {
+    @awaiting_parent.get_or_insert(ppid, []).push(child)
+  }
+}
+
+// Processes that started in the same tick could name each other as parents. No parent is younger
+// than its child, so the search stops at the first ancestor that's older than `top`.
+fn Monitor.is_in_branch(self, id: Id, top: Id) -> Bool {
+  var next: Id? = id
+  while next is some(ancestor) and ancestor.started >= top.started {
+    if ancestor == top { return true }
+    next = @ledger.parents.get(ancestor)
+  }
+
+  false
+}

@@ -1,0 +1,121 @@
+import ./samples { Sample, editor, exit, init, linker, make, sample, snapshot }
+
+const shell = sample("sh", 30, started: 110, ppid: 10)
+const compiler = sample("cc", 31, started: 110, ppid: 30)
+
+fn after(records: [Record]) -> Monitor {
+  var monitor = Monitor.new()
+  for entry in records { monitor.apply(entry) }
+  monitor
+}
+
+fn Monitor.history(self, process: Sample) -> List<i128> {
+  @ledger.history.map(interval => interval.tally.use_of(process.id).branch())
+}
+
+fn Monitor.total(self, process: Sample) -> i128 { @ledger.lifetime.use_of(process.id).branch() }
+
+fn Monitor.parent(self, process: Sample) -> Id? { @ledger.parents.get(process.id) }
+
+test "helpers that no snapshot saw are charged to their family" {
+  monitor = after([
+    snapshot(100, [(make, 7), (init, 50)]),
+    exit(150, compiler, 38),
+    exit(151, shell, 2),
+    snapshot(200, [(init, 50), (make, 8)]),
+  ])
+  expect monitor.history(make) == [41] and monitor.history(init) == [41]
+  expect monitor.total(make) == 48 and monitor.total(init) == 98
+  expect monitor.just_ended == Set.of([shell.id, compiler.id])
+}
+
+test "an exit adds only what snapshots haven't, however often it's repeated" {
+  monitor = after([
+    snapshot(100, [(make, 0), (linker, 10)]),
+    exit(150, linker, 30),
+    exit(150, linker, 30),
+    snapshot(200, [(make, 0), (linker, 29)]),
+    exit(150, linker, 30),
+    snapshot(300, [(make, 0), (linker, 30)]),
+  ])
+  expect monitor.history(make) == [20, 0] and monitor.total(make) == 30
+  expect monitor.running == Set.of([make.id]) and monitor.just_ended.is_empty()
+}
+
+test "a process that vanishes keeps its ticks, and a late exit or a return adds the rest" {
+  comes_back = each(false, true)
+  var monitor = after([snapshot(100, [(make, 0), (linker, 10)]), snapshot(200, [(make, 0)])])
+  expect monitor.total(make) == 10 and monitor.just_ended == Set.of([linker.id])
+  if comes_back {
+    monitor.apply(snapshot(300, [(make, 0), (linker, 14)]))
+  } else {
+    monitor.apply(exit(199, linker, 14))
+    monitor.apply(snapshot(300, [(make, 0)]))
+  }
+
+  expect monitor.history(make) == [0, 4] and monitor.running.has(linker.id) == comes_back
+}
+
+test "a parent whose record misses a snapshot still brings its child into the family" {
+  monitor = after([
+    snapshot(100, [(make, 0)]),
+    exit(198, compiler, 80),
+    snapshot(200, [(make, 0)]),
+    exit(199, shell, 1),
+    snapshot(300, [(make, 0)]),
+  ])
+  expect monitor.history(make) == [80, 1] and monitor.total(make) == 81
+}
+
+test "a reused number gets none of the earlier process's time or children" {
+  reuser = sample("backup", make.id.pid, started: 250, ppid: editor.id.pid)
+  monitor = after([
+    snapshot(100, [(init, 0), (editor, 0), (make, 5), (linker, 0)]),
+    snapshot(200, [(init, 0), (editor, 0), (make, 15), (linker, 60)]),
+    snapshot(300, [(init, 0), (editor, 0), (reuser, 20), (linker, 90)]),
+    exit(240, make, 17),
+    exit(230, shell, 3),
+    snapshot(400, [(init, 0), (editor, 0), (reuser, 21), (linker, 90)]),
+  ])
+  expect monitor.history(reuser) == [0, 20, 1] and monitor.total(editor) == 21
+  expect monitor.history(make) == [70, 30, 5]
+}
+
+test "a child isn't given to an earlier holder of its parent's number" {
+  earlier = sample("grep", shell.id.pid, started: 101, ppid: editor.id.pid)
+  var monitor = after([
+    snapshot(100, [(make, 0), (editor, 0)]),
+    exit(105, earlier, 0),
+    snapshot(200, [(make, 0), (editor, 0), (compiler, 9)]),
+  ])
+  expect monitor.parent(compiler) is none
+  monitor.apply(snapshot(300, [(make, 0), (editor, 0), (shell, 0), (compiler, 9)]))
+  expect monitor.total(make) == 9 and monitor.total(editor) == 0
+}
+
+test "an orphan stays in its family" {
+  monitor = after([
+    snapshot(100, [(init, 0), (make, 0), (linker, 0)]),
+    exit(150, make, 1),
+    snapshot(200, [(init, 0), (Sample { ..linker, ppid: 1 }, 70)]),
+  ])
+  expect monitor.history(make) == [71] and monitor.history(init) == [71]
+}
+
+test "an old process that the first snapshot missed isn't a burst of use" {
+  monitor = after([snapshot(100, []), snapshot(200, [(make, 90)]), snapshot(300, [(make, 95)])])
+  expect monitor.history(make) == [0, 5] and monitor.total(make) == 95
+}
+
+test "no process becomes its own ancestor" {
+  circular = Sample { ..shell, ppid: compiler.id.pid }
+  kernel = sample("kernel", 0, started: 0, ppid: 0)
+  monitor = after([snapshot(200, [(kernel, 1), (circular, 2), (compiler, 4)])])
+  expect monitor.parent(kernel) is none and monitor.parent(compiler) is none
+  expect monitor.total(compiler) == 6 and monitor.ledger.lifetime.total == 7
+}
+
+test "a snapshot has to be later than the one before" {
+  var monitor = after([snapshot(100, [])])
+  expect monitor.apply(snapshot(each(99, 100), [])) fails StaleSnapshot { latest: 100 }
+}

@@ -1,0 +1,33 @@
+// Short ways for tests to write records.
+import ./record { Exit, Id, Pid, Reading, Record, Snapshot, Ticks }
+
+// What stays the same from one reading of a process to the next.
+pub data Sample { id: Id, ppid: Pid, name: Str }
+
+pub fn sample(name: Str, pid: Pid, started: Ticks, ppid: Pid) -> Sample {
+  Sample { id: Id { pid, started }, ppid, name }
+}
+
+pub const init = sample("init", 1, started: 0, ppid: 0)
+pub const make = sample("make", 10, started: 5, ppid: 1)
+pub const linker = sample("ld", 11, started: 8, ppid: 10)
+pub const editor = sample("editor", 20, started: 9, ppid: 1)
+
+pub fn snapshot(at: Ticks, listed: [(Sample, Ticks)]) -> Record {
+  processes = listed.map(((one, ticks)) => {
+    Reading { pid: one.id.pid, started: one.id.started, ppid: one.ppid, ticks, name: one.name }
+  })
+
+  :snapshot(Snapshot { at, processes })
+}
+
+pub fn exit(at: Ticks, one: Sample, ticks: Ticks) -> Record {
+  :exit(Exit {
+    at,
+    pid: one.id.pid,
+    started: one.id.started,
+    ppid: one.ppid,
+    ticks,
+    name: one.name,
+  })
+}
