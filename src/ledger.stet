@@ -50,10 +50,9 @@ pub fn Ledger.count(edit self, id: Id, ticks: Ticks, is_current: Bool) {
   if is_current { @open.charge(@parents, id, uncounted) }
 }
 
-// Gives a root its parent, who is charged for the whole branch, in the intervals when it was busy.
-// The parent mustn't be in that branch.
-pub fn Ledger.link(edit self, child: Id, parent: Id) {
-  require not @parents.has(child)
+// The new parent is charged for the whole branch, in the intervals when it was busy, and a former
+// parent no longer is. The new one mustn't be in that branch.
+pub fn Ledger.set_parent(edit self, child: Id, parent: Id?) {
   claim every id: Id {
     @parents.get(id) == if id == child { parent } else { (old @parents).get(id) }
   }
@@ -64,10 +63,14 @@ pub fn Ledger.link(edit self, child: Id, parent: Id) {
   }
 
   spec before = @parents
-  @parents[child] = parent
-  @lifetime.graft(proof_only(before), @parents, child)
-  @open.graft(proof_only(before), @parents, child)
-  for edit interval in @history { interval.tally.graft(proof_only(before), @parents, child) }
+  former = @parents.get(child)
+  if parent == former { return }
+  if parent is some(id) { @parents[child] = id } else { @parents.swap_remove(child) }
+  @lifetime.move_branch(proof_only(before), @parents, child, former)
+  @open.move_branch(proof_only(before), @parents, child, former)
+  for edit interval in @history {
+    interval.tally.move_branch(proof_only(before), @parents, child, former)
+  }
 }
 
 pub fn Ledger.close_interval(edit self, length: Length) {

@@ -17,7 +17,7 @@ pub type Monitor {
   pub readonly just_ended: Set<Id> = Set(),
   // Exits wait for the snapshot that ends their interval, so that all the numbers change together.
   pub readonly pending_exits: List<Exit> = [],
-  // Roots, by the number of a parent that may yet turn up.
+  // The processes whose real parent may yet turn up, by that parent's number.
   awaiting_parent: Map<Pid, List<Id>> = Map(),
 }
 
@@ -87,11 +87,13 @@ fn Monitor.update_running(edit self, snapshot: Snapshot) {
 
 fn Monitor.place(edit self, child: Id) {
   ppid = @census.processes[child].ppid
-  if @census.holder(ppid, child.started) is some(parent) and not @is_in_branch(parent, child) {
-    @ledger.link(child, parent)
-  } else {
-    @awaiting_parent.get_or_insert(ppid, []).push(child)
-  }
+  var parent = @census.holder(ppid, child.started)
+  if parent is some(id) and @is_in_branch(id, child) { parent = none }
+  @ledger.set_parent(child, parent)
+
+  // A missing parent is only a guess, since it may have ended in time for its number to be reused.
+  is_certain = parent is some(id) and @census.processes[id].status is not :missing(_)
+  if not is_certain { @awaiting_parent.get_or_insert(ppid, []).push(child) }
 }
 
 // Processes that started in the same tick could name each other as parents. No parent is younger

@@ -23,8 +23,10 @@ spec fn Tally.children_total(self, parents: Parents, parent: Id?) -> Int {
   })
 }
 
-spec fn Tally.charged_below(self, parent: Id?) -> Int {
-  if parent is some(id) { @use_of(id).below } else { @total }
+// What a parent's children have used that it hasn't been charged for.
+spec fn Tally.shortfall(self, parents: Parents, parent: Id?) -> Int {
+  charged = if parent is some(id) { @use_of(id).below } else { @total }
+  @children_total(parents, parent) - charged
 }
 
 spec fn Tally.own_total(self) -> Int { @uses.entry_list().sum(entry => entry.value.own) }
@@ -32,28 +34,26 @@ spec fn Tally.own_total(self) -> Int { @uses.entry_list().sum(entry => entry.val
 // Each tick is counted once: a process is charged exactly the sum of its children's branches, and
 // the roots' branches add up to exactly what all the processes used themselves.
 pub spec fn Tally.adds_up(self, parents: Parents) -> Bool {
-  @total == @own_total()
-    and every parent: Id? { @charged_below(parent) == @children_total(parents, parent) }
-}
-
-// Everything has been charged, except for `ticks` that `debtor` has yet to take from a child.
-spec fn Tally.is_short(self, parents: Parents, debtor: Id?, ticks: Int) -> Bool {
-  every parent: Id? {
-    @charged_below(parent) + (if parent == debtor { ticks } else { 0 })
-      == @children_total(parents, parent)
-  }
+  @total == @own_total() and every parent: Id? { @shortfall(parents, parent) == 0 }
 }
 
 // Charges a child's ticks to `first`, to each of its ancestors, and then to the total.
 fn Tally.pass_up(edit self, parents: Parents, first: Id?, ticks: i128) {
-  proved require @is_short(parents, first, ticks)
-  claim @is_short(parents, none, 0)
+  claim every parent: Id? {
+    @shortfall(parents, parent) + (if parent == first { ticks } else { 0 })
+      == (old self).shortfall(parents, parent)
+  }
+
   claim @total == old @total + ticks and @own_total() == (old self).own_total()
   claim every id: Id { @use_of(id).own == (old self).use_of(id).own }
 
   var next = first
   while next is some(ancestor) {
-    invariant @is_short(parents, next, ticks)
+    invariant every parent: Id? {
+      @shortfall(parents, parent) + (if parent == first { ticks } else { 0 })
+        == (old self).shortfall(parents, parent) + (if parent == next { ticks } else { 0 })
+    }
+
     invariant @own_total() == (old self).own_total()
     invariant every id: Id { @use_of(id).own == (old self).use_of(id).own }
 
@@ -79,15 +79,21 @@ pub fn Tally.charge(edit self, parents: Parents, id: Id, ticks: Ticks) {
   @pass_up(parents, parents.get(id), ticks)
 }
 
-// Charges a branch to its new ancestors, after `child`, which was a root, has been given a parent.
-pub fn Tally.graft(edit self, before: ProofOnly<Parents>, parents: Parents, child: Id) {
-  proved require @adds_up(before) and not before.has(child)
+// Moves a branch's ticks from its former ancestors to its new ones, after its parent has changed.
+pub fn Tally.move_branch(
+  edit self,
+  before: ProofOnly<Parents>,
+  parents: Parents,
+  child: Id,
+  former: Id?,
+) {
+  proved require @adds_up(before) and before.get(child) == former
   proved require every id: Id { id == child or parents.get(id) == before.get(id) }
   claim @adds_up(parents)
   claim every id: Id { @use_of(id).own == (old self).use_of(id).own }
 
   ticks = @use_of(child).branch()
   if ticks == 0 { return }
-  @total -= ticks
+  @pass_up(parents, former, -ticks)
   @pass_up(parents, parents.get(child), ticks)
 }

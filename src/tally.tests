@@ -13,12 +13,15 @@ test "a charge reaches each ancestor once" {
   expect tally.total == 42
 }
 
-test "a branch brings its ticks to a parent that's found later" {
-  before = Map.of_pairs([(compiler, shell)])
+test "a branch brings its ticks to a parent that's found later, and takes them when it leaves" {
+  apart = Map.of_pairs([(compiler, shell)])
+  joined = Map.of_pairs([(compiler, shell), (shell, make)])
   var tally = Tally.new()
-  tally.charge(before, compiler, 40)
-  tally.graft(proof_only(before), Map.of_pairs([(compiler, shell), (shell, make)]), shell)
+  tally.charge(apart, compiler, 40)
+  tally.move_branch(proof_only(apart), joined, shell, none)
   expect tally.use_of(make) == Use { below: 40 } and tally.total == 40
+  tally.move_branch(proof_only(joined), apart, shell, make)
+  expect tally.use_of(make) == Use {} and tally.total == 40
 }
 
 test "the largest readings add up" {
