@@ -2,6 +2,7 @@
 import ./census { Census, Status }
 import ./ledger { Ledger }
 import ./record { Exit, Id, Pid, Reading, Record, Snapshot, Ticks }
+import ./tally { Use }
 
 // The times of the first snapshot and of the latest.
 pub data Span { first: Ticks, latest: Ticks }
@@ -22,6 +23,16 @@ pub type Monitor {
 }
 
 pub fn Monitor.new() -> Monitor { Monitor {} }
+
+pub fn Monitor.name(self, id: Id) -> Str { @census.processes[id].name }
+
+pub fn Monitor.parent(self, id: Id) -> Id? { @ledger.parents.get(id) }
+
+// What a process and its descendants used in the latest interval, which is nothing before the
+// first.
+pub fn Monitor.current_use(self, id: Id) -> Use {
+  if @ledger.history.last() is some(latest) { latest.tally.use_of(id) } else { Use {} }
+}
 
 pub fn Monitor.apply(edit self, take entry: Record) {
   claim fails
@@ -102,7 +113,7 @@ fn Monitor.is_in_branch(self, id: Id, top: Id) -> Bool {
   var next: Id? = id
   while next is some(ancestor) and ancestor.started >= top.started {
     if ancestor == top { return true }
-    next = @ledger.parents.get(ancestor)
+    next = @parent(ancestor)
   }
 
   false

@@ -15,8 +15,6 @@ fn Monitor.history(self, process: Sample) -> List<i128> {
 
 fn Monitor.total(self, process: Sample) -> i128 { @ledger.lifetime.use_of(process.id).branch() }
 
-fn Monitor.parent(self, process: Sample) -> Id? { @ledger.parents.get(process.id) }
-
 test "helpers that no snapshot saw are charged to their family" {
   monitor = after([
     snapshot(100, [(make, 7), (init, 50)]),
@@ -88,7 +86,7 @@ test "a child isn't given to an earlier holder of its parent's number" {
     exit(105, earlier, 0),
     snapshot(200, [(make, 0), (editor, 0), (compiler, 9)]),
   ])
-  expect monitor.parent(compiler) is none
+  expect monitor.parent(compiler.id) is none
   monitor.apply(snapshot(300, [(make, 0), (editor, 0), (shell, 0), (compiler, 9)]))
   expect monitor.total(make) == 9 and monitor.total(editor) == 0
 }
@@ -100,7 +98,7 @@ test "late exits can show that a child belongs to a later holder of the number" 
     exit(120, compiler, 9),
     snapshot(200, [(make, 0), (editor, 0)]),
   ])
-  expect monitor.parent(compiler) == earlier.id
+  expect monitor.parent(compiler.id) == earlier.id
   for entry in [
     exit(105, earlier, 0),
     exit(121, shell, 0),
@@ -130,7 +128,7 @@ test "no process becomes its own ancestor" {
   circular = Sample { ..shell, ppid: compiler.id.pid }
   kernel = sample("kernel", 0, started: 0, ppid: 0)
   monitor = after([snapshot(200, [(kernel, 1), (circular, 2), (compiler, 4)])])
-  expect monitor.parent(kernel) is none and monitor.parent(compiler) is none
+  expect monitor.parent(kernel.id) is none and monitor.parent(compiler.id) is none
   expect monitor.total(compiler) == 6 and monitor.ledger.lifetime.total == 7
 }
 
@@ -210,7 +208,7 @@ fn expect_true_totals(steps: [Step]) {
     id = life.sample.id
     family = machine.lives.filter(other => other.sample.id == id or other.ancestors.has(id))
     used = family.sum(member => member.ticks)
-    expect monitor.parent(life.sample) == life.ancestors.last()
+    expect monitor.parent(life.sample.id) == life.ancestors.last()
     expect monitor.total(life.sample) == used
     expect monitor.running.has(id) == life.is_alive
     if steps.count(step => step is :look) < 20 { expect monitor.history(life.sample).sum() == used }

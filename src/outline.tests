@@ -1,0 +1,49 @@
+import ./record { Record }
+import ./samples { editor, exit, init, linker, make, sample, snapshot }
+
+fn busy_machine(exits: [Record] = []) -> Monitor {
+  var monitor = Monitor.new()
+  monitor.apply(snapshot(100, [(init, 0), (editor, 900), (make, 0), (linker, 0)]))
+  for entry in exits { monitor.apply(entry) }
+  monitor.apply(snapshot(200, [(init, 0), (editor, 910), (make, 1), (linker, 50)]))
+  monitor
+}
+
+fn names(monitor: Monitor, order: Order = Order {}, folded: [Id] = [], kept: [Id] = []) -> Text {
+  build(monitor, order, Set.of(folded), kept).rows.map(row => monitor.name(row.id)).join(" ")
+}
+
+test "siblings are sorted, and each takes its branch along" {
+  monitor = busy_machine()
+  (make_first, editor_first) = ("init make ld editor", "init editor make ld")
+  expect names(monitor, Order { key: each(:total, :pid) }) == make_first
+  expect names(monitor, Order { key: each(:own, :ticks, :name) }) == editor_first
+  expect names(monitor, Order { is_reversed: true }) == editor_first
+}
+
+test "a fold hides a branch, apart from what has to be kept" {
+  monitor = busy_machine()
+  expect names(monitor, folded: [make.id]) == "init make editor"
+  expect names(monitor, folded: [init.id]) == "init"
+  expect names(monitor, folded: [init.id], kept: [linker.id]) == "init make ld"
+}
+
+test "an exited process has a row only for a descendant's sake, or if it's kept" {
+  monitor = busy_machine([exit(150, make, 1), exit(150, editor, 910)])
+  expect names(monitor) == "init make ld"
+  expect names(monitor, kept: [editor.id]) == "init make ld editor"
+}
+
+test "exits are noted on the nearest ancestor that has a row" {
+  monitor = busy_machine([
+    exit(120, sample("cc", 31, started: 110, ppid: 30), 8),
+    exit(130, sample("cc", 32, started: 120, ppid: 30), 9),
+    exit(130, sample("sh", 30, started: 110, ppid: 10), 0),
+    exit(130, sample("stray", 40, started: 110, ppid: 99), 5),
+  ])
+  helpers = Exits { count: 3, ticks_by_name: Map.of_pairs([("cc", 17), ("sh", 0)]) }
+  open = build(monitor, Order {}, Set(), [])
+  expect open.rows.map(row => row.exits) == [Exits {}, helpers, Exits {}, Exits {}]
+  expect open.stray_exits == Exits { count: 1, ticks_by_name: Map.of_pairs([("stray", 5)]) }
+  expect build(monitor, Order {}, Set.of([init.id]), []).rows[0].exits == helpers
+}
