@@ -1,4 +1,5 @@
 // Short ways for tests to write records.
+import json
 import ./record { Exit, Id, Pid, Reading, Record, Snapshot, Ticks }
 
 // What stays the same from one reading of a process to the next.
@@ -30,4 +31,8 @@ pub fn exit(at: Ticks, one: Sample, ticks: Ticks) -> Record {
     ticks,
     name: one.name,
   })
+}
+
+pub fn lines(records: [Record]) -> List<List<u8>> {
+  records.map(entry => json.encode(entry).into_bytes())
 }

@@ -1,0 +1,95 @@
+// The text of the table: the tree on the left, and the figures to the right of it.
+import ./figures
+import ./ledger { Ledger, history_size }
+import ./outline { Row, Shape }
+import ./record { Id }
+import ./tally { Tally }
+
+// A narrow screen leaves columns out, so that there's still room for names.
+table Column  | title: Str | width: Size | min_screen_width: Size {
+  pid         | "PID"      | 7           | 62
+  own         | "OWN%"     | 6           | 40
+  descendants | "DESC%"    | 6           | 40
+  total       | "TOTAL%"   | 6           | 0
+  ticks       | "TICKS"    | 6           | 76
+}
+
+table history_width(screen_width: Size) -> Size {
+  0..=51  => 0
+  52..=99 => 10
+  else    => history_size
+}
+
+fn join_cells(screen_width: Size, history: Str, cell: fn(Column) -> Text) -> Text {
+  var line = ""
+  for column in Column.all {
+    if screen_width >= column.min_screen_width {
+      line += " " + cell(column).pad_start(column.width)
+    }
+  }
+
+  width = history_width(screen_width)
+  if width > 0 { line += " " + history.pad_start(width) }
+  line
+}
+
+pub fn headings(screen_width: Size) -> Text {
+  join_cells(screen_width, "HISTORY", column => column.title)
+}
+
+pub fn cells(ledger: Ledger, id: Id, screen_width: Size) -> Text {
+  history = chart(ledger, screen_width, tally => tally.use_of(id).branch())
+  join_cells(screen_width, history, column => match column {
+    :pid => "{id.pid}"
+    :own => share(ledger, tally => tally.use_of(id).own)
+    :descendants => share(ledger, tally => tally.use_of(id).below)
+    :total => share(ledger, tally => tally.use_of(id).branch())
+    :ticks => figures.compact(ledger.lifetime.use_of(id).branch())
+  })
+}
+
+pub fn machine_cells(ledger: Ledger, screen_width: Size) -> Text {
+  history = chart(ledger, screen_width, tally => tally.total)
+  join_cells(screen_width, history, column => match column {
+    :pid | :own | :descendants => ""
+    :total => share(ledger, tally => tally.total)
+    :ticks => figures.compact(ledger.lifetime.total)
+  })
+}
+
+// Current use isn't known until there have been two snapshots.
+fn share(ledger: Ledger, ticks: fn(Tally) -> i128) -> Text {
+  latest = ledger.history.last() else return "-"
+  figures.percent(ticks(latest.tally), latest.length)
+}
+
+fn chart(ledger: Ledger, screen_width: Size, ticks: fn(Tally) -> i128) -> Text {
+  intervals = ledger.history.last_items(history_width(screen_width))
+  figures.sparkline(intervals.map(interval => (ticks(interval.tally), interval.length)))
+}
+
+table shape_mark(shape: Shape) -> Str {
+  :leaf   => "─"
+  :open   => "▾"
+  :folded => "▸"
+}
+
+// The lines that join a row to its ancestors. Those beyond `max_levels` become an ellipsis.
+pub fn tree_lines(rows: [Row], at: Size, max_levels: Size) -> Text {
+  var lines: Text = shape_mark(rows[at].shape), current = at, levels = 0
+  while rows[current].parent_row is some(parent) {
+    if levels == max_levels { return "…" + lines }
+    lines = tree_line(current == at, rows[current].is_last_sibling) + lines
+    current = parent
+    levels += 1
+  }
+
+  lines
+}
+
+table tree_line(is_own_level: Bool, is_last_sibling: Bool) -> Str {
+  true  | false => "├─"
+  true  | true  => "└─"
+  false | false => "│ "
+  false | true  => "  "
+}
