@@ -1,8 +1,9 @@
 // The state of the interface, and what the user can do to it.
 import json
 import ./monitor { Monitor, StaleSnapshot }
-import ./outline { Order, Outline }
-import ./record
+import ./outline { Order, Outline, SortKey }
+import ./record { Id }
+import ./viewport
 
 // How many lines have been skipped, and the latest of them.
 pub data Skipped { count: Int, line_number: Int, reason: Text }
@@ -12,11 +13,21 @@ pub type App {
   lines_read: Int = 0,
   pub readonly skipped: Skipped? = none,
   pub readonly outline: Outline = Outline {},
+  pub readonly order: Order = Order {},
+  folded: Set<Id> = Set(),
+  // This is a process and not a row, so that it holds when rows move. It's none until there's a
+  // row.
+  pub readonly selected: Id? = none,
+  // The first row that's on the screen, and how many fit.
+  pub readonly top: Size = 0,
+  pub readonly height: Size = 0,
 }
 
 pub fn App.new() -> App { App {} }
 
 pub fn App.read_lines(edit self, lines: [List<u8>]) {
+  claim old @selected is none or @selected == old @selected
+
   latest = @monitor.span
   for line in lines { @read_line(line) }
 
@@ -37,4 +48,77 @@ fn App.read_line(edit self, line: [u8]) {
   }
 }
 
-fn App.arrange(edit self) { @outline = outline.build(@monitor, Order {}, Set(), []) }
+fn App.arrange(edit self) {
+  kept = [@selected].filter_map(id => id)
+  @outline = outline.build(@monitor, @order, @folded, kept)
+  if @selected is none { @selected = @outline.rows.first()?.id }
+  @scroll()
+}
+
+fn App.scroll(edit self) {
+  cursor = @cursor() else return
+  @top = viewport.scrolled(@top, @outline.rows.size, @height, cursor)
+}
+
+pub fn App.resize(edit self, height: Size) {
+  @height = height
+  @scroll()
+}
+
+fn App.row_of(self, id: Id) -> Size {
+  @outline.rows.find_where(row => row.id == id) else panic("a process that's kept has a row")
+}
+
+// The selected process's row.
+pub fn App.cursor(self) -> Size? { @row_of(try @selected) }
+
+fn App.select(edit self, row: Size) {
+  @selected = @outline.rows[row].id
+  @arrange()  // The row that was left may have been there only because it was selected.
+}
+
+pub fn App.move_by(edit self, rows: Int) {
+  cursor = @cursor() else return
+  @select((cursor + rows).clamp(0, @outline.rows.size - 1))
+}
+
+pub fn App.sort_by_next_key(edit self) {
+  claim old @selected is none or @selected == old @selected
+
+  @order = Order { key: SortKey.all[(Int(@order.key) + 1) % SortKey.all.size] }
+  @arrange()
+}
+
+pub fn App.reverse_order(edit self) {
+  claim old @selected is none or @selected == old @selected
+
+  @order.is_reversed = not @order.is_reversed
+  @arrange()
+}
+
+pub fn App.toggle_fold(edit self) {
+  row = @outline.rows[@cursor() else return]
+  match row.shape {
+    :leaf => return
+    :open => @folded.add(row.id)
+    :folded => @folded.swap_remove(row.id)
+  }
+
+  @arrange()
+}
+
+// Folds the selected branch, or if there's nothing to fold, goes to its parent.
+pub fn App.step_out(edit self) {
+  row = @outline.rows[@cursor() else return]
+  if row.shape is :open { return @toggle_fold() }
+  if row.parent_row is some(parent) { @select(parent) }
+}
+
+// Opens the selected branch, or if it's open, goes to its first child.
+pub fn App.step_in(edit self) {
+  match @outline.rows[@cursor() else return].shape {
+    :leaf => {}
+    :open => @move_by(1)
+    :folded => @toggle_fold()
+  }
+}

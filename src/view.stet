@@ -3,21 +3,45 @@ import extra/term_ui as ui
 import extra/tui { Run, Style }
 import ./app { App }
 import ./columns
-import ./outline { Exits }
+import ./figures
+import ./outline { Exits, Row }
 
+const heading_lines = 2
 const warning = Style { color: :red, bold: true }
+const help = "↑↓ move  ←→ Space fold  s sort  r reverse  q quit"
 
 // How the reading of the file is going.
 pub type Progress = loading | following | unreadable(reason: Text)
 
 // This runs again after every key or timer.
 pub fn show(edit app: App, progress: Progress) {
-  ui.with_size((width, height) => process_table(app, width, height))
+  ui.with_size((width, height) => {
+    app.resize(max(height - heading_lines, 0))
+    process_table(app, width)
+  })
+
   warnings(app, progress)
+  details(app)
+  footer(app)
+  handle_keys(edit app)
+}
+
+fn handle_keys(edit app: App) {
+  if ui.is_pressed(:up) or ui.is_pressed(:char('k')) { app.move_by(-1) }
+  if ui.is_pressed(:down) or ui.is_pressed(:char('j')) { app.move_by(1) }
+  if ui.is_pressed(:page_up) { app.move_by(-app.height) }
+  if ui.is_pressed(:page_down) { app.move_by(app.height) }
+  if ui.is_pressed(:home) { app.move_by(-app.outline.rows.size) }
+  if ui.is_pressed(:end) { app.move_by(app.outline.rows.size) }
+  if ui.is_pressed(:left) or ui.is_pressed(:char('h')) { app.step_out() }
+  if ui.is_pressed(:right) or ui.is_pressed(:char('l')) { app.step_in() }
+  if ui.is_pressed(:char(' ')) or ui.is_pressed(:enter) { app.toggle_fold() }
+  if ui.is_pressed(:char('s')) { app.sort_by_next_key() }
+  if ui.is_pressed(:char('r')) { app.reverse_order() }
   if ui.is_pressed(:char('q')) { ui.quit() }
 }
 
-fn process_table(app: App, width: Size, height: Size) {
+fn process_table(app: App, width: Size) {
   table_line(
     [Run { text: "All {app.monitor.running.size} running" }, exits_note(app.outline.stray_exits)],
     columns.machine_cells(app.monitor.ledger, width),
@@ -25,7 +49,9 @@ fn process_table(app: App, width: Size, height: Size) {
   )
   table_line([Run { text: "PROCESS" }], columns.headings(width), Style { color: :cyan })
   if app.monitor.span is none { ui.label("Waiting for the first snapshot.") }
-  for at in 0..min(height - 2, app.outline.rows.size) { process_line(app, at, width) }
+  for at in app.top..min(app.top + app.height, app.outline.rows.size) {
+    process_line(app, at, width)
+  }
 }
 
 fn process_line(app: App, at: Size, width: Size) {
@@ -37,7 +63,9 @@ fn process_line(app: App, at: Size, width: Size) {
     Run { text: if is_running { "" } else { " (exited)" }, style: Style { dim: true } },
     exits_note(row.exits),
   ]
-  table_line(runs, columns.cells(app.monitor.ledger, row.id, width), Style {})
+  table_line(runs, columns.cells(app.monitor.ledger, row.id, width), Style {
+    reverse: row.id == app.selected,
+  })
 }
 
 fn table_line(left: [Run], cells: Str, style: Style) {
@@ -52,6 +80,38 @@ fn exits_note(exits: Exits) -> Run {
   names = exits.ticks_by_name.entry_list()
   busiest = names.max_by(entry => entry.value) else return Run { text: "" }
   Run { text: " +{exits.count} exited: {busiest.key}", style: Style { color: :yellow } }
+}
+
+// Describes the selected process, since its row may be too narrow to.
+fn details(app: App) {
+  row = app.outline.rows[app.cursor() else return]
+  ui.label("{app.monitor.name(row.id)} ({row.id.pid}): {story(app, row)}", style: Style {
+    color: :cyan,
+  })
+}
+
+fn story(app: App, row: Row) -> Text {
+  var text = "started at {row.id.started}"
+  match app.monitor.census.processes[row.id].status {
+    :running => {}
+    :missing(since) => text += ", gone by {since}"
+    :exited(at) => text += ", exited at {at}"
+  }
+
+  if row.exits.count > 0 and app.monitor.ledger.history.last() is some(latest) {
+    share = figures.percent(row.exits.ticks_by_name.values().sum(), latest.length)
+    text += "; {share}% went to {row.exits.count} that just exited"
+  }
+
+  text
+}
+
+fn footer(app: App) {
+  order = "by {app.order.key.name}{if app.order.is_reversed { ", reversed" } else { "" }}"
+  ui.row(() => {
+    ui.label(help, style: Style { dim: true }, width: :fill)
+    ui.label(order, width: :fixed(order.size))
+  })
 }
 
 fn warnings(app: App, progress: Progress) {

@@ -63,3 +63,63 @@ test "a screen of any size can be drawn" (width: u8, height: u8) {
   var app = busy_app()
   _ = press(edit app, "", (width, height))
 }
+
+fn selected_after(edit app: App, keys: Str, size: (Int, Int) = (80, 12)) -> Text {
+  ui.highlighted_text(press(edit app, keys, size))
+}
+
+test "the highlight stays on its process through every order" {
+  var app = busy_app(), rows = Set<Size?>()
+  for keys in ["j", "s", "r", "s", "r", "s", "r", "s", "r", "s", "r"] {
+    expect selected_after(edit app, keys).contains("make")
+    rows.add(app.cursor())
+  }
+
+  expect rows.size == 2 and press(edit app, "").text().contains("by total, reversed")
+}
+
+test "a folded branch hides its rows and keeps its figures" {
+  var app = busy_app()
+  open = selected_after(edit app, "j")
+  expect selected_after(edit app, " ") == open.replace("▾", "▸")
+  expect not press(edit app, "").text().contains("── ld")
+  expect press(edit app, "\r").text().contains("── ld")
+}
+
+test "Left and Right walk out of and into a branch" {
+  var app = busy_app()
+  expect selected_after(edit app, "\x1b[C\x1b[C\x1b[C").contains("ld")
+  expect selected_after(edit app, "\x1b[D").contains("▾ make")
+  expect selected_after(edit app, "h").contains("▸ make")
+  expect selected_after(edit app, "hhh").contains("▸ init")
+  expect selected_after(edit app, "ll").contains("▸ make")
+}
+
+test "a short screen scrolls to the selection" {
+  var app = busy_app()
+  expect selected_after(edit app, "\x1b[6~", (80, 6)).contains("ld")
+  expect selected_after(edit app, "\x1b[Fj", (80, 6)).contains("editor")
+  expect selected_after(edit app, "r", (80, 6)).contains("editor")
+  expect selected_after(edit app, "\x1b[Hk", (80, 6)).contains("init")
+}
+
+test "the details say what exited helpers used" {
+  var app = busy_app()
+  expect press(edit app, "j").text().contains("make (10): started at 5; 80.0% went to 2 that just")
+}
+
+test "a reused number takes neither the selection nor the fold" {
+  var app = busy_app()
+  _ = press(edit app, "j ")
+  reuser = sample("backup", 10, started: 350, ppid: 1)
+  child = sample("gzip", 11, started: 351, ppid: 10)
+  app.read_lines(lines([snapshot(400, [(init, 0), (reuser, 1), (child, 30)])]))
+  expect selected_after(edit app, "").contains("make (exited)")
+  moved_on = press(edit app, "k").text()
+  expect moved_on.contains("▾ backup") and not moved_on.contains("make")
+}
+
+test "keys do no harm before there are any rows" {
+  var app = App.new()
+  expect press(edit app, "jkhl sr\x1b[F").text().contains("Waiting")
+}
