@@ -8,6 +8,9 @@ import ./viewport
 // How many lines have been skipped, and the latest of them.
 pub data Skipped { count: Int, line_number: Int, reason: Text }
 
+// A process, and the line of the table that it's held on.
+pub data Pin { id: Id, line: Size }
+
 pub type App {
   pub readonly monitor: Monitor = Monitor.new(),
   lines_read: Int = 0,
@@ -18,8 +21,9 @@ pub type App {
   // This is a process and not a row, so that it holds when rows move. It's none until there's a
   // row.
   pub readonly selected: Id? = none,
-  // The first row that's on the screen, and how many fit.
-  pub readonly top: Size = 0,
+  pub readonly pin: Pin? = none,
+  // The first row that's on the screen while nothing is pinned, and how many fit.
+  top: Size = 0,
   pub readonly height: Size = 0,
 }
 
@@ -27,6 +31,7 @@ pub fn App.new() -> App { App {} }
 
 pub fn App.read_lines(edit self, lines: [List<u8>]) {
   claim old @selected is none or @selected == old @selected
+  claim @pin == old @pin
 
   latest = @monitor.span
   for line in lines { @read_line(line) }
@@ -49,7 +54,7 @@ fn App.read_line(edit self, line: [u8]) {
 }
 
 fn App.arrange(edit self) {
-  kept = [@selected].filter_map(id => id)
+  kept = [@selected, @pin?.id].filter_map(id => id)
   @outline = outline.build(@monitor, @order, @folded, kept)
   if @selected is none { @selected = @outline.rows.first()?.id }
   @scroll()
@@ -72,6 +77,39 @@ fn App.row_of(self, id: Id) -> Size {
 // The selected process's row.
 pub fn App.cursor(self) -> Size? { @row_of(try @selected) }
 
+// The row on each line of the table.
+pub fn App.lines(self) -> List<Size?> {
+  // A pinned process is on its line, unless the screen has become too short to have that line.
+  claim if @selected is not none and @pin is some(pin) and pin.line < @height {
+    result[pin.line] is some(row) and @outline.rows[row].id == pin.id
+  }
+
+  // The selected process is on the screen.
+  claim if @selected is some(id) and @height >= 2 {
+    any line in result { line is some(row) and @outline.rows[row].id == id }
+  }
+
+  cursor = @cursor() else return []
+  count = @outline.rows.size
+  if @pin is some(pin) and @height > 0 {
+    viewport.around_pin(count, @height, cursor, @row_of(pin.id), min(pin.line, @height - 1))
+  } else {
+    viewport.in_order(count, @height, cursor, @top)
+  }
+}
+
+// Pins the selected process where it is, in place of any other, or lets it go if it's pinned.
+pub fn App.toggle_pin(edit self) {
+  id = @selected else return
+  cursor = @row_of(id)
+
+  // On a table of one line, the selection may be hidden behind the old pin.
+  line = @lines().find(cursor) else 0
+  @pin = if @pin?.id == id { none } else { Pin { id, line } }
+  @top = max(cursor - line, 0)
+  @arrange()
+}
+
 fn App.select(edit self, row: Size) {
   @selected = @outline.rows[row].id
   @arrange()  // The row that was left may have been there only because it was selected.
@@ -84,6 +122,7 @@ pub fn App.move_by(edit self, rows: Int) {
 
 pub fn App.sort_by_next_key(edit self) {
   claim old @selected is none or @selected == old @selected
+  claim @pin == old @pin
 
   @order = Order { key: SortKey.all[(Int(@order.key) + 1) % SortKey.all.size] }
   @arrange()
@@ -91,6 +130,7 @@ pub fn App.sort_by_next_key(edit self) {
 
 pub fn App.reverse_order(edit self) {
   claim old @selected is none or @selected == old @selected
+  claim @pin == old @pin
 
   @order.is_reversed = not @order.is_reversed
   @arrange()

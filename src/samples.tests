@@ -3,7 +3,7 @@ import json
 import ./record { Exit, Id, Pid, Reading, Record, Snapshot, Ticks }
 
 // What stays the same from one reading of a process to the next.
-pub data Sample { id: Id, ppid: Pid, name: Str }
+pub data Sample { id: Id, ppid: Pid, name: Text }
 
 pub fn sample(name: Str, pid: Pid, started: Ticks, ppid: Pid) -> Sample {
   Sample { id: Id { pid, started }, ppid, name }

@@ -8,7 +8,7 @@ import ./outline { Exits, Row }
 
 const heading_lines = 2
 const warning = Style { color: :red, bold: true }
-const help = "↑↓ move  ←→ Space fold  s sort  r reverse  q quit"
+const help = "↑↓ move  ←→ Space fold  s sort  r reverse  p pin  q quit"
 
 // How the reading of the file is going.
 pub type Progress = loading | following | unreadable(reason: Text)
@@ -20,7 +20,7 @@ pub fn show(edit app: App, progress: Progress) {
     process_table(app, width)
   })
 
-  warnings(app, progress)
+  status_line(app, progress)
   details(app)
   footer(app)
   handle_keys(edit app)
@@ -38,6 +38,7 @@ fn handle_keys(edit app: App) {
   if ui.is_pressed(:char(' ')) or ui.is_pressed(:enter) { app.toggle_fold() }
   if ui.is_pressed(:char('s')) { app.sort_by_next_key() }
   if ui.is_pressed(:char('r')) { app.reverse_order() }
+  if ui.is_pressed(:char('p')) { app.toggle_pin() }
   if ui.is_pressed(:char('q')) { ui.quit() }
 }
 
@@ -49,16 +50,30 @@ fn process_table(app: App, width: Size) {
   )
   table_line([Run { text: "PROCESS" }], columns.headings(width), Style { color: :cyan })
   if app.monitor.span is none { ui.label("Waiting for the first snapshot.") }
-  for at in app.top..min(app.top + app.height, app.outline.rows.size) {
-    process_line(app, at, width)
+  lines = app.lines()
+  for line, row in lines {
+    if row is some(at) {
+      process_line(app, at, is_adrift(app, lines, line, at), width)
+    } else {
+      ui.label("")
+    }
   }
 }
 
-fn process_line(app: App, at: Size, width: Size) {
+// Whether this is a pinned row that its neighbors in the tree have slid away from.
+fn is_adrift(app: App, lines: [Size?], line: Size, at: Size) -> Bool {
+  app.outline.rows[at].id == app.pin?.id
+    and (line > 0 and lines[line - 1] is some(above) and above != at - 1
+      or line + 1 < lines.size and lines[line + 1] is some(below) and below != at + 1)
+}
+
+fn process_line(app: App, at: Size, hides_tree: Bool, width: Size) {
   row = app.outline.rows[at]
   is_running = app.monitor.running.has(row.id)
+  tree: Text = if hides_tree { "…" } else { columns.tree_lines(app.outline.rows, at, width / 10) }
   runs = [
-    Run { text: columns.tree_lines(app.outline.rows, at, width / 10), style: Style { dim: true } },
+    Run { text: tree, style: Style { dim: true } },
+    Run { text: if row.id == app.pin?.id { " ◆" } else { "" }, style: Style { color: :magenta } },
     Run { text: " {app.monitor.name(row.id)}", style: Style { dim: not is_running } },
     Run { text: if is_running { "" } else { " (exited)" }, style: Style { dim: true } },
     exits_note(row.exits),
@@ -114,15 +129,15 @@ fn footer(app: App) {
   })
 }
 
-fn warnings(app: App, progress: Progress) {
-  if app.skipped is some(skipped) {
-    others = if skipped.count > 1 { " and {skipped.count - 1} earlier" } else { "" }
-    ui.label("Skipped line {skipped.line_number}{others}: {skipped.reason}", style: warning)
-  }
-
+// This takes its line even when it's blank, so that a warning never moves the table's rows.
+fn status_line(app: App, progress: Progress) {
   match progress {
-    :following => {}
     :loading => ui.label("Still reading the file…", style: Style { color: :yellow })
     :unreadable(reason) => ui.label("Can't read {reason}", style: warning)
+    :following => {
+      skipped = app.skipped else return ui.label("")
+      others = if skipped.count > 1 { " and {skipped.count - 1} earlier" } else { "" }
+      ui.label("Skipped line {skipped.line_number}{others}: {skipped.reason}", style: warning)
+    }
   }
 }

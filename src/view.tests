@@ -1,5 +1,6 @@
 // A Session runs the view with no terminal.
-import ./samples { editor, exit, init, lines, linker, make, sample, snapshot }
+import ./record { Ticks }
+import ./samples { Sample, editor, exit, init, lines, linker, make, sample, snapshot }
 
 const first_snapshot = snapshot(100, [(init, 0), (editor, 900), (make, 0), (linker, 0)])
 
@@ -97,10 +98,10 @@ test "Left and Right walk out of and into a branch" {
 
 test "a short screen scrolls to the selection" {
   var app = busy_app()
-  expect selected_after(edit app, "\x1b[6~", (80, 6)).contains("ld")
-  expect selected_after(edit app, "\x1b[Fj", (80, 6)).contains("editor")
-  expect selected_after(edit app, "r", (80, 6)).contains("editor")
-  expect selected_after(edit app, "\x1b[Hk", (80, 6)).contains("init")
+  expect selected_after(edit app, "\x1b[6~", (80, 7)).contains("ld")
+  expect selected_after(edit app, "\x1b[Fj", (80, 7)).contains("editor")
+  expect selected_after(edit app, "r", (80, 7)).contains("editor")
+  expect selected_after(edit app, "\x1b[Hk", (80, 7)).contains("init")
 }
 
 test "the details say what exited helpers used" {
@@ -121,5 +122,115 @@ test "a reused number takes neither the selection nor the fold" {
 
 test "keys do no harm before there are any rows" {
   var app = App.new()
-  expect press(edit app, "jkhl sr\x1b[F").text().contains("Waiting")
+  expect press(edit app, "jkhl srp\x1b[F").text().contains("Waiting")
+}
+
+fn pinned_line(frame: tui.Frame) -> (Int, Text)? {
+  text = frame.text()
+  at = try text.lines().find_where(line => line.contains("◆"))
+  (at, text.lines()[at])
+}
+
+test "a pinned process keeps its line while the rows move around it" {
+  var app = busy_app()
+  pinned = pinned_line(press(edit app, "jjjp"))
+  expect pinned is some((5, text)) and text.contains("◆ editor")
+  app.read_lines(lines([snapshot(400, [(init, 0), (editor, 999), (make, 2), (linker, 100)])]))
+  screen = press(edit app, "").text()
+  expect screen.lines()[4].contains("init") and screen.lines()[5].contains("├── ◆ editor")
+  expect screen.lines()[6].contains("make")
+  expect press(edit app, "p").text().lines()[3].contains("├── editor")
+}
+
+test "the selection can leave a pin behind" {
+  var app = busy_app()
+  frame = press(edit app, "jpjj", (80, 7))
+  expect ui.highlighted_text(frame).contains("editor")
+  expect pinned_line(frame) is some((3, text)) and text.starts_with("… ◆ make")
+}
+
+test "a warning doesn't push a pin off the last line" {
+  var app = busy_app()
+  pinned = pinned_line(press(edit app, "jp", (80, 7)))
+  app.read_lines([copy "nonsense".bytes])
+  expect pinned is not none and pinned_line(press(edit app, "", (80, 7))) == pinned
+}
+
+test "a pin outlasts a fold above it, an exit and the reuse of its number" {
+  var app = busy_app()
+  _ = press(edit app, "jjpkk ")
+  app.read_lines(lines([
+    snapshot(400, [(init, 0), (sample("gzip", 11, started: 351, ppid: 1), 3)]),
+  ]))
+  expect pinned_line(press(edit app, "")) is some((4, text)) and text.contains("◆ ld (exited)")
+}
+
+type Number = Int where 1 <= it <= 6
+type Height = Int where 7 <= it <= 13
+
+// `start` replaces any process that has the number.
+type Action =
+  | up
+  | down
+  | left
+  | fold
+  | pin
+  | sort
+  | reverse_order
+  | start(Number, Number, u8)
+  | stop(Number)
+
+table keys_for(action: Action) -> Str {
+  :up            => "k"
+  :down          => "j"
+  :left          => "h"
+  :fold          => " "
+  :pin           => "p"
+  :sort          => "s"
+  :reverse_order => "r"
+  else           => ""
+}
+
+// In the next test, each process has a name of its own, in angle brackets.
+fn name_on(line: Str) -> Text { (line.cut('<').1 else "").cut('>').0 }
+
+fn pinned_name(frame: tui.Frame) -> (Int, Text)? {
+  pinned_line(frame).map(((at, text)) => (at, name_on(text)))
+}
+
+test "on the screen, only a move changes the selection, and only p the pin" (
+  actions: List<Action>,
+  height: Height,
+) {
+  var app = App.new(), now = 10
+  var listed: List<(Sample, Ticks)> =
+    List.filled_by(6, i => (sample("<{i}>", i + 1, started: i, ppid: (i + 1) / 2), 0))
+  app.read_lines(lines([snapshot(now, listed)]))
+  var before = press(edit app, "", (120, height))
+  for action in actions {
+    if action is :start(pid, _, _) | :stop(pid) {
+      now += 1
+      listed.retain(((process, _)) => process.id.pid != pid)
+      if action is :start(_, ppid, ticks) {
+        listed.push((sample("<{now}>", pid, now, ppid), ticks))
+      }
+
+      app.read_lines(lines([snapshot(now, listed)]))
+    }
+
+    after = press(edit app, keys_for(action), (120, height))
+    selected = name_on(ui.highlighted_text(after))
+    expect not selected.is_empty()
+    if action is not :up | :down | :left { expect selected == name_on(ui.highlighted_text(before)) }
+    if action is not :pin {
+      expect pinned_name(after) == pinned_name(before)
+    } else if pinned_name(before) is some((_, name)) and name == selected {
+      expect pinned_name(after) is none
+    } else {
+      line = before.text().lines().find_where(text => name_on(text) == selected)
+      expect pinned_name(after) is some((at, name)) and at == line and name == selected
+    }
+
+    before = after
+  }
 }
