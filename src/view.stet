@@ -8,7 +8,7 @@ import ./outline { Exits, Row }
 
 const heading_lines = 2
 const warning = Style { color: :red, bold: true }
-const help = "↑↓ move  ←→ Space fold  s sort  r reverse  p pin  q quit"
+const help = "q quit  ↑↓ move  Space fold  s sort  r reverse  p pin"
 
 // How the reading of the file is going.
 pub type Progress = loading | following | unreadable(reason: Text)
@@ -48,9 +48,13 @@ fn process_table(app: App, width: Size) {
     columns.machine_cells(app.monitor.ledger, width),
     Style { bold: true },
   )
-  table_line([Run { text: "PROCESS" }], columns.headings(width), Style { color: :cyan })
-  if app.monitor.span is none { ui.label("Waiting for the first snapshot.") }
   lines = app.lines()
+  table_line(
+    [Run { text: "PROCESS{off_screen_note(app, lines)}" }],
+    columns.headings(width),
+    Style { color: :cyan },
+  )
+  if app.monitor.span is none { ui.label("Waiting for the first snapshot.") }
   for line, row in lines {
     if row is some(at) {
       process_line(app, at, is_adrift(app, lines, line, at), width)
@@ -58,6 +62,23 @@ fn process_table(app: App, width: Size) {
       ui.label("")
     }
   }
+}
+
+// Says how many rows are above and below the screen. A pinned row is always on it.
+fn off_screen_note(app: App, lines: [Size?]) -> Text {
+  rows = app.outline.rows
+  shown = lines.filter_map(row => row)
+  scrolling = shown.filter(at => rows[at].id != app.pin?.id)
+  first = scrolling.first() else shown.first() else return ""
+  last = scrolling.last() else first
+
+  var note = ""
+  for (arrow, hidden) in [("↑", rows[..first]), ("↓", rows[last + 1..])] {
+    count = hidden.count(row => row.id != app.pin?.id)
+    if count > 0 { note += " {arrow}{count} more" }
+  }
+
+  note
 }
 
 // Whether this is a pinned row that its neighbors in the tree have slid away from.
@@ -69,18 +90,30 @@ fn is_adrift(app: App, lines: [Size?], line: Size, at: Size) -> Bool {
 
 fn process_line(app: App, at: Size, hides_tree: Bool, width: Size) {
   row = app.outline.rows[at]
+  is_pinned = row.id == app.pin?.id
+  is_selected = row.id == app.selected
   is_running = app.monitor.running.has(row.id)
-  tree: Text = if hides_tree { "…" } else { columns.tree_lines(app.outline.rows, at, width / 10) }
-  runs = [
+  tree: Text = if hides_tree {
+    "╌╌╌╌"
+  } else {
+    columns.tree_lines(app.outline.rows, at, width / 10)
+  }
+
+  var runs = [
     Run { text: tree, style: Style { dim: true } },
-    Run { text: if row.id == app.pin?.id { " ◆" } else { "" }, style: Style { color: :magenta } },
+    Run { text: if is_pinned { " ◆" } else { "" } },
     Run { text: " {app.monitor.name(row.id)}", style: Style { dim: not is_running } },
     Run { text: if is_running { "" } else { " (exited)" }, style: Style { dim: true } },
     exits_note(row.exits),
   ]
-  table_line(runs, columns.cells(app.monitor.ledger, row.id, width), Style {
-    reverse: row.id == app.selected,
-  })
+
+  // In reverse video, each run's style would be a patch in the bar.
+  if is_selected {
+    for edit run in runs { run.style = Style {} }
+  }
+
+  style = Style { reverse: is_selected, color: if is_pinned { :magenta } else { :usual } }
+  table_line(runs, columns.cells(app.monitor.ledger, row.id, width), style)
 }
 
 fn table_line(left: [Run], cells: Str, style: Style) {

@@ -99,6 +99,7 @@ test "Left and Right walk out of and into a branch" {
 test "a short screen scrolls to the selection" {
   var app = busy_app()
   expect selected_after(edit app, "\x1b[6~", (80, 7)).contains("ld")
+  expect press(edit app, "", (80, 7)).text().contains("PROCESS ↑1 more ↓1 more")
   expect selected_after(edit app, "\x1b[Fj", (80, 7)).contains("editor")
   expect selected_after(edit app, "r", (80, 7)).contains("editor")
   expect selected_after(edit app, "\x1b[Hk", (80, 7)).contains("init")
@@ -146,7 +147,8 @@ test "the selection can leave a pin behind" {
   var app = busy_app()
   frame = press(edit app, "jpjj", (80, 7))
   expect ui.highlighted_text(frame).contains("editor")
-  expect pinned_line(frame) is some((3, text)) and text.starts_with("… ◆ make")
+  expect pinned_line(frame) is some((3, text)) and text.starts_with("╌╌╌╌ ◆ make")
+  expect frame.text().contains("PROCESS ↑2 more  ")
 }
 
 test "a warning doesn't push a pin off the last line" {
