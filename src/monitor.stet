@@ -20,6 +20,7 @@ pub type Monitor {
   pub readonly pending_exits: List<Exit> = [],
   // The processes whose real parent may yet turn up, by that parent's number.
   awaiting_parent: Map<Pid, List<Id>> = Map(),
+  ever_parents: Set<Id> = Set(),
 }
 
 pub fn Monitor.new() -> Monitor { Monitor {} }
@@ -101,6 +102,7 @@ fn Monitor.place(edit self, child: Id) {
   var parent = @census.holder(ppid, child.started)
   if parent is some(id) and @is_in_branch(id, child) { parent = none }
   @ledger.set_parent(child, parent)
+  if parent is some(id) { @ever_parents.add(id) }
 
   // A missing parent is only a guess, since it may have ended in time for its number to be reused.
   is_certain = parent is some(id) and @census.processes[id].status is not :missing(_)
@@ -110,6 +112,9 @@ fn Monitor.place(edit self, child: Id) {
 // Processes that started in the same tick could name each other as parents. No parent is younger
 // than its child, so the search stops at the first ancestor that's older than `top`.
 fn Monitor.is_in_branch(self, id: Id, top: Id) -> Bool {
+  // Without this, a long chain would be searched again for each process that joins it.
+  if not @ever_parents.has(top) { return id == top }
+
   var next: Id? = id
   while next is some(ancestor) and ancestor.started >= top.started {
     if ancestor == top { return true }
