@@ -28,6 +28,7 @@ pub fn Follower.poll(edit self, max_bytes: Size = chunk_size) -> News {
 
   file = io.open(@path)
   stat = file.stat()
+  if stat.kind is :folder { fail file.error(:is_folder) }
   if stat.kind is not :file { fail file.error(:not_file) }
   if @is_replaced(file, stat) {
     self = Follower.new(@path)

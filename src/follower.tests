@@ -49,3 +49,9 @@ test "a file that's removed is followed again once it's back" {
   expect follower.poll() == :replaced
   expect follower.poll() == lines(["one", "two"])
 }
+
+test "a folder can't be followed" {
+  io.make_folders("logs")
+  var follower = Follower.new("logs")
+  expect follower.poll() fails io.Error { reason: :is_folder, .. }
+}

@@ -168,9 +168,15 @@ fn status_line(app: App, progress: Progress) {
     :loading => ui.label("Still reading the file…", style: Style { color: :yellow })
     :unreadable(reason) => ui.label("Can't read {reason}", style: warning)
     :following => {
-      skipped = app.skipped else return ui.label("")
+      skipped = app.skipped else return pending_note(app.monitor.pending_exits.size)
       others = if skipped.count > 1 { " and {skipped.count - 1} earlier" } else { "" }
       ui.label("Skipped line {skipped.line_number}{others}: {skipped.reason}", style: warning)
     }
   }
+}
+
+fn pending_note(count: Size) {
+  if count == 0 { return ui.label("") }
+  exits = count.with_noun("exit", "exits")
+  ui.label("{exits} will be counted at the next snapshot.", style: Style { dim: true })
 }

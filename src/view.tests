@@ -41,6 +41,15 @@ test "shares aren't known until the second snapshot" {
   expect press(edit app, "").text().contains("20      -      -      -    900")
 }
 
+test "an exit is announced, and counted at the next snapshot" {
+  var app = busy_app()
+  app.read_lines(lines([exit(350, linker, 110)]))
+  expect press(edit app, "").text().contains("1 exit will be counted at the next snapshot.")
+  app.read_lines(lines([snapshot(400, [(init, 0), (make, 2)])]))
+  screen = press(edit app, "").text()
+  expect screen.contains("10    0.0   10.0   10.0    272") and not screen.contains("will be")
+}
+
 test "a bad line is reported, and changes no row" {
   var app = busy_app()
   before = press(edit app, "").text()
