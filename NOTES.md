@@ -7,6 +7,11 @@
   family where it was first seen, so that a parent can't shed its helpers' time by exiting.
 - **What does a pin hold?** Here it holds one process on its line of the screen, and the selection
   is still free to move.
+- **Can one file span a reboot?** Here it can't. A snapshot that isn't later than the one before is
+  skipped with a warning, so a recorder has to start a new file. One with a wrong time far in the
+  future has the same effect on all that follow it.
+- **May an exited process ever be forgotten?** Here it never is, so memory grows with the file.
+  Forgetting would need a limit on how late a record can be, which SPEC.md doesn't give.
 
 ## Rules that must always hold
 1. A process that gets a used number starts with nothing of the earlier process's: no time,
@@ -16,4 +21,25 @@
 3. A helper that starts and exits between two snapshots is charged to its family.
 4. Sorting never moves my selection to another process, and nor does a new snapshot.
 5. A process that I pin stays on its line of the screen.
-6. A damaged or half-written line never changes a number, and never stops the monitor.
+6. A line that's half written, or isn't a valid record, never changes a number, and never stops the monitor.
+
+## Other rules
+- An exit is counted when the next snapshot comes, and its ticks are in that snapshot's interval.
+- The first reading of a process that's older than the first snapshot is in TICKS, but in no share.
+- A process that a snapshot leaves out is shown as exited, but may come back. An exit record is final.
+- A process's parent is whoever held its first `ppid` when it started. Until that one is seen, it's a
+  root. When a late record shows the real parent, the branch's ticks and history move there.
+- Exits that have no ancestor among the rows are noted on the top line.
+- An exited process has a row while it's selected or pinned, or is the ancestor of one that's running,
+  selected or pinned.
+- A folded branch still shows the way down to a selected or pinned process.
+- There's one pin, and p on another process moves it there. If the selection is too far away for
+  both to fit, the other rows slide past the pin. On a screen that's too short, it takes the last line.
+- Shares and ticks sort busiest first, names ignore ASCII case, and ties go by number. s undoes r.
+- A history's full bar is one processor, or that row's highest share if that's more.
+- A narrow screen leaves out TICKS, then PID, then HISTORY, and then OWN% and DESC%.
+- A line counts once its newline is written. Blank lines are ignored, and bad ones are counted, with
+  the latest one's number and reason on the screen.
+- A file that's replaced, cut short or rewritten starts everything again, even the selection and order.
+- If the file can't be read at the start, or is a pipe, the exit code is 1. Later, the monitor warns
+  and keeps trying.
