@@ -9,6 +9,17 @@ pub type Length = Int where it > 0
 // The time between two snapshots, and what was used in it.
 pub data Interval { length: Length, tally: Tally }
 
+// It's as long as `earlier`, and each process used the same ticks in it. Only parents may differ.
+pub spec fn Interval.has_same_use(self, earlier: Interval) -> Bool {
+  @length == earlier.length
+    and every id: Id { @tally.use_of(id).own == earlier.tally.use_of(id).own }
+}
+
+pub spec fn has_same_use(history: [Interval], earlier: [Interval]) -> Bool {
+  history.size == earlier.size
+    and every at, interval in history { interval.has_same_use(earlier[at]) }
+}
+
 pub type Ledger {
   pub readonly parents: Parents = Map(),
   // Everything that each process has used. A process that has exited stays here, so that a late or
@@ -22,6 +33,7 @@ pub type Ledger {
   claim @lifetime.adds_up(@parents)
   claim @open.adds_up(@parents)
   claim every interval in @history { interval.tally.adds_up(@parents) }
+  claim @history.size <= history_size
 
 pub fn Ledger.new() -> Ledger { Ledger {} }
 
@@ -62,6 +74,8 @@ pub fn Ledger.set_parent(edit self, child: Id, parent: Id?) {
       and @open.use_of(id).own == (old @open).use_of(id).own
   }
 
+  claim has_same_use(@history, old @history)
+
   spec before = @parents
   former = @parents.get(child)
   if parent == former { return }
@@ -76,7 +90,12 @@ pub fn Ledger.set_parent(edit self, child: Id, parent: Id?) {
 pub fn Ledger.close_interval(edit self, length: Length) {
   // No tick is carried over into the next interval.
   claim @history.last() is some(closed) and identical(closed.tally, old @open)
+  claim @history.last() is some(closed) and closed.length == length
   claim @open.uses.is_empty()
+
+  // The earlier intervals stay as they were, and only the oldest of a full history is dropped.
+  claim @history.size == min(old @history.size + 1, history_size)
+  claim identical(@history[..@history.size - 1], (old @history).last_items(history_size - 1))
   claim identical(@lifetime, old @lifetime) and identical(@parents, old @parents)
 
   if @history.size == history_size { @history.remove(0) }
