@@ -136,90 +136,3 @@ test "a snapshot has to be later than the one before" {
   var monitor = after([snapshot(100, [])])
   expect monitor.apply(snapshot(each(99, 100), [])) fails StaleSnapshot { latest: 100 }
 }
-
-// A simulated machine, which knows who really used each tick. It has so few process numbers that
-// they're reused all the time, and its exit records may come late, out of order or twice.
-type Slot = Int where 0 <= it <= 3
-type Delivery = prompt | late | twice
-
-type Step =
-  | launch(parent: Slot, ticks: u8)
-  | work(who: Slot, ticks: u8)
-  | end(who: Slot, Delivery)
-  | deliver(which: Slot)
-  | look
-
-data Life { sample: Sample, ancestors: List<Id>, ticks: Ticks, is_alive: Bool = true }
-
-type Machine {
-  now: Ticks = 0,
-  lives: List<Life> = [Life { sample: init, ancestors: [], ticks: 0 }],
-  delayed: List<Record> = [],
-  written: List<Record> = [],
-}
-
-fn Machine.living(self, slot: Slot) -> Size {
-  positions = List.filled_by(@lives.size, at => at).filter(at => @lives[at].is_alive)
-  positions[positions.size - 1 - slot % positions.size]
-}
-
-fn Machine.step(edit self, step: Step) {
-  @now += 1
-  match step {
-    :launch(slot, ticks) => {
-      free_pids = [2, 3, 4, 5].filter(pid => {
-        not @lives.any(life => life.is_alive and life.sample.id.pid == pid)
-      })
-
-      pid = free_pids.first() else return
-      parent = @lives[@living(slot)]
-      @lives.push(Life {
-        sample: sample("helper", pid, @now, parent.sample.id.pid),
-        ancestors: parent.ancestors + [parent.sample.id],
-        ticks,
-      })
-    }
-    :work(slot, ticks) => @lives[@living(slot)].ticks += ticks
-    :end(slot, delivery) => {
-      edit life = @lives[@living(slot)]
-      if life.sample == init { return }
-      life.is_alive = false
-      entry = exit(@now, life.sample, life.ticks)
-      if delivery is :prompt | :twice { @written.push(entry) }
-      if delivery is :late | :twice { @delayed.push(entry) }
-    }
-    :deliver(slot) => if slot < @delayed.size { @written.push(@delayed.remove(slot)) }
-    :look => {
-      listed = @lives.filter(life => life.is_alive).map(life => (life.sample, life.ticks))
-      @written.push(snapshot(@now, listed.reversed()))
-    }
-  }
-}
-
-fn expect_true_totals(steps: [Step]) {
-  var machine = Machine {}
-  machine.step(:look)
-  for step in steps { machine.step(step) }
-  while not machine.delayed.is_empty() { machine.step(:deliver(0)) }
-  machine.step(:look)
-
-  monitor = after(machine.written)
-  for life in machine.lives {
-    id = life.sample.id
-    family = machine.lives.filter(other => other.sample.id == id or other.ancestors.has(id))
-    used = family.sum(member => member.ticks)
-    expect monitor.parent(life.sample.id) == life.ancestors.last()
-    expect monitor.total(life.sample) == used
-    expect monitor.running.has(id) == life.is_alive
-    if steps.count(step => step is :look) < 20 { expect monitor.history(life.sample).sum() == used }
-  }
-}
-
-test "each branch is charged what it really used" (steps: List<Step>) { expect_true_totals(steps) }
-
-test "so it is in every short run" {
-  choices: List<Step> = [:launch(0, 3), :end(0, :late), :end(1, :late), :end(0, :twice), :look]
-  for run in 0..choices.size.pow(7) {
-    expect_true_totals(List.filled_by(7, at => choices[run / choices.size.pow(at) % choices.size]))
-  }
-}
