@@ -13,6 +13,14 @@ pub type Step =
   | deliver(which: Slot)
   | look
 
+// After a mishap, the file may no longer have the whole truth.
+pub type Event =
+  | usual(Step)
+  | adopt_orphans         // They get init's number as their `ppid`.
+  | lose_exit(who: Slot)  // It ends, and no record says so.
+  | overlook(who: Slot)   // A snapshot leaves it out, though it's alive.
+
+// `ancestors` are the ones that it was born with.
 pub data Life { sample: Sample, ancestors: List<Id>, ticks: Ticks, is_alive: Bool = true }
 
 pub type Machine {
@@ -22,13 +30,13 @@ pub type Machine {
   pub readonly written: List<Record> = [],
 }
 
-// Takes these steps between a first snapshot and a last one, which no record comes after.
-pub fn run(steps: [Step]) -> Machine {
+// Plays these events between a first snapshot and a last one, which no record comes after.
+pub fn run(events: [Event]) -> Machine {
   var machine = Machine {}
-  machine.step(:look)
-  for step in steps { machine.step(step) }
-  while not machine.delayed.is_empty() { machine.step(:deliver(0)) }
-  machine.step(:look)
+  machine.play(:usual(:look))
+  for event in events { machine.play(event) }
+  while not machine.delayed.is_empty() { machine.play(:usual(:deliver(0))) }
+  machine.play(:usual(:look))
   machine
 }
 
@@ -37,14 +45,26 @@ fn Machine.living(self, slot: Slot) -> Size {
   positions[positions.size - 1 - slot % positions.size]
 }
 
-fn Machine.step(edit self, step: Step) {
+fn Machine.play(edit self, event: Event) {
   @now += 1
+  match event {
+    :usual(step) => @step(step)
+    :adopt_orphans => @adopt_orphans()
+    :lose_exit(slot) => _ = @end(@living(slot))
+    :overlook(slot) => @written.push(@look(left_out: @lives[@living(slot)].sample.id))
+  }
+}
+
+fn Machine.step(edit self, step: Step) {
   match step {
     :launch(slot, ticks) => @launch(@living(slot), ticks)
     :work(slot, ticks) => @lives[@living(slot)].ticks += ticks
-    :end(slot, delivery) => @end(@living(slot), delivery)
+    :end(slot, delivery) => if @end(@living(slot)) is some(entry) {
+      if delivery is :prompt | :twice { @written.push(entry) }
+      if delivery is :late | :twice { @delayed.push(entry) }
+    }
     :deliver(slot) => if slot < @delayed.size { @written.push(@delayed.remove(slot)) }
-    :look => @look()
+    :look => @written.push(@look())
   }
 }
 
@@ -62,16 +82,24 @@ fn Machine.launch(edit self, at: Size, ticks: Ticks) {
   })
 }
 
-fn Machine.end(edit self, at: Size, delivery: Delivery) {
+// Returns the exit record. Init never ends.
+fn Machine.end(edit self, at: Size) -> Record? {
   edit life = @lives[at]
-  if life.sample == init { return }
+  if life.sample == init { return none }
   life.is_alive = false
-  entry = exit(@now, life.sample, life.ticks)
-  if delivery is :prompt | :twice { @written.push(entry) }
-  if delivery is :late | :twice { @delayed.push(entry) }
+  exit(@now, life.sample, life.ticks)
 }
 
-fn Machine.look(edit self) {
-  listed = @lives.filter(life => life.is_alive).map(life => (life.sample, life.ticks))
-  @written.push(snapshot(@now, listed.reversed()))
+fn Machine.adopt_orphans(edit self) {
+  living = @lives.filter(life => life.is_alive).map(life => life.sample.id)
+  for edit life in @lives {
+    if life.is_alive and life.ancestors.last() is some(parent) and not living.has(parent) {
+      life.sample.ppid = init.id.pid
+    }
+  }
+}
+
+fn Machine.look(self, left_out: Id? = none) -> Record {
+  listed = @lives.filter(life => life.is_alive and life.sample.id != left_out)
+  snapshot(@now, listed.map(life => (life.sample, life.ticks)).reversed())
 }

@@ -1,18 +1,27 @@
 // Compares the monitor with the simulated machine, and with a plain account of the file it wrote.
 import random
-import ./machine { Machine, Step }
+import ./machine { Event, Life, Machine, Step }
 import ./monitor { Monitor }
-import ./record { Id, Record, Ticks }
+import ./record { Id, Pid, Record, Ticks }
+import ./samples { init }
 
 // What the file has said of one process. `gains` has the ticks that were news in each interval, by
 // the number of the snapshot that ends it.
-data Mentions { ticks: Ticks = 0, gains: Map<Int, Ticks> = Map() }
+data Mentions {
+  first_ppid: Pid,
+  ticks: Ticks = 0,
+  gains: Map<Int, Ticks> = Map(),
+  last_seen: Ticks = 0,
+  exited: Ticks? = none,
+  missed_since: Ticks? = none,
+}
 
 // This is written from README.md and NOTES.md, and shares no code with the monitor.
 data Account { snapshot_times: List<Ticks> = [], processes: Map<Id, Mentions> = Map() }
 
-fn Account.mention(edit self, id: Id, ticks: Ticks) {
-  edit process = @processes.get_or_insert(id, Mentions {})
+fn Account.mention(edit self, id: Id, ppid: Pid, ticks: Ticks, at: Ticks) {
+  edit process = @processes.get_or_insert(id, Mentions { first_ppid: ppid })
+  process.last_seen = max(process.last_seen, at)
   if ticks > process.ticks {
     process.gains.get_or_insert(@snapshot_times.size, 0) += ticks - process.ticks
     process.ticks = ticks
@@ -21,15 +30,34 @@ fn Account.mention(edit self, id: Id, ticks: Ticks) {
 
 fn Account.read(edit self, entry: Record) {
   match entry {
-    :exit(exit) => @mention(Id { pid: exit.pid, started: exit.started }, exit.ticks)
+    :exit(exit) => {
+      id = Id { pid: exit.pid, started: exit.started }
+      @mention(id, exit.ppid, exit.ticks, exit.at)
+      @processes[id].exited = exit.at
+    }
     :snapshot(snapshot) => {
+      for _, edit process in @processes {
+        process.missed_since = process.missed_since else snapshot.at
+      }
+
       for one in snapshot.processes {
-        @mention(Id { pid: one.pid, started: one.started }, one.ticks)
+        id = Id { pid: one.pid, started: one.started }
+        @mention(id, one.ppid, one.ticks, snapshot.at)
+        @processes[id].missed_since = none
       }
 
       @snapshot_times.push(snapshot.at)
     }
   }
+}
+
+// The last to take the child's `ppid` before it started, unless that one is known to have ended.
+fn Account.likely_parent(self, child: Id) -> Id? {
+  ppid = @processes[child].first_ppid
+  holders = @processes.keys().filter(id => id.pid == ppid and id.started <= child.started)
+  latest = try holders.max_by(id => id.started)
+  ended = @processes[latest].exited else @processes[latest].missed_since
+  if ended is some(time) and time < child.started { none } else { latest }
 }
 
 fn is_in_branch(monitor: Monitor, id: Id, top: Id) -> Bool {
@@ -59,20 +87,44 @@ fn expect_ticks_in_place(monitor: Monitor, account: Account) {
   }
 }
 
+fn expect_right_parent(monitor: Monitor, account: Account, life: Life) {
+  child = life.sample.id
+  mentions = account.processes.get(child) else return
+  parent = monitor.parent(child)
+  expect parent == account.likely_parent(child)
+
+  // Whatever was lost, a process that took the number later doesn't get the child. And once a
+  // record shows that the real parent was there, nobody else does.
+  real = if mentions.first_ppid == init.id.pid {
+    init.id
+  } else {
+    life.ancestors.last() else return
+  }
+
+  expect parent is none or parent is some(id) and id.started <= real.started
+  if account.processes.get(real) is some(known) and known.last_seen >= child.started {
+    expect parent == real
+  }
+}
+
 // Gives the machine's file to a monitor, and checks that after each snapshot.
 fn checked_monitor(machine: Machine) -> Monitor {
   var monitor = Monitor.new(), account = Account {}
   for entry in machine.written {
     monitor.apply(entry)
     account.read(entry)
-    if entry is :snapshot(_) { expect_ticks_in_place(monitor, account) }
+    if entry is :exit(_) { continue }
+    for life in machine.lives { expect_right_parent(monitor, account, life) }
+    expect_ticks_in_place(monitor, account)
+    running = account.processes.filter((_, one) => one.exited is none and one.missed_since is none)
+    expect monitor.running == Set.of(running.keys())
   }
 
   monitor
 }
 
 fn expect_true_totals(steps: [Step]) {
-  simulated = machine.run(steps)
+  simulated = machine.run(steps.map(step => Event.usual(step)))
   monitor = checked_monitor(simulated)
   for life in simulated.lives {
     id = life.sample.id
@@ -109,4 +161,33 @@ test "so it is in a run that outlasts the history" (seed: u32) {
 
   var rng = random.new(seed)
   expect_true_totals(List.filled_by(200, _ => choices[rng.below(choices.size)]))
+}
+
+fn expect_all_that_is_told(events: [Event]) { _ = checked_monitor(machine.run(events)) }
+
+test "after mishaps, each branch is charged what the file tells" (events: List<Event>) {
+  expect_all_that_is_told(events)
+}
+
+// A generated list seldom has enough launches to build a family.
+test "so it is on a busy machine" (seed: u32) {
+  choices: List<Event> = [
+    :usual(:launch(0, 3)),
+    :usual(:launch(0, 4)),
+    :usual(:launch(1, 5)),
+    :usual(:work(1, 7)),
+    :usual(:end(0, :prompt)),
+    :usual(:end(0, :twice)),
+    :usual(:end(1, :late)),
+    :usual(:deliver(0)),
+    :usual(:look),
+    :adopt_orphans,
+    :lose_exit(1),
+    :overlook(1),
+  ]
+
+  var rng = random.new(seed)
+  for _ in 0..10 {
+    expect_all_that_is_told(List.filled_by(40, _ => choices[rng.below(choices.size)]))
+  }
 }
