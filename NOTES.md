@@ -24,11 +24,15 @@
 6. A line that's half written, or isn't a valid record, never changes a number, and never stops the monitor.
 
 ## Other rules
-- An exit is counted when the next snapshot comes, and its ticks are in that snapshot's interval.
+- An exit is counted when the next snapshot in the file comes, and its ticks are in that snapshot's
+  interval, even if the snapshot was taken before the exit. The first snapshot has no interval.
 - The first reading of a process that's older than the first snapshot is in TICKS, but in no share.
-- A process that a snapshot leaves out is shown as exited, but may come back. An exit record is final.
-- A process's parent is whoever held its first `ppid` when it started. Until that one is seen, it's a
-  root. When a late record shows the real parent, the branch's ticks and history move there.
+- A process that a snapshot leaves out is shown as exited, but may come back, and what it used
+  meanwhile is in the interval when it does. An exit record is final.
+- A process's parent is whoever held its first `ppid` in the file when it started. Until a record
+  shows who that was, it's the last one known to have taken the number, or nobody if that one is
+  known to have ended. When a late record shows the real parent, the branch's ticks and history move
+  there.
 - Exits that have no ancestor among the rows are noted on the top line.
 - An exited process has a row while it's selected or pinned, or is the ancestor of one that's running,
   selected or pinned.

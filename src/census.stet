@@ -6,8 +6,9 @@ pub type Status =
   | missing(since: Ticks)  // A snapshot left it out. A later one may still list it.
   | exited(at: Ticks)      // It has an exit record, which is final.
 
-// `ppid` is the one that it was first seen with.
-pub data Process { name: Text, ppid: Pid, status: Status }
+// `ppid` is the one that it was first seen with. `last_seen` is the latest time at which a record
+// shows that it still had its number.
+pub data Process { name: Text, ppid: Pid, status: Status, last_seen: Ticks }
 
 pub type Census {
   pub readonly processes: Map<Id, Process> = Map(),
@@ -18,15 +19,22 @@ pub type Census {
 pub fn Census.new() -> Census { Census {} }
 
 // Adds or updates a process. Returns true if it's new, or its status has changed.
-pub fn Census.enter(edit self, reading: Reading, status: Status) -> Bool {
+pub fn Census.enter(edit self, reading: Reading, status: Status, at: Ticks) -> Bool {
   if edit @processes.get(reading.id()) is some(known) {
     // A snapshot can list a zombie, or be written just after an exit that it didn't see.
     if known.status is :exited(_) { return false }
     known.name = reading.name
+    known.last_seen = max(known.last_seen, at)
     return replace(edit known.status, status) != status
   }
 
-  @processes[reading.id()] = Process { name: reading.name, ppid: reading.ppid, status }
+  @processes[reading.id()] = Process {
+    name: reading.name,
+    ppid: reading.ppid,
+    status,
+    last_seen: at,
+  }
+
   edit starts = @starts.get_or_insert(reading.pid, [])
   starts.insert(starts.partition_point(start => start < reading.started), reading.started)
   true

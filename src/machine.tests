@@ -19,6 +19,8 @@ pub type Event =
   | adopt_orphans         // They get init's number as their `ppid`.
   | lose_exit(who: Slot)  // It ends, and no record says so.
   | overlook(who: Slot)   // A snapshot leaves it out, though it's alive.
+  | look_slowly           // The snapshot is taken now, but exits may be written ahead of it.
+  | catch_up              // The oldest of those snapshots is written.
 
 // `ancestors` are the ones that it was born with.
 pub data Life { sample: Sample, ancestors: List<Id>, ticks: Ticks, is_alive: Bool = true }
@@ -27,6 +29,7 @@ pub type Machine {
   now: Ticks = 0,
   pub readonly lives: List<Life> = [Life { sample: init, ancestors: [], ticks: 0 }],
   delayed: List<Record> = [],
+  unwritten_snapshots: List<Record> = [],
   pub readonly written: List<Record> = [],
 }
 
@@ -51,7 +54,9 @@ fn Machine.play(edit self, event: Event) {
     :usual(step) => @step(step)
     :adopt_orphans => @adopt_orphans()
     :lose_exit(slot) => _ = @end(@living(slot))
-    :overlook(slot) => @written.push(@look(left_out: @lives[@living(slot)].sample.id))
+    :overlook(slot) => @write_snapshot(@look(left_out: @lives[@living(slot)].sample.id))
+    :look_slowly => @unwritten_snapshots.push(@look())
+    :catch_up => if @unwritten_snapshots.size > 0 { @written.push(@unwritten_snapshots.remove(0)) }
   }
 }
 
@@ -64,7 +69,7 @@ fn Machine.step(edit self, step: Step) {
       if delivery is :late | :twice { @delayed.push(entry) }
     }
     :deliver(slot) => if slot < @delayed.size { @written.push(@delayed.remove(slot)) }
-    :look => @written.push(@look())
+    :look => @write_snapshot(@look())
   }
 }
 
@@ -102,4 +107,10 @@ fn Machine.adopt_orphans(edit self) {
 fn Machine.look(self, left_out: Id? = none) -> Record {
   listed = @lives.filter(life => life.is_alive and life.sample.id != left_out)
   snapshot(@now, listed.map(life => (life.sample, life.ticks)).reversed())
+}
+
+// Snapshots are written in the order that they were taken.
+fn Machine.write_snapshot(edit self, take entry: Record) {
+  @written.append(replace(edit @unwritten_snapshots, []))
+  @written.push(entry)
 }

@@ -20,6 +20,8 @@ pub type Monitor {
   pub readonly pending_exits: List<Exit> = [],
   // The processes whose real parent may yet turn up, by that parent's number.
   awaiting_parent: Map<Pid, List<Id>> = Map(),
+  // The processes whose parents are to be looked for at the end of the snapshot.
+  unplaced: List<Id> = [],
   ever_parents: Set<Id> = Set(),
 }
 
@@ -53,29 +55,27 @@ pub fn Monitor.apply(edit self, take entry: Record) {
 }
 
 fn Monitor.advance(edit self, snapshot: Snapshot) {
-  var unplaced = List<Id>()
   @just_ended.clear()
   for exit in replace(edit @pending_exits, []) {
-    @take_reading(exit.last_reading(), :exited(exit.at), edit unplaced)
+    @take_reading(exit.last_reading(), :exited(exit.at), exit.at)
   }
 
-  for reading in snapshot.processes { @take_reading(reading, :running, edit unplaced) }
+  for reading in snapshot.processes { @take_reading(reading, :running, snapshot.at) }
   @update_running(snapshot)
 
   // Parents are looked for last, because a child's record often comes before its parent's.
-  for id in unplaced { @place(id) }
+  for id in replace(edit @unplaced, []) { @place(id) }
 
   if @span is some(span) { @ledger.close_interval(snapshot.at - span.latest) }
   @span = Span { first: @span?.first else snapshot.at, latest: snapshot.at }
 }
 
-// Adds to `unplaced` the processes whose parents are worth looking for after this reading.
-fn Monitor.take_reading(edit self, reading: Reading, status: Status, edit unplaced: List<Id>) {
+fn Monitor.take_reading(edit self, reading: Reading, status: Status, at: Ticks) {
   id = reading.id()
   is_new = not @census.processes.has(id)
-  if is_new { unplaced.push(id) }
-  if @census.enter(reading, status) {
-    if @awaiting_parent.swap_remove(id.pid) is some(children) { unplaced.append(children) }
+  if is_new { @unplaced.push(id) }
+  if @census.enter(reading, status, at) {
+    @reconsider_children(id.pid)
     if status is :exited(_) { @just_ended.add(id) }
   }
 
@@ -87,14 +87,20 @@ fn Monitor.take_reading(edit self, reading: Reading, status: Status, edit unplac
 fn Monitor.update_running(edit self, snapshot: Snapshot) {
   var listed = Set.of(snapshot.processes.map(reading => reading.id()))
   listed.retain(id => @census.is_running(id))
-  for id in @running {
+  for id in replace(edit @running, Set()) {
     if not listed.has(id) and @census.is_running(id) {
       @census.mark_missing(id, snapshot.at)
+      @reconsider_children(id.pid)
       @just_ended.add(id)
     }
   }
 
   @running = listed
+}
+
+// There's news of who held this number, so the guesses that rest on it have to be made again.
+fn Monitor.reconsider_children(edit self, pid: Pid) {
+  if @awaiting_parent.swap_remove(pid) is some(children) { @unplaced.append(children) }
 }
 
 fn Monitor.place(edit self, child: Id) {
@@ -104,8 +110,9 @@ fn Monitor.place(edit self, child: Id) {
   @ledger.set_parent(child, parent)
   if parent is some(id) { @ever_parents.add(id) }
 
-  // A missing parent is only a guess, since it may have ended in time for its number to be reused.
-  is_certain = parent is some(id) and @census.processes[id].status is not :missing(_)
+  // A parent that hasn't been seen since the child started is only a guess, even if it seems to be
+  // running. It may have ended in time for its number to be reused.
+  is_certain = parent is some(id) and @census.processes[id].last_seen >= child.started
   if not is_certain { @awaiting_parent.get_or_insert(ppid, []).push(child) }
 }
 

@@ -110,6 +110,27 @@ test "late exits can show that a child belongs to a later holder of the number" 
   expect monitor.history(make) == [9, 0] and monitor.history(editor) == [0, 0]
 }
 
+test "an exit that's ahead of a snapshot isn't left with the holder that the snapshot lists" {
+  earlier = sample("grep", shell.id.pid, started: 90, ppid: editor.id.pid)
+  monitor = after([
+    snapshot(100, [(make, 0), (editor, 0), (earlier, 0)]),
+    exit(120, compiler, 9),
+    snapshot(105, [(make, 0), (editor, 0), (earlier, 0)]),
+    snapshot(200, [(make, 0), (editor, 0), (shell, 0)]),
+  ])
+  expect monitor.history(make) == [9, 0] and monitor.history(editor) == [0, 0]
+}
+
+test "nor with one that turns out to be gone before it started" {
+  earlier = sample("grep", shell.id.pid, started: 90, ppid: editor.id.pid)
+  monitor = after([
+    exit(120, compiler, 9),
+    snapshot(100, [(editor, 0), (earlier, 0)]),
+    snapshot(105, [(editor, 0)]),
+  ])
+  expect monitor.parent(compiler.id) is none and monitor.total(editor) == 0
+}
+
 test "an orphan stays in its family" {
   monitor = after([
     snapshot(100, [(init, 0), (make, 0), (linker, 0)]),

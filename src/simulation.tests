@@ -184,6 +184,8 @@ test "so it is on a busy machine" (seed: u32) {
     :adopt_orphans,
     :lose_exit(1),
     :overlook(1),
+    :look_slowly,
+    :catch_up,
   ]
 
   var rng = random.new(seed)
