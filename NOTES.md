@@ -1,6 +1,10 @@
 # Notes
 
 ## Open questions
+- **Whose child is it, if its parent's number changes hands in the tick when it starts?** No record
+  can say, so rule 1 or rule 3 has to give way. Here it's the earlier holder's, which keeps rule 1,
+  once a record shows that one in that tick. Without such a record, it's the newcomer's. And two
+  holders of a number that start in one tick are taken for one process. A finer clock avoids both.
 - **What writes the file?** SPEC.md gives no format, so README.md defines one: JSON Lines, with all
   times in ticks. Nothing here records a real machine.
 - **Whose family is an orphan in?** The system hands it to another parent. Here it stays in the
@@ -33,6 +37,7 @@
   shows who that was, it's the last one known to have taken the number, or nobody if that one is
   known to have ended. When a late record shows the real parent, the branch's ticks and history move
   there.
+- A process that would be its own ancestor, by the `ppid`s in the file, is a root.
 - Exits that have no ancestor among the rows are noted on the top line.
 - An exited process has a row while it's selected or pinned, or is the ancestor of one that's running,
   selected or pinned.

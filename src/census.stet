@@ -7,8 +7,12 @@ pub type Status =
   | exited(at: Ticks)      // It has an exit record, which is final.
 
 // `ppid` is the one that it was first seen with. `last_seen` is the latest time at which a record
-// shows that it still had its number.
+// shows that it had its number.
 pub data Process { name: Text, ppid: Pid, status: Status, last_seen: Ticks }
+
+fn Process.may_have_lasted(self, time: Ticks) -> Bool {
+  time <= @last_seen or @status is :running or @status is :missing(since) and time <= since
+}
 
 pub type Census {
   pub readonly processes: Map<Id, Process> = Map(),
@@ -32,7 +36,7 @@ pub fn Census.enter(edit self, reading: Reading, status: Status, at: Ticks) -> B
     name: reading.name,
     ppid: reading.ppid,
     status,
-    last_seen: at,
+    last_seen: max(reading.started, at),
   }
 
   edit starts = @starts.get_or_insert(reading.pid, [])
@@ -51,10 +55,15 @@ pub fn Census.mark_missing(edit self, id: Id, since: Ticks) {
 // Returns the process that had this number at that time, as far as is known yet.
 pub fn Census.holder(self, pid: Pid, time: Ticks) -> Id? {
   starts = try @starts.get(pid)
-  started = try starts[..starts.partition_point(start => start <= time)].last()
-  id = Id { pid, started }
-  match @processes[id].status {
-    :running => id
-    :missing(ended) | :exited(ended) => if time <= ended { id } else { none }
+  count = starts.partition_point(start => start <= time)
+  if count == 0 { return none }
+  id = Id { pid, started: starts[count - 1] }
+
+  // If the number changed hands in that very tick, the newcomer mustn't get the other's children.
+  if id.started == time and count > 1 {
+    earlier = Id { pid, started: starts[count - 2] }
+    if @processes[earlier].last_seen >= time { return earlier }
   }
+
+  if @processes[id].may_have_lasted(time) { id } else { none }
 }

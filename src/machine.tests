@@ -21,12 +21,14 @@ pub type Event =
   | overlook(who: Slot)   // A snapshot leaves it out, though it's alive.
   | look_slowly           // The snapshot is taken now, but exits may be written ahead of it.
   | catch_up              // The oldest of those snapshots is written.
+  | stall_clock(Slot)     // The next few events, at least two, are in one tick.
 
 // `ancestors` are the ones that it was born with.
 pub data Life { sample: Sample, ancestors: List<Id>, ticks: Ticks, is_alive: Bool = true }
 
 pub type Machine {
   now: Ticks = 0,
+  events_left_in_tick: Size = 0,
   pub readonly lives: List<Life> = [Life { sample: init, ancestors: [], ticks: 0 }],
   delayed: List<Record> = [],
   unwritten_snapshots: List<Record> = [],
@@ -38,6 +40,7 @@ pub fn run(events: [Event]) -> Machine {
   var machine = Machine {}
   machine.play(:usual(:look))
   for event in events { machine.play(event) }
+  machine.events_left_in_tick = 0
   while not machine.delayed.is_empty() { machine.play(:usual(:deliver(0))) }
   machine.play(:usual(:look))
   machine
@@ -49,7 +52,7 @@ fn Machine.living(self, slot: Slot) -> Size {
 }
 
 fn Machine.play(edit self, event: Event) {
-  @now += 1
+  if @events_left_in_tick > 0 { @events_left_in_tick -= 1 } else { @now += 1 }
   match event {
     :usual(step) => @step(step)
     :adopt_orphans => @adopt_orphans()
@@ -57,6 +60,7 @@ fn Machine.play(edit self, event: Event) {
     :overlook(slot) => @write_snapshot(@look(left_out: @lives[@living(slot)].sample.id))
     :look_slowly => @unwritten_snapshots.push(@look())
     :catch_up => if @unwritten_snapshots.size > 0 { @written.push(@unwritten_snapshots.remove(0)) }
+    :stall_clock(more) => @events_left_in_tick += 2 + more
   }
 }
 
@@ -74,8 +78,11 @@ fn Machine.step(edit self, step: Step) {
 }
 
 fn Machine.launch(edit self, at: Size, ticks: Ticks) {
+  // Two holders of a number that started in one tick would be one process, by README.md.
   free_pids = [2, 3, 4, 5].filter(pid => {
-    not @lives.any(life => life.is_alive and life.sample.id.pid == pid)
+    not @lives.any(life => {
+      life.sample.id.pid == pid and (life.is_alive or life.sample.id.started == @now)
+    })
   })
 
   pid = free_pids.first() else return

@@ -22,6 +22,8 @@ pub type Monitor {
   awaiting_parent: Map<Pid, List<Id>> = Map(),
   // The processes whose parents are to be looked for at the end of the snapshot.
   unplaced: List<Id> = [],
+  // Parents that started in a tick when, as a late record has just shown, another had the number.
+  contested: Set<Id> = Set(),
   ever_parents: Set<Id> = Set(),
 }
 
@@ -64,7 +66,8 @@ fn Monitor.advance(edit self, snapshot: Snapshot) {
   @update_running(snapshot)
 
   // Parents are looked for last, because a child's record often comes before its parent's.
-  for id in replace(edit @unplaced, []) { @place(id) }
+  @reconsider_contested()
+  @place_all()
 
   if @span is some(span) { @ledger.close_interval(snapshot.at - span.latest) }
   @span = Span { first: @span?.first else snapshot.at, latest: snapshot.at }
@@ -78,6 +81,9 @@ fn Monitor.take_reading(edit self, reading: Reading, status: Status, at: Ticks) 
     @reconsider_children(id.pid)
     if status is :exited(_) { @just_ended.add(id) }
   }
+
+  newcomer = Id { pid: id.pid, started: at }
+  if id.started < at and @ever_parents.has(newcomer) { @contested.add(newcomer) }
 
   // There's no telling when a process that's older than the file used its first reading's ticks.
   is_current = @span is some(span) and (not is_new or id.started >= span.first)
@@ -103,10 +109,38 @@ fn Monitor.reconsider_children(edit self, pid: Pid) {
   if @awaiting_parent.swap_remove(pid) is some(children) { @unplaced.append(children) }
 }
 
-fn Monitor.place(edit self, child: Id) {
+// This is too rare to be worth keeping a list of each process's children.
+fn Monitor.reconsider_contested(edit self) {
+  if @contested.is_empty() { return }
+  for child, parent in @ledger.parents {
+    if @contested.has(parent) { @unplaced.push(child) }
+  }
+
+  @contested.clear()
+}
+
+// A circle may come of a wrong guess that's corrected later, so a process that would close one is
+// tried again after the others, and at each snapshot.
+fn Monitor.place_all(edit self) {
+  for _ in 0..2 {
+    var refused = List<Id>()
+    for id in copy @unplaced {
+      if not @place(id) { refused.push(id) }
+    }
+
+    @unplaced = refused
+  }
+}
+
+// Returns false, and leaves the child as a root, if it would be its own ancestor.
+fn Monitor.place(edit self, child: Id) -> Bool {
   ppid = @census.processes[child].ppid
-  var parent = @census.holder(ppid, child.started)
-  if parent is some(id) and @is_in_branch(id, child) { parent = none }
+  parent = @census.holder(ppid, child.started)
+  if parent is some(id) and @is_in_branch(id, child) {
+    @ledger.set_parent(child, none)
+    return false
+  }
+
   @ledger.set_parent(child, parent)
   if parent is some(id) { @ever_parents.add(id) }
 
@@ -114,6 +148,7 @@ fn Monitor.place(edit self, child: Id) {
   // running. It may have ended in time for its number to be reused.
   is_certain = parent is some(id) and @census.processes[id].last_seen >= child.started
   if not is_certain { @awaiting_parent.get_or_insert(ppid, []).push(child) }
+  true
 }
 
 // Processes that started in the same tick could name each other as parents. No parent is younger

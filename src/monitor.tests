@@ -131,6 +131,37 @@ test "nor with one that turns out to be gone before it started" {
   expect monitor.parent(compiler.id) is none and monitor.total(editor) == 0
 }
 
+test "a number that's reused in the tick when a child starts doesn't take that child" {
+  // If the shell started it, each of the two has the other's number as its `ppid`.
+  reuser = sample("backup", make.id.pid, shell.id.started, ppid: each(init.id.pid, shell.id.pid))
+  listed: List<(Sample, Ticks)> = [(init, 0), (shell, 9), (reuser, 1)]
+  order = each(listed, listed.reversed())
+  var records: List<Record> = [
+    snapshot(100, [(init, 0), (make, 0)]),
+    snapshot(200, order),
+    snapshot(300, order),
+  ]
+  records.insert(each(1, 2), exit(shell.id.started, make, 0))
+  monitor = after(records)
+  expect monitor.parent(shell.id) == make.id and monitor.parent(reuser.id)?.pid == reuser.ppid
+  expect monitor.history(reuser) == [1, 0] and monitor.history(init) == [10, 0]
+}
+
+test "a snapshot in that tick shows the earlier holder as well as an exit does" {
+  reuser = sample("backup", make.id.pid, shell.id.started, ppid: 1)
+  var records: List<Record> = [
+    snapshot(100, [(make, 0)]),
+    snapshot(shell.id.started, [(make, 0)]),
+    snapshot(200, []),
+  ]
+
+  at = each(0..3)
+  records.insert(at, exit(120, shell, 9))
+  records.insert(at, exit(120, reuser, 1))
+  monitor = after(records)
+  expect monitor.total(make) == 9 and monitor.total(reuser) == 1
+}
+
 test "an orphan stays in its family" {
   monitor = after([
     snapshot(100, [(init, 0), (make, 0), (linker, 0)]),

@@ -1,7 +1,7 @@
 // Compares the monitor with the simulated machine, and with a plain account of the file it wrote.
 import random
 import ./machine { Event, Life, Machine, Step }
-import ./monitor { Monitor }
+import ./monitor { Monitor, StaleSnapshot }
 import ./record { Id, Pid, Record, Ticks }
 import ./samples { init }
 
@@ -51,10 +51,19 @@ fn Account.read(edit self, entry: Record) {
   }
 }
 
+fn Account.earlier_holder_seen_at_start(self, child: Id) -> Id? {
+  @processes.keys().first_where(id => {
+    id.pid == @processes[child].first_ppid
+      and id.started < child.started
+      and @processes[id].last_seen == child.started
+  })
+}
+
 // The last to take the child's `ppid` before it started, unless that one is known to have ended.
 fn Account.likely_parent(self, child: Id) -> Id? {
   ppid = @processes[child].first_ppid
   holders = @processes.keys().filter(id => id.pid == ppid and id.started <= child.started)
+  if @earlier_holder_seen_at_start(child) is some(earlier) { return earlier }
   latest = try holders.max_by(id => id.started)
   ended = @processes[latest].exited else @processes[latest].missed_since
   if ended is some(time) and time < child.started { none } else { latest }
@@ -91,26 +100,38 @@ fn expect_right_parent(monitor: Monitor, account: Account, life: Life) {
   child = life.sample.id
   mentions = account.processes.get(child) else return
   parent = monitor.parent(child)
-  expect parent == account.likely_parent(child)
+  likely = account.likely_parent(child)
+  makes_circle = likely is some(id) and is_in_branch(monitor, id, child)
+  expect parent == if makes_circle { none } else { likely }
 
-  // Whatever was lost, a process that took the number later doesn't get the child. And once a
-  // record shows that the real parent was there, nobody else does.
   real = if mentions.first_ppid == init.id.pid {
     init.id
   } else {
     life.ancestors.last() else return
   }
 
-  expect parent is none or parent is some(id) and id.started <= real.started
-  if account.processes.get(real) is some(known) and known.last_seen >= child.started {
-    expect parent == real
-  }
+  newcomer = Id { pid: real.pid, started: child.started }
+  was_seen = account.processes.get(real) is some(known) and known.last_seen >= child.started
+
+  // A process that took the number later doesn't get the child. If it did so in the very tick that
+  // the child started, it takes a record of the real parent to show that there were two.
+  if parent is some(id) and id.started > real.started { expect id == newcomer and not was_seen }
+
+  // Once a record shows that the real parent was there, nobody else gets the child. The exception
+  // is a newcomer's child in that same tick, which no file can tell from the earlier holder's.
+  is_tie = real == newcomer and account.earlier_holder_seen_at_start(child) is not none
+  if was_seen and not is_tie { expect parent == real or makes_circle }
 }
 
 // Gives the machine's file to a monitor, and checks that after each snapshot.
 fn checked_monitor(machine: Machine) -> Monitor {
   var monitor = Monitor.new(), account = Account {}
   for entry in machine.written {
+    if entry is :snapshot(snapshot) and snapshot.at == account.snapshot_times.last() {
+      expect monitor.apply(entry) fails StaleSnapshot { latest: snapshot.at }
+      continue
+    }
+
     monitor.apply(entry)
     account.read(entry)
     if entry is :exit(_) { continue }
@@ -186,10 +207,28 @@ test "so it is on a busy machine" (seed: u32) {
     :overlook(1),
     :look_slowly,
     :catch_up,
+    :stall_clock(1),
   ]
 
   var rng = random.new(seed)
   for _ in 0..10 {
     expect_all_that_is_told(List.filled_by(40, _ => choices[rng.below(choices.size)]))
+  }
+}
+
+test "so it is for every few events in one tick, whenever the exits are written" {
+  choices: List<Event> = [
+    :usual(:launch(0, 3)),
+    :usual(:launch(1, 4)),
+    :usual(:end(0, :prompt)),
+    :usual(:end(1, :prompt)),
+    :usual(:end(1, :late)),
+    :usual(:look),
+  ]
+
+  start: List<Event> = [:usual(:launch(0, 2)), :stall_clock(3)]
+  for run in 0..choices.size.pow(5) {
+    rush = List.filled_by(5, at => choices[run / choices.size.pow(at) % choices.size])
+    expect_all_that_is_told(start + rush + [:usual(:look)])
   }
 }
