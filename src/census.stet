@@ -19,6 +19,7 @@ pub type Census {
   // When each holder of a number started, in order.
   starts: Map<Pid, List<Ticks>> = Map(),
 }
+  claim every _, times in @starts { times.is_sorted() }
 
 pub fn Census.new() -> Census { Census {} }
 
@@ -54,6 +55,8 @@ pub fn Census.mark_missing(edit self, id: Id, since: Ticks) {
 
 // Returns the process that had this number at that time, as far as is known yet.
 pub fn Census.holder(self, pid: Pid, time: Ticks) -> Id? {
+  claim if result is some(id) { id.pid == pid and id.started <= time }
+
   starts = try @starts.get(pid)
   count = starts.partition_point(start => start <= time)
   if count == 0 { return none }

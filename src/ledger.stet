@@ -1,6 +1,7 @@
 // Turns cumulative readings into the ticks that were used between one snapshot and the next.
+import ./parents { Parents }
 import ./record { Id, Ticks }
-import ./tally { Parents, Tally }
+import ./tally { Tally }
 
 pub const history_size = 20
 
@@ -21,7 +22,7 @@ pub spec fn has_same_use(history: [Interval], earlier: [Interval]) -> Bool {
 }
 
 pub type Ledger {
-  pub readonly parents: Parents = Map(),
+  pub readonly parents: Parents = Parents.new(),
   // Everything that each process has used. A process that has exited stays here, so that a late or
   // repeated record of it can't be counted again.
   pub readonly lifetime: Tally = Tally.new(),
@@ -63,8 +64,9 @@ pub fn Ledger.count(edit self, id: Id, ticks: Ticks, is_current: Bool) {
 }
 
 // The new parent is charged for the whole branch, in the intervals when it was busy, and a former
-// parent no longer is. The new one mustn't be in that branch.
+// parent no longer is.
 pub fn Ledger.set_parent(edit self, child: Id, parent: Id?) {
+  proved require @parents.allows(child, parent)
   claim every id: Id {
     @parents.get(id) == if id == child { parent } else { (old @parents).get(id) }
   }
@@ -79,7 +81,7 @@ pub fn Ledger.set_parent(edit self, child: Id, parent: Id?) {
   spec before = @parents
   former = @parents.get(child)
   if parent == former { return }
-  if parent is some(id) { @parents[child] = id } else { @parents.swap_remove(child) }
+  @parents.set(child, parent)
   @lifetime.move_branch(proof_only(before), @parents, child, former)
   @open.move_branch(proof_only(before), @parents, child, former)
   for edit interval in @history {

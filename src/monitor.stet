@@ -24,7 +24,6 @@ pub type Monitor {
   unplaced: List<Id> = [],
   // Parents that started in a tick when, as a late record has just shown, another had the number.
   contested: Set<Id> = Set(),
-  ever_parents: Set<Id> = Set(),
 }
 
 pub fn Monitor.new() -> Monitor { Monitor {} }
@@ -43,6 +42,7 @@ pub fn Monitor.apply(edit self, take entry: Record) {
   claim fails
     == (entry is :snapshot(snapshot) and old @span is some(span) and snapshot.at <= span.latest)
   claim if fails { identical(self, old self) }
+  claim terminates
 
   match entry {
     :exit(exit) => @pending_exits.push(exit)
@@ -83,7 +83,7 @@ fn Monitor.take_reading(edit self, reading: Reading, status: Status, at: Ticks) 
   }
 
   newcomer = Id { pid: id.pid, started: at }
-  if id.started < at and @ever_parents.has(newcomer) { @contested.add(newcomer) }
+  if id.started < at and @ledger.parents.ever_parents.has(newcomer) { @contested.add(newcomer) }
 
   // There's no telling when a process that's older than the file used its first reading's ticks.
   is_current = @span is some(span) and (not is_new or id.started >= span.first)
@@ -112,7 +112,7 @@ fn Monitor.reconsider_children(edit self, pid: Pid) {
 // This is too rare to be worth keeping a list of each process's children.
 fn Monitor.reconsider_contested(edit self) {
   if @contested.is_empty() { return }
-  for child, parent in @ledger.parents {
+  for child, parent in @ledger.parents.links {
     if @contested.has(parent) { @unplaced.push(child) }
   }
 
@@ -136,32 +136,16 @@ fn Monitor.place_all(edit self) {
 fn Monitor.place(edit self, child: Id) -> Bool {
   ppid = @census.processes[child].ppid
   parent = @census.holder(ppid, child.started)
-  if parent is some(id) and @is_in_branch(id, child) {
+  if parent is some(id) and @ledger.parents.is_in_branch(id, child) {
     @ledger.set_parent(child, none)
     return false
   }
 
   @ledger.set_parent(child, parent)
-  if parent is some(id) { @ever_parents.add(id) }
 
   // A parent that hasn't been seen since the child started is only a guess, even if it seems to be
   // running. It may have ended in time for its number to be reused.
   is_certain = parent is some(id) and @census.processes[id].last_seen >= child.started
   if not is_certain { @awaiting_parent.get_or_insert(ppid, []).push(child) }
   true
-}
-
-// Processes that started in the same tick could name each other as parents. No parent is younger
-// than its child, so the search stops at the first ancestor that's older than `top`.
-fn Monitor.is_in_branch(self, id: Id, top: Id) -> Bool {
-  // Without this, a long chain would be searched again for each process that joins it.
-  if not @ever_parents.has(top) { return id == top }
-
-  var next: Id? = id
-  while next is some(ancestor) and ancestor.started >= top.started {
-    if ancestor == top { return true }
-    next = @parent(ancestor)
-  }
-
-  false
 }

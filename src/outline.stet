@@ -87,6 +87,8 @@ fn push_siblings(edit stack: List<Row>, siblings: [Id], parent_row: Size?) {
 
 // Notes each process that has just ended on the row of its nearest ancestor.
 fn Outline.add_exits(edit self, monitor: Monitor) {
+  claim terminates
+
   var positions = Map<Id, Size>()
   for at, row in @rows { positions[row.id] = at }
 
@@ -94,6 +96,8 @@ fn Outline.add_exits(edit self, monitor: Monitor) {
     if positions.has(id) { continue }
     var nearest = monitor.parent(id)
     while nearest is some(ancestor) and not positions.has(ancestor) {
+      decreases monitor.ledger.parents.steps_left(nearest)
+
       nearest = monitor.parent(ancestor)
     }
 

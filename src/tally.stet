@@ -1,8 +1,6 @@
 // The ticks that were used in some stretch of time, added up along the family tree.
+import ./parents { Parents }
 import ./record { Id, Ticks }
-
-// Each process's parent. A process that isn't in it is a root.
-pub type Parents = Map<Id, Id>
 
 // `below` is what a process's descendants used. An i128 holds the sum of any readings in a file.
 pub data Use { own: i128 = 0, below: i128 = 0 }
@@ -46,6 +44,7 @@ fn Tally.pass_up(edit self, parents: Parents, first: Id?, ticks: i128) {
 
   claim @total == old @total + ticks and @own_total() == (old self).own_total()
   claim every id: Id { @use_of(id).own == (old self).use_of(id).own }
+  claim terminates
 
   var next = first
   while next is some(ancestor) {
@@ -56,6 +55,7 @@ fn Tally.pass_up(edit self, parents: Parents, first: Id?, ticks: i128) {
 
     invariant @own_total() == (old self).own_total()
     invariant every id: Id { @use_of(id).own == (old self).use_of(id).own }
+    decreases parents.steps_left(next)
 
     use = @use_of(ancestor)
     @uses[ancestor] = Use { ..use, below: use.below + ticks }

@@ -2,8 +2,14 @@ const make = Id { pid: 10, started: 1 }
 const shell = Id { pid: 11, started: 2 }
 const compiler = Id { pid: 12, started: 3 }
 
+fn linked(links: [(Id, Id)]) -> Parents {
+  var parents = Parents.new()
+  for (child, parent) in links { parents.set(child, parent) }
+  parents
+}
+
 test "a charge reaches each ancestor once" {
-  parents = Map.of_pairs([(shell, make), (compiler, shell)])
+  parents = linked([(shell, make), (compiler, shell)])
   var tally = Tally.new()
   tally.charge(parents, compiler, 40)
   tally.charge(parents, shell, 2)
@@ -14,8 +20,8 @@ test "a charge reaches each ancestor once" {
 }
 
 test "a branch brings its ticks to a parent that's found later, and takes them when it leaves" {
-  apart = Map.of_pairs([(compiler, shell)])
-  joined = Map.of_pairs([(compiler, shell), (shell, make)])
+  apart = linked([(compiler, shell)])
+  joined = linked([(compiler, shell), (shell, make)])
   var tally = Tally.new()
   tally.charge(apart, compiler, 40)
   tally.move_branch(proof_only(apart), joined, shell, none)
@@ -25,7 +31,7 @@ test "a branch brings its ticks to a parent that's found later, and takes them w
 }
 
 test "the largest readings add up" {
-  parents = Map.of_pairs([(shell, make), (compiler, make)])
+  parents = linked([(shell, make), (compiler, make)])
   var tally = Tally.new()
   for id in [make, shell, compiler] { tally.charge(parents, id, Int.max_value()) }
   expect tally.use_of(make).branch() == i128(Int.max_value()) * 3

@@ -1,0 +1,98 @@
+// Each process's parent. No process is its own ancestor, so every walk up the tree ends.
+import ./record { Id }
+
+spec data Rank { value: Int }
+
+pub type Parents {
+  // A process that isn't in this is a root.
+  pub readonly links: Map<Id, Id> = Map(),
+  pub readonly ever_parents: Set<Id> = Set(),
+  ranks: ProofOnly<SpecMap<Id, Rank>> = proof_only(SpecMap<Id, Rank>()),
+}
+  // Each step up the tree leads to a lower rank, so none leads back to where the walk began.
+  claim every id: Id { rank_in(@ranks, id) >= 0 }
+  claim every child, parent in @links { rank_in(@ranks, parent) < rank_in(@ranks, child) }
+  claim every child, parent in @links { parent.started <= child.started }
+  claim every _, parent in @links { @ever_parents.has(parent) }
+
+spec fn rank_in(ranks: SpecMap<Id, Rank>, id: Id) -> Int {
+  if ranks.get(id) is some(rank) { rank.value } else { 0 }
+}
+
+pub fn Parents.new() -> Parents { Parents {} }
+
+pub fn Parents.get(self, child: Id) -> Id? { @links.get(child) }
+
+// A limit on how many processes a walk up the tree from `first` visits.
+pub spec fn Parents.steps_left(self, first: Id?) -> Int {
+  if first is some(id) { rank_in(@ranks, id) + 1 } else { 0 }
+}
+
+// Whether `id` is `top` or one of its descendants.
+pub spec fn Parents.descends(self, id: Id, top: Id) -> Bool {
+  claim if result {
+    id.started >= top.started and @steps_left(id) >= @steps_left(top)
+  }
+
+  claim if result { id == top or @ever_parents.has(top) }
+  decreases @steps_left(id)
+
+  id == top or @get(id) is some(parent) and @descends(parent, top)
+}
+
+pub proof fn nobody_is_their_own_ancestor(parents: Parents, id: Id) {
+  claim if parents.get(id) is some(parent) { not parents.descends(parent, id) }
+}
+
+pub fn Parents.is_in_branch(self, id: Id, top: Id) -> Bool {
+  claim result == @descends(id, top)
+  claim terminates
+
+  // Without this, a long chain would be searched again for each process that joins it.
+  if not @ever_parents.has(top) { return id == top }
+
+  // No parent is younger than its child, so the search stops at one that's older than `top`.
+  var next: Id? = id
+  while next is some(ancestor) and ancestor.started >= top.started {
+    invariant @descends(id, top) == (next is some(rest) and @descends(rest, top))
+    decreases @steps_left(next)
+
+    if ancestor == top { return true }
+    next = @get(ancestor)
+  }
+
+  false
+}
+
+// Processes that started in the same tick could name each other as parents.
+pub spec fn Parents.allows(self, child: Id, parent: Id?) -> Bool {
+  if parent is some(id) { id.started <= child.started and not @descends(id, child) } else { true }
+}
+
+pub fn Parents.set(edit self, child: Id, parent: Id?) {
+  proved require @allows(child, parent)
+  claim every id: Id {
+    @get(id) == if id == child { parent } else { (old self).get(id) }
+  }
+
+  if parent is some(id) {
+    @ranks = proof_only(@raised(@links.keys() + [child], child, @steps_left(id)))
+    @links[child] = id
+    @ever_parents.add(id)
+  } else {
+    @links.swap_remove(child)
+  }
+}
+
+// The ranks, once each of `ids` that's in the branch of `top` has been raised by `amount`.
+spec fn Parents.raised(self, ids: [Id], top: Id, amount: Int) -> SpecMap<Id, Rank> {
+  claim every id: Id {
+    rank_in(result, id)
+      == rank_in(@ranks, id) + if ids.has(id) and @descends(id, top) { amount } else { 0 }
+  }
+
+  last = ids.last() else return @ranks
+  rest = @raised(ids[..ids.size - 1], top, amount)
+  if not @descends(last, top) { return rest }
+  rest.with_entry(last, Rank { value: rank_in(@ranks, last) + amount })
+}
