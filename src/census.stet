@@ -19,12 +19,107 @@ pub type Census {
   // When each holder of a number started, in order.
   starts: Map<Pid, List<Ticks>> = Map(),
 }
-  claim every _, times in @starts { times.is_sorted() }
+  claim every _, times in @starts {
+    every j in 0..times.size {
+      every i in 0..j { times[i] < times[j] }
+    }
+  }
+  claim every id: Id {
+    @processes.has(id) == (@starts.get(id.pid) is some(times) and times.has(id.started))
+  }
+  claim every id, process in @processes { process.last_seen >= id.started }
+
+// The records show that this process had its number at that time.
+pub spec fn Census.was_there(self, id: Id, time: Int) -> Bool {
+  @processes.get(id) is some(process) and id.started <= time <= process.last_seen
+}
+
+// Of those that are known to have taken its number by that time, this one was the last.
+pub spec fn Census.is_latest(self, id: Id, time: Int) -> Bool {
+  @processes.has(id) and id.started <= time and every other, _ in @processes {
+    not (other.pid == id.pid and id.started < other.started <= time)
+  }
+}
+
+// No record shows that the number had changed hands by then, or that this process had ended.
+pub spec fn Census.is_likely(self, id: Id, time: Int) -> Bool {
+  @is_latest(id, time) and @processes.get(id) is some(process) and match process.status {
+    :running => true
+    :missing(since) => time <= max(since, process.last_seen)
+    :exited(_) => time <= process.last_seen
+  }
+}
+
+// It started at that time, and the one who had the number before it was seen then too.
+pub spec fn Census.is_tied(self, id: Id, time: Int) -> Bool {
+  opaque
+
+  id.started == time and any earlier, process in @processes {
+    earlier.pid == id.pid and process.last_seen == time and @is_latest(earlier, time - 1)
+  }
+}
+
+// The best that can be said of who had a number, while no record shows it.
+pub spec fn Census.is_guess(self, holder: Id?, pid: Pid, time: Int) -> Bool {
+  opaque
+
+  match holder {
+    some(id) => id.pid == pid and id.started < time and @is_likely(id, time)
+    none => every id, _ in @processes { not (id.pid == pid and @is_likely(id, time)) }
+  }
+}
+
+pub spec fn Census.is_holder(self, holder: Id?, pid: Pid, time: Int) -> Bool {
+  @is_guess(holder, pid, time)
+    or holder is some(id) and id.pid == pid and @was_there(id, time) and not @is_tied(id, time)
+}
 
 pub fn Census.new() -> Census { Census {} }
 
 // Adds or updates a process. Returns true if it's new, or its status has changed.
 pub fn Census.enter(edit self, reading: Reading, status: Status, at: Ticks) -> Bool {
+  require status is not :missing(_)
+  spec id = reading.id()
+  spec before = (old @processes).get(id)
+  claim every other: Id {
+    other == id or @processes.get(other) == (old @processes).get(other)
+  }
+
+  claim @processes.get(id) is some(process) and match before {
+    none => process.ppid == reading.ppid
+      and process.status == status
+      and process.last_seen == max(id.started, at)
+    some(known) if known.status is :exited(_) => process == known
+    some(known) => process.ppid == known.ppid
+      and process.status == status
+      and process.last_seen == max(known.last_seen, at)
+  }
+
+  claim result == (@processes.get(id)?.status != before?.status)
+
+  // What this means for the answers that `holder` has given.
+  claim every other: Id {
+    every time: Int {
+      if (old self).was_there(other, time) { @was_there(other, time) }
+    }
+  }
+
+  claim every other: Id {
+    if @is_tied(other, other.started) and not (old self).is_tied(other, other.started) {
+      other.pid == id.pid and id.started < other.started and other.started == at
+    }
+  }
+
+  claim every holder: Id? {
+    every pid: Pid {
+      every time: Int {
+        if (old self).is_guess(holder, pid, time) and not (result and pid == id.pid) {
+          @is_guess(holder, pid, time)
+        }
+      }
+    }
+  }
+
   if edit @processes.get(reading.id()) is some(known) {
     // A snapshot can list a zombie, or be written just after an exit that it didn't see.
     if known.status is :exited(_) { return false }
@@ -55,7 +150,7 @@ pub fn Census.mark_missing(edit self, id: Id, since: Ticks) {
 
 // Returns the process that had this number at that time, as far as is known yet.
 pub fn Census.holder(self, pid: Pid, time: Ticks) -> Id? {
-  claim if result is some(id) { id.pid == pid and id.started <= time }
+  claim @is_holder(result, pid, time)
 
   starts = try @starts.get(pid)
   count = starts.partition_point(start => start <= time)

@@ -1,6 +1,7 @@
 // Rebuilds the family tree from records, and charges each reading to the ledger.
 import ./census { Census, Status }
 import ./ledger { Ledger }
+import ./parents
 import ./record { Exit, Id, Pid, Reading, Record, Snapshot, Ticks }
 import ./tally { Use }
 
@@ -25,6 +26,45 @@ pub type Monitor {
   // Parents that started in a tick when, as a late record has just shown, another had the number.
   contested: Set<Id> = Set(),
 }
+  // A process's parent has the number that it first gave as its `ppid`, and isn't younger than it.
+  // So a process that takes a number gets none of the children that were there before it.
+  claim every child, parent in @ledger.parents.links {
+    @census.processes.get(child)?.ppid == parent.pid
+      and @census.processes.has(parent)
+      and parent.started <= child.started
+  }
+
+  // No parent that might be wrong is forgotten.
+  claim every child, _ in @census.processes { @is_placed(child) or @unplaced.has(child) }
+
+// Its parent is certain, or else is a guess that will be made again if there's news.
+spec fn Monitor.is_placed(self, child: Id) -> Bool {
+  process = @census.processes.get(child) else return false
+  parent = @ledger.parents.get(child)
+  is_certain = parent is some(id)
+    and @census.was_there(id, child.started)
+    and (not @census.is_tied(id, child.started) or @contested.has(id))
+  is_certain
+    or @census.is_guess(parent, process.ppid, child.started)
+      and @awaiting_parent.get(process.ppid) is some(children)
+      and children.has(child)
+}
+
+// It's a root, because whoever held its `ppid` is itself or one of its descendants.
+spec fn Monitor.would_close_circle(self, child: Id) -> Bool {
+  process = @census.processes.get(child) else return false
+  @ledger.parents.get(child) is none and any id: Id {
+    @census.is_holder(id, process.ppid, child.started) and @ledger.parents.descends(id, child)
+  }
+}
+
+// Each process's parent is whoever held its `ppid` when it started, as far as the records show.
+spec fn Monitor.has_right_parents(self) -> Bool {
+  every child, process in @census.processes {
+    @census.is_holder(@ledger.parents.get(child), process.ppid, child.started)
+      or @would_close_circle(child)
+  }
+}
 
 pub fn Monitor.new() -> Monitor { Monitor {} }
 
@@ -42,6 +82,7 @@ pub fn Monitor.apply(edit self, take entry: Record) {
   claim fails
     == (entry is :snapshot(snapshot) and old @span is some(span) and snapshot.at <= span.latest)
   claim if fails { identical(self, old self) }
+  claim if succeeds and old entry is :snapshot(_) { @has_right_parents() }
   claim terminates
 
   match entry {
@@ -57,6 +98,8 @@ pub fn Monitor.apply(edit self, take entry: Record) {
 }
 
 fn Monitor.advance(edit self, snapshot: Snapshot) {
+  claim @has_right_parents()
+
   @just_ended.clear()
   for exit in replace(edit @pending_exits, []) {
     @take_reading(exit.last_reading(), :exited(exit.at), exit.at)
@@ -68,17 +111,20 @@ fn Monitor.advance(edit self, snapshot: Snapshot) {
   // Parents are looked for last, because a child's record often comes before its parent's.
   @reconsider_contested()
   @place_all()
+  @retry_refused()
 
   if @span is some(span) { @ledger.close_interval(snapshot.at - span.latest) }
   @span = Span { first: @span?.first else snapshot.at, latest: snapshot.at }
 }
 
 fn Monitor.take_reading(edit self, reading: Reading, status: Status, at: Ticks) {
+  require status is not :missing(_)
+
   id = reading.id()
   is_new = not @census.processes.has(id)
   if is_new { @unplaced.push(id) }
   if @census.enter(reading, status, at) {
-    @reconsider_children(id.pid)
+    reconsider(edit @awaiting_parent, id.pid, edit @unplaced)
     if status is :exited(_) { @just_ended.add(id) }
   }
 
@@ -96,7 +142,7 @@ fn Monitor.update_running(edit self, snapshot: Snapshot) {
   for id in replace(edit @running, Set()) {
     if not listed.has(id) and @census.is_running(id) {
       @census.mark_missing(id, snapshot.at)
-      @reconsider_children(id.pid)
+      reconsider(edit @awaiting_parent, id.pid, edit @unplaced)
       @just_ended.add(id)
     }
   }
@@ -105,43 +151,91 @@ fn Monitor.update_running(edit self, snapshot: Snapshot) {
 }
 
 // There's news of who held this number, so the guesses that rest on it have to be made again.
-fn Monitor.reconsider_children(edit self, pid: Pid) {
-  if @awaiting_parent.swap_remove(pid) is some(children) { @unplaced.append(children) }
+fn reconsider(edit awaiting_parent: Map<Pid, List<Id>>, pid: Pid, edit unplaced: List<Id>) {
+  if awaiting_parent.swap_remove(pid) is some(children) { unplaced.append(children) }
 }
 
 // This is too rare to be worth keeping a list of each process's children.
 fn Monitor.reconsider_contested(edit self) {
+  claim @contested.is_empty()
+
   if @contested.is_empty() { return }
   for child, parent in @ledger.parents.links {
+    invariant every id in old @unplaced { @unplaced.has(id) }
+    invariant every id, its_parent in @ledger.parents.links {
+      _rest.has(id) or not @contested.has(its_parent) or @unplaced.has(id)
+    }
+
     if @contested.has(parent) { @unplaced.push(child) }
   }
 
   @contested.clear()
 }
 
-// A circle may come of a wrong guess that's corrected later, so a process that would close one is
-// tried again after the others, and at each snapshot.
+// Leaves in `unplaced` those that would be their own ancestors.
 fn Monitor.place_all(edit self) {
-  for _ in 0..2 {
-    var refused = List<Id>()
-    for id in copy @unplaced {
-      if not @place(id) { refused.push(id) }
+  claim every child, _ in @census.processes { @is_placed(child) or @parent(child) is none }
+
+  var refused = List<Id>()
+  for at, id in copy @unplaced {
+    invariant every child, _ in @census.processes {
+      @is_placed(child)
+        or refused.has(child) and @parent(child) is none
+        or (old @unplaced)[at..].has(child)
     }
 
-    @unplaced = refused
+    if not @place(id) { refused.push(id) }
+  }
+
+  @unplaced = refused
+}
+
+// A circle may come of a wrong guess that has since been corrected.
+fn Monitor.retry_refused(edit self) {
+  proved require every child, _ in @census.processes { @is_placed(child) or @parent(child) is none }
+  claim every child, _ in @census.processes { @is_placed(child) or @would_close_circle(child) }
+
+  for at, id in copy @unplaced {
+    invariant every child, _ in @census.processes {
+      @is_placed(child)
+        or @would_close_circle(child)
+        or @parent(child) is none and (old @unplaced)[at..].has(child)
+    }
+
+    if @parent(id) is none { _ = @place(id) }
   }
 }
 
 // Returns false, and leaves the child as a root, if it would be its own ancestor.
 fn Monitor.place(edit self, child: Id) -> Bool {
+  proved require @unplaced.has(child)
+  claim if result { @is_placed(child) } else { @would_close_circle(child) }
+  claim every other: Id { other == child or @parent(other) == (old self).parent(other) }
+  claim every other: Id {
+    if other != child and (old self).is_placed(other) { @is_placed(other) }
+  }
+
+  claim every other: Id {
+    if other != child
+        and (old self).parent(child) is none
+        and (old self).would_close_circle(other) {
+      @would_close_circle(other)
+    }
+  }
+
+  spec before = @ledger.parents
   ppid = @census.processes[child].ppid
   parent = @census.holder(ppid, child.started)
   if parent is some(id) and @ledger.parents.is_in_branch(id, child) {
     @ledger.set_parent(child, none)
+    proof parents.stays_in_branch(before, @ledger.parents, id, child)
+    prove @census.is_holder(id, ppid, child.started) and @ledger.parents.descends(id, child)
+    proof if before.get(child) is none { parents.branches_only_grow(before, @ledger.parents) }
     return false
   }
 
   @ledger.set_parent(child, parent)
+  proof if before.get(child) is none { parents.branches_only_grow(before, @ledger.parents) }
 
   // A parent that hasn't been seen since the child started is only a guess, even if it seems to be
   // running. It may have ended in time for its number to be reused.

@@ -44,6 +44,38 @@ pub proof fn nobody_is_their_own_ancestor(parents: Parents, id: Id) {
   claim if parents.get(id) is some(parent) { not parents.descends(parent, id) }
 }
 
+// A branch loses nobody when its top is moved, or when a root is given a parent.
+pub proof fn stays_in_branch(before: Parents, after: Parents, id: Id, top: Id) {
+  require every other: Id {
+    other == top or before.get(other) is none or after.get(other) == before.get(other)
+  }
+
+  claim if before.descends(id, top) { after.descends(id, top) }
+  decreases before.steps_left(id)
+
+  if before.get(id) is some(parent) { stays_in_branch(before, after, parent, top) }
+}
+
+pub proof fn branches_only_grow(before: Parents, after: Parents) {
+  require every other: Id {
+    before.get(other) is none or after.get(other) == before.get(other)
+  }
+
+  claim every id: Id {
+    every top: Id {
+      if before.descends(id, top) { after.descends(id, top) }
+    }
+  }
+
+  prove every id: Id {
+    every top: Id {
+      if before.descends(id, top) { after.descends(id, top) }
+    }
+  } by {
+    stays_in_branch(before, after, id, top)
+  }
+}
+
 pub fn Parents.is_in_branch(self, id: Id, top: Id) -> Bool {
   claim result == @descends(id, top)
   claim terminates
