@@ -26,6 +26,7 @@ pub type App {
   top: Size = 0,
   pub readonly height: Size = 0,
 }
+  claim @monitor.is_settled()
 
 pub fn App.new() -> App { App {} }
 

@@ -74,6 +74,20 @@ pub spec fn Census.is_holder(self, holder: Id?, pid: Pid, time: Int) -> Bool {
     or holder is some(id) and id.pid == pid and @was_there(id, time) and not @is_tied(id, time)
 }
 
+// What the records showed before, they still show, and only a guess about `changed` may be stale.
+pub spec fn Census.keeps_answers(self, before: Census, changed: Pid?) -> Bool {
+  every time: Int {
+    every id: Id {
+      if before.was_there(id, time) { @was_there(id, time) }
+    }
+      and every pid: Pid {
+        every holder: Id? {
+          if pid != changed and before.is_guess(holder, pid, time) { @is_guess(holder, pid, time) }
+        }
+      }
+  }
+}
+
 pub fn Census.new() -> Census { Census {} }
 
 // Adds or updates a process. Returns true if it's new, or its status has changed.
@@ -97,26 +111,10 @@ pub fn Census.enter(edit self, reading: Reading, status: Status, at: Ticks) -> B
 
   claim result == (@processes.get(id)?.status != before?.status)
 
-  // What this means for the answers that `holder` has given.
-  claim every other: Id {
-    every time: Int {
-      if (old self).was_there(other, time) { @was_there(other, time) }
-    }
-  }
-
+  claim @keeps_answers(old self, if result { id.pid } else { none })
   claim every other: Id {
     if @is_tied(other, other.started) and not (old self).is_tied(other, other.started) {
       other.pid == id.pid and id.started < other.started and other.started == at
-    }
-  }
-
-  claim every holder: Id? {
-    every pid: Pid {
-      every time: Int {
-        if (old self).is_guess(holder, pid, time) and not (result and pid == id.pid) {
-          @is_guess(holder, pid, time)
-        }
-      }
     }
   }
 
@@ -144,6 +142,19 @@ pub fn Census.is_running(self, id: Id) -> Bool { @processes[id].status is :runni
 
 pub fn Census.mark_missing(edit self, id: Id, since: Ticks) {
   require @is_running(id)
+  claim every other: Id {
+    @processes.get(other)
+      == if other == id {
+        Process { ..(old @processes)[id], status: :missing(since) }
+      } else {
+        (old @processes).get(other)
+      }
+  }
+
+  claim @keeps_answers(old self, id.pid)
+  claim every other: Id {
+    if @is_tied(other, other.started) { (old self).is_tied(other, other.started) }
+  }
 
   @processes[id].status = :missing(since)
 }

@@ -36,6 +36,14 @@ pub type Ledger {
   claim every interval in @history { interval.tally.adds_up(@parents) }
   claim @history.size <= history_size
 
+// Each process has used the same ticks, in all and in each interval. Only parents may differ.
+pub spec fn Ledger.has_same_use(self, earlier: Ledger) -> Bool {
+  has_same_use(@history, earlier.history) and every id: Id {
+    @lifetime.use_of(id).own == earlier.lifetime.use_of(id).own
+      and @open.use_of(id).own == earlier.open.use_of(id).own
+  }
+}
+
 pub fn Ledger.new() -> Ledger { Ledger {} }
 
 // Records that a process has used `ticks` in all. Any that haven't been counted yet go in its
@@ -71,12 +79,7 @@ pub fn Ledger.set_parent(edit self, child: Id, parent: Id?) {
     @parents.get(id) == if id == child { parent } else { (old @parents).get(id) }
   }
 
-  claim every id: Id {
-    @lifetime.use_of(id).own == (old @lifetime).use_of(id).own
-      and @open.use_of(id).own == (old @open).use_of(id).own
-  }
-
-  claim has_same_use(@history, old @history)
+  claim @has_same_use(old self)
 
   spec before = @parents
   former = @parents.get(child)

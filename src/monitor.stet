@@ -1,9 +1,10 @@
 // Rebuilds the family tree from records, and charges each reading to the ledger.
 import ./census { Census, Status }
-import ./ledger { Ledger }
+import ./ledger { Ledger, has_same_use, history_size }
 import ./parents
 import ./record { Exit, Id, Pid, Reading, Record, Snapshot, Ticks }
-import ./tally { Use }
+import ./reports { Report, report }
+import ./tally { Tally, Use }
 
 // The times of the first snapshot and of the latest.
 pub data Span { first: Ticks, latest: Ticks }
@@ -32,6 +33,14 @@ pub type Monitor {
     @census.processes.get(child)?.ppid == parent.pid
       and @census.processes.has(parent)
       and parent.started <= child.started
+  }
+
+  // A process has no ticks, in all or in any interval, until it has a record of its own.
+  claim every id: Id {
+    @census.processes.has(id)
+      or @ledger.lifetime.use_of(id).own == 0
+        and @ledger.open.use_of(id).own == 0
+        and every interval in @ledger.history { interval.tally.use_of(id).own == 0 }
   }
 
   // No parent that might be wrong is forgotten.
@@ -66,7 +75,51 @@ spec fn Monitor.has_right_parents(self) -> Bool {
   }
 }
 
-pub fn Monitor.new() -> Monitor { Monitor {} }
+// A process's total is the highest of its readings, and `interval` has what that has grown by. The
+// first reading of one that's older than the file, and all up to the first snapshot, are in none.
+spec fn Monitor.has_counted(self, before: Monitor, id: Id, told: Report?, interval: Tally) -> Bool {
+  counted = before.ledger.lifetime.use_of(id).own
+  total = if told is some(found) { max(counted, found.highest_ticks) } else { counted }
+  baseline = match before.span {
+    none => total
+    some(span) if id.started < span.first and not before.census.processes.has(id) =>
+      told?.first_ticks else 0
+    some(_) => counted
+  }
+
+  @ledger.lifetime.use_of(id).own == total and interval.use_of(id).own == total - baseline
+}
+
+// The latest interval runs from the snapshot before to the one at `at`. The earlier ones are as
+// they were, but that a full history has lost its oldest.
+spec fn Monitor.has_added_interval(self, before: Monitor, at: Ticks) -> Bool {
+  history = @ledger.history
+  span = before.span else return @span == Span { first: at, latest: at }
+    and has_same_use(history, before.ledger.history)
+  @span == Span { first: span.first, latest: at }
+    and history.last() is some(latest)
+    and latest.length == at - span.latest
+    and has_same_use(
+      history[..history.size - 1],
+      before.ledger.history.last_items(history_size - 1),
+    )
+}
+
+// This holds between one record and the next.
+pub spec fn Monitor.is_settled(self) -> Bool {
+  @has_right_parents()
+    and (@span is not none or @ledger.history.is_empty())
+    and every id: Id { @ledger.open.use_of(id).own == 0 }
+}
+
+pub fn Monitor.new() -> Monitor {
+  claim result.is_settled() and result.census.processes.is_empty()
+
+  Monitor {}
+}
+
+// The latest interval's ticks. Before there's an interval, this is an empty tally.
+spec fn Monitor.latest_tally(self) -> Tally { @ledger.history.last()?.tally else @ledger.open }
 
 pub fn Monitor.name(self, id: Id) -> Str { @census.processes[id].name }
 
@@ -79,10 +132,26 @@ pub fn Monitor.current_use(self, id: Id) -> Use {
 }
 
 pub fn Monitor.apply(edit self, take entry: Record) {
+  proved require @is_settled()
+  claim @is_settled()
   claim fails
     == (entry is :snapshot(snapshot) and old @span is some(span) and snapshot.at <= span.latest)
   claim if fails { identical(self, old self) }
-  claim if succeeds and old entry is :snapshot(_) { @has_right_parents() }
+
+  // An exit changes nothing yet, and is kept for the next snapshot.
+  claim if old entry is :exit(exit) {
+    @pending_exits == old @pending_exits + [exit]
+      and identical(self, Monitor { ..old self, pending_exits: @pending_exits })
+  }
+
+  // A snapshot counts those exits and its own readings, in the interval that it ends.
+  claim if succeeds and old entry is :snapshot(snapshot) {
+    @pending_exits.is_empty() and @has_added_interval(old self, snapshot.at) and every id: Id {
+      told = report(old @pending_exits, snapshot.processes, id)
+      @has_counted(old self, id, told, @latest_tally())
+    }
+  }
+
   claim terminates
 
   match entry {
@@ -98,14 +167,15 @@ pub fn Monitor.apply(edit self, take entry: Record) {
 }
 
 fn Monitor.advance(edit self, snapshot: Snapshot) {
-  claim @has_right_parents()
-
-  @just_ended.clear()
-  for exit in replace(edit @pending_exits, []) {
-    @take_reading(exit.last_reading(), :exited(exit.at), exit.at)
+  proved require @is_settled()
+  claim @is_settled()
+  claim @pending_exits.is_empty() and @has_added_interval(old self, snapshot.at)
+  claim every id: Id {
+    @has_counted(old self, id, report(old @pending_exits, snapshot.processes, id), @latest_tally())
   }
 
-  for reading in snapshot.processes { @take_reading(reading, :running, snapshot.at) }
+  @just_ended.clear()
+  @take_readings(snapshot)
   @update_running(snapshot)
 
   // Parents are looked for last, because a child's record often comes before its parent's.
@@ -115,6 +185,37 @@ fn Monitor.advance(edit self, snapshot: Snapshot) {
 
   if @span is some(span) { @ledger.close_interval(snapshot.at - span.latest) }
   @span = Span { first: @span?.first else snapshot.at, latest: snapshot.at }
+}
+
+fn Monitor.take_readings(edit self, snapshot: Snapshot) {
+  proved require every id: Id { @ledger.open.use_of(id).own == 0 }
+  claim @pending_exits.is_empty() and identical(@ledger.history, old @ledger.history)
+  claim every id: Id {
+    @has_counted(old self, id, report(old @pending_exits, snapshot.processes, id), @ledger.open)
+  }
+
+  exits = replace(edit @pending_exits, [])
+  for done, exit in exits {
+    invariant identical(@ledger.history, old @ledger.history)
+    invariant every id: Id {
+      told = report(exits[..done], [], id)
+      @has_counted(old self, id, told, @ledger.open)
+        and @census.processes.has(id) == ((old @census).processes.has(id) or told is not none)
+    }
+
+    @take_reading(exit.last_reading(), :exited(exit.at), exit.at)
+  }
+
+  for done, reading in snapshot.processes {
+    invariant identical(@ledger.history, old @ledger.history)
+    invariant every id: Id {
+      told = report(exits, snapshot.processes[..done], id)
+      @has_counted(old self, id, told, @ledger.open)
+        and @census.processes.has(id) == ((old @census).processes.has(id) or told is not none)
+    }
+
+    @take_reading(reading, :running, snapshot.at)
+  }
 }
 
 fn Monitor.take_reading(edit self, reading: Reading, status: Status, at: Ticks) {
@@ -137,17 +238,21 @@ fn Monitor.take_reading(edit self, reading: Reading, status: Status, at: Ticks) 
 }
 
 fn Monitor.update_running(edit self, snapshot: Snapshot) {
+  claim identical(@ledger, old @ledger)
+
   var listed = Set.of(snapshot.processes.map(reading => reading.id()))
   listed.retain(id => @census.is_running(id))
   for id in replace(edit @running, Set()) {
-    if not listed.has(id) and @census.is_running(id) {
-      @census.mark_missing(id, snapshot.at)
-      reconsider(edit @awaiting_parent, id.pid, edit @unplaced)
-      @just_ended.add(id)
-    }
+    if not listed.has(id) and @census.is_running(id) { @mark_missing(id, snapshot.at) }
   }
 
   @running = listed
+}
+
+fn Monitor.mark_missing(edit self, id: Id, since: Ticks) {
+  @census.mark_missing(id, since)
+  reconsider(edit @awaiting_parent, id.pid, edit @unplaced)
+  @just_ended.add(id)
 }
 
 // There's news of who held this number, so the guesses that rest on it have to be made again.
@@ -174,10 +279,12 @@ fn Monitor.reconsider_contested(edit self) {
 
 // Leaves in `unplaced` those that would be their own ancestors.
 fn Monitor.place_all(edit self) {
+  claim @ledger.has_same_use(old @ledger)
   claim every child, _ in @census.processes { @is_placed(child) or @parent(child) is none }
 
   var refused = List<Id>()
   for at, id in copy @unplaced {
+    invariant @ledger.has_same_use(old @ledger)
     invariant every child, _ in @census.processes {
       @is_placed(child)
         or refused.has(child) and @parent(child) is none
@@ -194,8 +301,10 @@ fn Monitor.place_all(edit self) {
 fn Monitor.retry_refused(edit self) {
   proved require every child, _ in @census.processes { @is_placed(child) or @parent(child) is none }
   claim every child, _ in @census.processes { @is_placed(child) or @would_close_circle(child) }
+  claim @ledger.has_same_use(old @ledger)
 
   for at, id in copy @unplaced {
+    invariant @ledger.has_same_use(old @ledger)
     invariant every child, _ in @census.processes {
       @is_placed(child)
         or @would_close_circle(child)
@@ -209,6 +318,7 @@ fn Monitor.retry_refused(edit self) {
 // Returns false, and leaves the child as a root, if it would be its own ancestor.
 fn Monitor.place(edit self, child: Id) -> Bool {
   proved require @unplaced.has(child)
+  claim @ledger.has_same_use(old @ledger)
   claim if result { @is_placed(child) } else { @would_close_circle(child) }
   claim every other: Id { other == child or @parent(other) == (old self).parent(other) }
   claim every other: Id {
