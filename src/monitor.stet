@@ -1,9 +1,9 @@
 // Rebuilds the family tree from records, and charges each reading to the ledger.
-import ./census { Census, Status }
+import ./census { Census, Process, Status }
 import ./ledger { Ledger, has_same_use, history_size }
 import ./parents
 import ./record { Exit, Id, Pid, Reading, Record, Snapshot, Ticks }
-import ./reports { Report, report }
+import ./reports { Report, is_listed, report }
 import ./tally { Tally, Use }
 
 // The times of the first snapshot and of the latest.
@@ -90,6 +90,33 @@ spec fn Monitor.has_counted(self, before: Monitor, id: Id, told: Report?, interv
   @ledger.lifetime.use_of(id).own == total and interval.use_of(id).own == total - baseline
 }
 
+// What's known of a process comes from its own records. It keeps its first `ppid`, and an exit is
+// final. One that was running and has no record now has the status `unlisted`.
+spec fn Monitor.has_noted(
+  self,
+  before: Monitor,
+  id: Id,
+  told: Report?,
+  at: Ticks,
+  unlisted: Status,
+) -> Bool {
+  known = before.census.processes.get(id)
+  now = @census.processes.get(id)
+  if known is some(was) and was.status is :exited(_) { return now == known }
+  found = told
+    else return now
+      == if known is some(was) and was.status is :running {
+        Process { ..was, status: unlisted }
+      } else {
+        known
+      }
+
+  now is some(process)
+    and process.ppid == (known?.ppid else found.first_ppid)
+    and process.last_seen == max(known?.last_seen else id.started, found.exited else at)
+    and process.status == if found.exited is some(time) { Status.exited(time) } else { :running }
+}
+
 // The latest interval runs from the snapshot before to the one at `at`. The earlier ones are as
 // they were, but that a full history has lost its oldest.
 spec fn Monitor.has_added_interval(self, before: Monitor, at: Ticks) -> Bool {
@@ -110,7 +137,10 @@ pub spec fn Monitor.is_settled(self) -> Bool {
   @has_right_parents()
     and (@span is not none or @ledger.history.is_empty())
     and every id: Id { @ledger.open.use_of(id).own == 0 }
+    and every id: Id { @running.has(id) == @is_running(id) }
 }
+
+spec fn Monitor.is_running(self, id: Id) -> Bool { @census.processes.get(id)?.status == :running }
 
 pub fn Monitor.new() -> Monitor {
   claim result.is_settled() and result.census.processes.is_empty()
@@ -149,6 +179,7 @@ pub fn Monitor.apply(edit self, take entry: Record) {
     @pending_exits.is_empty() and @has_added_interval(old self, snapshot.at) and every id: Id {
       told = report(old @pending_exits, snapshot.processes, id)
       @has_counted(old self, id, told, @latest_tally())
+        and @has_noted(old self, id, told, snapshot.at, :missing(snapshot.at))
     }
   }
 
@@ -171,7 +202,9 @@ fn Monitor.advance(edit self, snapshot: Snapshot) {
   claim @is_settled()
   claim @pending_exits.is_empty() and @has_added_interval(old self, snapshot.at)
   claim every id: Id {
-    @has_counted(old self, id, report(old @pending_exits, snapshot.processes, id), @latest_tally())
+    told = report(old @pending_exits, snapshot.processes, id)
+    @has_counted(old self, id, told, @latest_tally())
+      and @has_noted(old self, id, told, snapshot.at, :missing(snapshot.at))
   }
 
   @just_ended.clear()
@@ -191,7 +224,9 @@ fn Monitor.take_readings(edit self, snapshot: Snapshot) {
   proved require every id: Id { @ledger.open.use_of(id).own == 0 }
   claim @pending_exits.is_empty() and identical(@ledger.history, old @ledger.history)
   claim every id: Id {
-    @has_counted(old self, id, report(old @pending_exits, snapshot.processes, id), @ledger.open)
+    told = report(old @pending_exits, snapshot.processes, id)
+    @has_counted(old self, id, told, @ledger.open)
+      and @has_noted(old self, id, told, snapshot.at, :running)
   }
 
   exits = replace(edit @pending_exits, [])
@@ -200,7 +235,7 @@ fn Monitor.take_readings(edit self, snapshot: Snapshot) {
     invariant every id: Id {
       told = report(exits[..done], [], id)
       @has_counted(old self, id, told, @ledger.open)
-        and @census.processes.has(id) == ((old @census).processes.has(id) or told is not none)
+        and @has_noted(old self, id, told, snapshot.at, :running)
     }
 
     @take_reading(exit.last_reading(), :exited(exit.at), exit.at)
@@ -211,7 +246,7 @@ fn Monitor.take_readings(edit self, snapshot: Snapshot) {
     invariant every id: Id {
       told = report(exits, snapshot.processes[..done], id)
       @has_counted(old self, id, told, @ledger.open)
-        and @census.processes.has(id) == ((old @census).processes.has(id) or told is not none)
+        and @has_noted(old self, id, told, snapshot.at, :running)
     }
 
     @take_reading(reading, :running, snapshot.at)
@@ -238,11 +273,45 @@ fn Monitor.take_reading(edit self, reading: Reading, status: Status, at: Ticks) 
 }
 
 fn Monitor.update_running(edit self, snapshot: Snapshot) {
+  proved require every id: Id {
+    if @is_running(id) { @running.has(id) or is_listed(snapshot.processes, id) }
+  }
+
   claim identical(@ledger, old @ledger)
+  claim every id: Id { @running.has(id) == @is_running(id) }
+  claim every id: Id {
+    known = (old @census).processes.get(id)
+    @census.processes.get(id)
+      == if known is some(was)
+          and was.status is :running
+          and not is_listed(snapshot.processes, id) {
+            Process { ..was, status: :missing(snapshot.at) }
+          } else {
+            known
+          }
+  }
 
   var listed = Set.of(snapshot.processes.map(reading => reading.id()))
   listed.retain(id => @census.is_running(id))
-  for id in replace(edit @running, Set()) {
+  prove every id: Id {
+    listed.has(id) == (is_listed(snapshot.processes, id) and @is_running(id))
+  }
+
+  were_running = replace(edit @running, Set())
+  for id in were_running {
+    invariant every other: Id {
+      known = (old @census).processes.get(other)
+      @census.processes.get(other)
+        == if known is some(was)
+            and was.status is :running
+            and not listed.has(other)
+            and not _rest.has(other) {
+              Process { ..was, status: :missing(snapshot.at) }
+            } else {
+              known
+            }
+    }
+
     if not listed.has(id) and @census.is_running(id) { @mark_missing(id, snapshot.at) }
   }
 

@@ -5,9 +5,19 @@ import ./record { Exit, Id, Pid, Reading, Ticks }
 // `exited` is the time in its first exit record.
 pub spec data Report { first_ppid: Pid, first_ticks: Ticks, highest_ticks: Ticks, exited: Ticks? }
 
+pub spec fn is_listed(listed: [Reading], id: Id) -> Bool {
+  any one in listed { one.pid == id.pid and one.started == id.started }
+}
+
 // The exits come first in the file, and then the snapshot's list. It's none if neither has `id`.
 pub spec fn report(exits: [Exit], listed: [Reading], id: Id) -> Report? {
   claim if result is some(found) { 0 <= found.first_ticks <= found.highest_ticks }
+  claim if is_listed(listed, id) {
+    result is not none
+  } else {
+    result is none or result?.exited is not none
+  }
+
   decreases exits.size + listed.size
 
   if listed.last() is some(one) {
