@@ -1,7 +1,7 @@
 // The state of the interface, and what the user can do to it.
 import json
 import ./monitor { Monitor, StaleSnapshot }
-import ./outline { Order, Outline, SortKey }
+import ./outline { Order, Outline, SortKey, has_row }
 import ./record { Id }
 import ./viewport
 
@@ -27,6 +27,10 @@ pub type App {
   pub readonly height: Size = 0,
 }
   claim @monitor.is_settled()
+
+  // The selected and the pinned process have rows.
+  claim if @selected is some(id) { has_row(@outline.rows, id) }
+  claim if @pin is some(pin) { @selected is not none and has_row(@outline.rows, pin.id) }
 
 pub fn App.new() -> App { App {} }
 
@@ -72,16 +76,25 @@ pub fn App.resize(edit self, height: Size) {
 }
 
 fn App.row_of(self, id: Id) -> Size {
+  proved require has_row(@outline.rows, id)
+  claim never panics
+
   @outline.rows.find_where(row => row.id == id) else panic("a process that's kept has a row")
 }
 
 // The selected process's row.
-pub fn App.cursor(self) -> Size? { @row_of(try @selected) }
+pub fn App.cursor(self) -> Size? {
+  claim never panics
+
+  @row_of(try @selected)
+}
 
 // The row on each line of the table.
 pub fn App.lines(self) -> List<Size?> {
+  claim never panics
+
   // A pinned process is on its line, unless the screen has become too short to have that line.
-  claim if @selected is not none and @pin is some(pin) and pin.line < @height {
+  claim if @pin is some(pin) and pin.line < @height {
     result[pin.line] is some(row) and @outline.rows[row].id == pin.id
   }
 

@@ -23,17 +23,38 @@ pub data Row {
 // `stray_exits` are those that have no ancestor among the rows.
 pub data Outline { rows: List<Row> = [], stray_exits: Exits = Exits {} }
 
+pub spec fn has_row(rows: [Row], id: Id) -> Bool {
+  any row in rows { row.id == id }
+}
+
 // The running processes have rows, as do their ancestors. So does each of `kept`, even if it has
 // exited or is in a folded branch.
 pub fn build(monitor: Monitor, order: Order, folded: Set<Id>, kept: [Id]) -> Outline {
+  claim every id in kept { has_row(result.rows, id) }
+
+  // If nothing is folded, every running process has a row.
+  claim if folded.is_empty() {
+    every id in monitor.running { has_row(result.rows, id) }
+  }
+
   always_shown = with_ancestors(monitor, kept)
-  children = sorted(monitor, order, with_ancestors(monitor, monitor.running.keys() + kept).keys())
-    .group_by(id => monitor.parent(id))
+  members = with_ancestors(monitor, monitor.running.keys() + kept)
+  children = sorted(monitor, order, members.keys()).group_by(id => monitor.parent(id))
+  prove every id in members {
+    children.get(monitor.parent(id)) is some(siblings) and siblings.has(id)
+  }
 
   // A family can be any depth, so this keeps its own stack.
   var rows = List<Row>(), stack = List<Row>()
   if children.get(none) is some(roots) { push_siblings(edit stack, roots, none) }
   while stack.pop() is some(next) {
+    // A process that must be shown is on its way once its parent has a row.
+    invariant every id in members {
+      if (always_shown.has(id) or folded.is_empty()) and is_reachable(monitor, rows, id) {
+        has_row(rows, id) or has_row(stack, id)
+      }
+    }
+
     var row = next
     if children.get(row.id) is some(below) {
       row.shape = if folded.has(row.id) { :folded } else { :open }
@@ -44,16 +65,64 @@ pub fn build(monitor: Monitor, order: Order, folded: Set<Id>, kept: [Id]) -> Out
     rows.push(row)
   }
 
+  prove every id in kept { has_row(rows, id) } by {
+    reaches_all(monitor, rows, always_shown, members, id)
+  }
+
+  prove every id in monitor.running {
+    if folded.is_empty() { has_row(rows, id) }
+  } by {
+    reaches_all(monitor, rows, members, members, id)
+  }
+
   var outline = Outline { rows }
   outline.add_exits(monitor)
   outline
 }
 
+spec fn is_reachable(monitor: Monitor, rows: [Row], id: Id) -> Bool {
+  if monitor.parent(id) is some(parent) { has_row(rows, parent) } else { true }
+}
+
+spec fn has_ancestors(monitor: Monitor, ids: Set<Id>) -> Bool {
+  every id in ids {
+    if monitor.parent(id) is some(parent) { ids.has(parent) }
+  }
+}
+
+// Every process can be reached from a root, since none is its own ancestor.
+proof fn reaches_all(monitor: Monitor, rows: [Row], shown: Set<Id>, members: Set<Id>, id: Id) {
+  require has_ancestors(monitor, shown),
+    has_ancestors(monitor, members),
+    shown.has(id),
+    members.has(id)
+  claim if every other in members {
+    if shown.has(other) and is_reachable(monitor, rows, other) { has_row(rows, other) }
+  } {
+    has_row(rows, id)
+  }
+
+  decreases monitor.ledger.parents.steps_left(id)
+
+  if monitor.parent(id) is some(parent) { reaches_all(monitor, rows, shown, members, parent) }
+}
+
 fn with_ancestors(monitor: Monitor, ids: [Id]) -> Set<Id> {
+  claim has_ancestors(monitor, result) and every id in ids { result.has(id) }
+
   var found = Set<Id>()
-  for id in ids {
+  for done, id in ids {
+    invariant has_ancestors(monitor, found) and every earlier in ids[..done] { found.has(earlier) }
+
     var next: Id? = id
     while next is some(ancestor) and not found.has(ancestor) {
+      invariant every one in found {
+        if monitor.parent(one) is some(parent) { found.has(parent) or next == parent }
+      }
+
+      invariant (found.has(id) or next == id)
+        and every earlier in ids[..done] { found.has(earlier) }
+
       found.add(ancestor)
       next = monitor.parent(ancestor)
     }
@@ -80,13 +149,22 @@ fn sorted(monitor: Monitor, order: Order, ids: [Id]) -> List<Id> {
 }
 
 fn push_siblings(edit stack: List<Row>, siblings: [Id], parent_row: Size?) {
+  claim every id: Id {
+    has_row(stack, id) == (has_row(old stack, id) or siblings.has(id))
+  }
+
   for at, id in reverse siblings {
+    invariant every one: Id {
+      has_row(stack, one) == (has_row(old stack, one) or siblings[at..].has(one))
+    }
+
     stack.push(Row { id, parent_row, is_last_sibling: at == siblings.size - 1 })
   }
 }
 
 // Notes each process that has just ended on the row of its nearest ancestor.
 fn Outline.add_exits(edit self, monitor: Monitor) {
+  claim @rows.size == old @rows.size and every at, row in @rows { row.id == (old @rows)[at].id }
   claim terminates
 
   var positions = Map<Id, Size>()
