@@ -38,14 +38,49 @@ pub fn App.read_lines(edit self, lines: [List<u8>]) {
   claim old @selected is none or @selected == old @selected
   claim @pin == old @pin
 
+  // Lines that aren't valid records change nothing but the count of lines and the warning.
+  claim if every line in lines { not is_valid(old @monitor, line) } { @has_only_skipped(old self) }
+  claim never fails
+
+  // Every line is read, once and in order.
+  claim App.read_line.calls.size == lines.size
+  claim before App.read_line(_, line) { lines.get(App.read_line.calls.size) == line }
+
   latest = @monitor.span
-  for line in lines { @read_line(line) }
+  for done, line in lines {
+    invariant App.read_line.calls.size == done
+    invariant if every earlier in lines[..done] { not is_valid(old @monitor, earlier) } {
+      @has_only_skipped(old self)
+    }
+
+    @read_line(line)
+  }
 
   // Only a snapshot changes the rows.
   if @monitor.span != latest { @arrange() }
 }
 
+// A record, unless it's a snapshot that isn't later than the monitor's latest.
+spec fn is_valid(monitor: Monitor, line: [u8]) -> Bool {
+  not line.trim().is_empty()
+    and record.parse(line) returns entry
+    and not (entry is :snapshot(snapshot)
+      and monitor.span is some(span)
+      and snapshot.at <= span.latest)
+}
+
+spec fn App.has_only_skipped(self, before: App) -> Bool {
+  identical(self, App { ..before, lines_read: @lines_read, skipped: @skipped })
+}
+
 fn App.read_line(edit self, line: [u8]) {
+  claim if not is_valid(old @monitor, line) { @has_only_skipped(old self) }
+  claim if is_valid(old @monitor, line) {
+    @skipped == old @skipped
+      and record.parse(line) returns entry
+      and @monitor.has_taken(old @monitor, entry)
+  }
+
   @lines_read += 1
   if line.trim().is_empty() { return }
   @monitor.apply(record.parse(line)) catch e {

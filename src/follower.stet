@@ -19,6 +19,7 @@ pub type Follower {
   unfinished_line: List<u8> = [],
   pub readonly is_behind: Bool = true,
 }
+  claim not @unfinished_line.has('\n')
 
 pub fn Follower.new(take path: Path) -> Follower { Follower { path } }
 
@@ -54,8 +55,15 @@ fn Follower.is_replaced(self, file: io.File, stat: io.Stat) -> Bool {
 }
 
 fn Follower.finished_lines(edit self, bytes: [u8]) -> List<List<u8>> {
+  // Only whole lines are returned, and what follows the last newline is kept for later.
+  claim result.flat_map(line => line + ['\n']) + @unfinished_line == old @unfinished_line + bytes
+  claim every line in result { not line.has('\n') }
+
   var lines = List<List<u8>>(), rest = bytes
   loop {
+    invariant lines.flat_map(line => line + ['\n']) + @unfinished_line + rest
+      == old @unfinished_line + bytes
+
     (piece, after_newline) = rest.cut('\n')
     @unfinished_line.extend(piece)
     rest = after_newline else return lines

@@ -132,6 +132,22 @@ spec fn Monitor.has_added_interval(self, before: Monitor, at: Ticks) -> Bool {
     )
 }
 
+// An exit changes nothing yet, and is kept for the next snapshot. That counts the exits and its own
+// readings, in the interval that it ends.
+pub spec fn Monitor.has_taken(self, before: Monitor, entry: Record) -> Bool {
+  match entry {
+    :exit(exit) => @pending_exits == before.pending_exits + [exit]
+      and identical(self, Monitor { ..before, pending_exits: @pending_exits })
+    :snapshot(snapshot) => @pending_exits.is_empty()
+      and @has_added_interval(before, snapshot.at)
+      and every id: Id {
+        told = report(before.pending_exits, snapshot.processes, id)
+        @has_counted(before, id, told, @latest_tally())
+          and @has_noted(before, id, told, snapshot.at, :missing(snapshot.at))
+      }
+  }
+}
+
 // This holds between one record and the next.
 pub spec fn Monitor.is_settled(self) -> Bool {
   @has_right_parents()
@@ -167,22 +183,7 @@ pub fn Monitor.apply(edit self, take entry: Record) {
   claim fails
     == (entry is :snapshot(snapshot) and old @span is some(span) and snapshot.at <= span.latest)
   claim if fails { identical(self, old self) }
-
-  // An exit changes nothing yet, and is kept for the next snapshot.
-  claim if old entry is :exit(exit) {
-    @pending_exits == old @pending_exits + [exit]
-      and identical(self, Monitor { ..old self, pending_exits: @pending_exits })
-  }
-
-  // A snapshot counts those exits and its own readings, in the interval that it ends.
-  claim if succeeds and old entry is :snapshot(snapshot) {
-    @pending_exits.is_empty() and @has_added_interval(old self, snapshot.at) and every id: Id {
-      told = report(old @pending_exits, snapshot.processes, id)
-      @has_counted(old self, id, told, @latest_tally())
-        and @has_noted(old self, id, told, snapshot.at, :missing(snapshot.at))
-    }
-  }
-
+  claim if succeeds { @has_taken(old self, old entry) }
   claim terminates
 
   match entry {
