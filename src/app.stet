@@ -32,12 +32,16 @@ pub type App {
   claim if @selected is some(id) { has_row(@outline.rows, id) }
   claim if @pin is some(pin) { @selected is not none and has_row(@outline.rows, pin.id) }
 
+  // Only a move changes the selection, only p the pin, and only a fold key what's folded.
+  claim every pub method except [move_by, step_in, step_out] {
+    old @selected is none or @selected == old @selected
+  }
+  claim every pub method except [toggle_pin] { @pin == old @pin }
+  claim every pub method except [toggle_fold, step_in, step_out] { @folded == old @folded }
+
 pub fn App.new() -> App { App {} }
 
 pub fn App.read_lines(edit self, lines: [List<u8>]) {
-  claim old @selected is none or @selected == old @selected
-  claim @pin == old @pin
-
   // Lines that aren't valid records change nothing but the count of lines and the warning.
   claim if every line in lines { not is_valid(old @monitor, line) } { @has_only_skipped(old self) }
   claim never fails
@@ -94,6 +98,11 @@ fn App.read_line(edit self, line: [u8]) {
 }
 
 fn App.arrange(edit self) {
+  // A row is folded only if that very process was, and not another with its number.
+  claim every row in @outline.rows {
+    if row.shape is :folded { @folded.has(row.id) }
+  }
+
   kept = [@selected, @pin?.id].filter_map(id => id)
   @outline = outline.build(@monitor, @order, @folded, kept)
   if @selected is none { @selected = @outline.rows.first()?.id }
@@ -149,6 +158,8 @@ pub fn App.lines(self) -> List<Size?> {
 
 // Pins the selected process where it is, in place of any other, or lets it go if it's pinned.
 pub fn App.toggle_pin(edit self) {
+  claim @pin?.id == if (old @pin)?.id == old @selected { none } else { old @selected }
+
   id = @selected else return
   cursor = @row_of(id)
 
@@ -170,17 +181,11 @@ pub fn App.move_by(edit self, rows: Int) {
 }
 
 pub fn App.sort_by_next_key(edit self) {
-  claim old @selected is none or @selected == old @selected
-  claim @pin == old @pin
-
   @order = Order { key: SortKey.all[(Int(@order.key) + 1) % SortKey.all.size] }
   @arrange()
 }
 
 pub fn App.reverse_order(edit self) {
-  claim old @selected is none or @selected == old @selected
-  claim @pin == old @pin
-
   @order.is_reversed = not @order.is_reversed
   @arrange()
 }

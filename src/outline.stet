@@ -32,6 +32,10 @@ pub spec fn has_row(rows: [Row], id: Id) -> Bool {
 pub fn build(monitor: Monitor, order: Order, folded: Set<Id>, kept: [Id]) -> Outline {
   claim every id in kept { has_row(result.rows, id) }
 
+  claim every row in result.rows {
+    if row.shape is :folded { folded.has(row.id) }
+  }
+
   // If nothing is folded, every running process has a row.
   claim if folded.is_empty() {
     every id in monitor.running { has_row(result.rows, id) }
@@ -48,6 +52,11 @@ pub fn build(monitor: Monitor, order: Order, folded: Set<Id>, kept: [Id]) -> Out
   var rows = List<Row>(), stack = List<Row>()
   if children.get(none) is some(roots) { push_siblings(edit stack, roots, none) }
   while stack.pop() is some(next) {
+    invariant every row in stack { row.shape is :leaf }
+    invariant every row in rows {
+      if row.shape is :folded { folded.has(row.id) }
+    }
+
     // A process that must be shown is on its way once its parent has a row.
     invariant every id in members {
       if (always_shown.has(id) or folded.is_empty()) and is_reachable(monitor, rows, id) {
@@ -149,6 +158,8 @@ fn sorted(monitor: Monitor, order: Order, ids: [Id]) -> List<Id> {
 }
 
 fn push_siblings(edit stack: List<Row>, siblings: [Id], parent_row: Size?) {
+  proved require every row in stack { row.shape is :leaf }
+  claim every row in stack { row.shape is :leaf }
   claim every id: Id {
     has_row(stack, id) == (has_row(old stack, id) or siblings.has(id))
   }
@@ -164,7 +175,10 @@ fn push_siblings(edit stack: List<Row>, siblings: [Id], parent_row: Size?) {
 
 // Notes each process that has just ended on the row of its nearest ancestor.
 fn Outline.add_exits(edit self, monitor: Monitor) {
-  claim @rows.size == old @rows.size and every at, row in @rows { row.id == (old @rows)[at].id }
+  claim @rows.size == old @rows.size and every at, row in @rows {
+    row.id == (old @rows)[at].id and row.shape == (old @rows)[at].shape
+  }
+
   claim terminates
 
   var positions = Map<Id, Size>()
