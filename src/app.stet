@@ -51,14 +51,7 @@ pub fn App.read_lines(edit self, lines: [List<u8>]) {
   claim before App.read_line(_, line) { lines.get(App.read_line.calls.size) == line }
 
   latest = @monitor.span
-  for done, line in lines {
-    invariant App.read_line.calls.size == done
-    invariant if every earlier in lines[..done] { not is_valid(old @monitor, earlier) } {
-      @has_only_skipped(old self)
-    }
-
-    @read_line(line)
-  }
+  for line in lines { @read_line(line) }
 
   // Only a snapshot changes the rows.
   if @monitor.span != latest { @arrange() }

@@ -336,7 +336,6 @@ fn Monitor.reconsider_contested(edit self) {
 
   if @contested.is_empty() { return }
   for child, parent in @ledger.parents.links {
-    invariant every id in old @unplaced { @unplaced.has(id) }
     invariant every id, its_parent in @ledger.parents.links {
       _rest.has(id) or not @contested.has(its_parent) or @unplaced.has(id)
     }

@@ -121,8 +121,6 @@ fn with_ancestors(monitor: Monitor, ids: [Id]) -> Set<Id> {
 
   var found = Set<Id>()
   for done, id in ids {
-    invariant has_ancestors(monitor, found) and every earlier in ids[..done] { found.has(earlier) }
-
     var next: Id? = id
     while next is some(ancestor) and not found.has(ancestor) {
       invariant every one in found {
@@ -165,10 +163,6 @@ fn push_siblings(edit stack: List<Row>, siblings: [Id], parent_row: Size?) {
   }
 
   for at, id in reverse siblings {
-    invariant every one: Id {
-      has_row(stack, one) == (has_row(old stack, one) or siblings[at..].has(one))
-    }
-
     stack.push(Row { id, parent_row, is_last_sibling: at == siblings.size - 1 })
   }
 }

@@ -53,8 +53,6 @@ fn Tally.pass_up(edit self, parents: Parents, first: Id?, ticks: i128) {
         == (old self).shortfall(parents, parent) + (if parent == next { ticks } else { 0 })
     }
 
-    invariant @own_total() == (old self).own_total()
-    invariant every id: Id { @use_of(id).own == (old self).use_of(id).own }
     decreases parents.steps_left(next)
 
     use = @use_of(ancestor)
