@@ -69,6 +69,8 @@ pub spec fn Census.is_guess(self, holder: Id?, pid: Pid, time: Int) -> Bool {
   }
 }
 
+// A right answer to who had a number: one that the records show, or else the best guess. In a tie,
+// it isn't the newcomer.
 pub spec fn Census.is_holder(self, holder: Id?, pid: Pid, time: Int) -> Bool {
   @is_guess(holder, pid, time)
     or holder is some(id) and id.pid == pid and @was_there(id, time) and not @is_tied(id, time)
@@ -77,14 +79,12 @@ pub spec fn Census.is_holder(self, holder: Id?, pid: Pid, time: Int) -> Bool {
 // What the records showed before, they still show, and only a guess about `changed` may be stale.
 pub spec fn Census.keeps_answers(self, before: Census, changed: Pid?) -> Bool {
   every time: Int {
-    every id: Id {
-      if before.was_there(id, time) { @was_there(id, time) }
-    }
-      and every pid: Pid {
-        every holder: Id? {
-          if pid != changed and before.is_guess(holder, pid, time) { @is_guess(holder, pid, time) }
-        }
+    keeps_sightings = every id: Id { not before.was_there(id, time) or @was_there(id, time) }
+    keeps_sightings and every pid: Pid {
+      every holder: Id? {
+        if pid != changed and before.is_guess(holder, pid, time) { @is_guess(holder, pid, time) }
       }
+    }
   }
 }
 

@@ -1,16 +1,16 @@
-// What an interval's records say of one process. Only claims use this, to judge what the monitor
-// has made of those records, so it shares no code with the monitor.
-import ./record { Exit, Id, Pid, Reading, Ticks }
+// What an interval's records say of each process, and what the monitor has to make of them. Only
+// claims use this, and it shares no code with the monitor.
+part of monitor
 
 // `exited` is the time in its first exit record.
-pub spec data Report { first_ppid: Pid, first_ticks: Ticks, highest_ticks: Ticks, exited: Ticks? }
+spec data Report { first_ppid: Pid, first_ticks: Ticks, highest_ticks: Ticks, exited: Ticks? }
 
-pub spec fn is_listed(listed: [Reading], id: Id) -> Bool {
+spec fn is_listed(listed: [Reading], id: Id) -> Bool {
   any one in listed { one.pid == id.pid and one.started == id.started }
 }
 
 // The exits come first in the file, and then the snapshot's list. It's none if neither has `id`.
-pub spec fn report(exits: [Exit], listed: [Reading], id: Id) -> Report? {
+spec fn report(exits: [Exit], listed: [Reading], id: Id) -> Report? {
   claim if result is some(found) { 0 <= found.first_ticks <= found.highest_ticks }
   claim if is_listed(listed, id) {
     result is not none
@@ -40,3 +40,74 @@ spec fn extended(earlier: Report?, ppid: Pid, ticks: Ticks, exited: Ticks?) -> R
     exited: earlier?.exited else exited,
   }
 }
+
+// A process's total is the highest of its readings, and `interval` has what that has grown by. The
+// first reading of one that's older than the file, and all up to the first snapshot, are in none.
+spec fn Monitor.has_counted(self, before: Monitor, id: Id, told: Report?, interval: Tally) -> Bool {
+  counted = before.ledger.lifetime.use_of(id).own
+  total = if told is some(found) { max(counted, found.highest_ticks) } else { counted }
+  baseline = match before.span {
+    none => total
+    some(span) if id.started < span.first and not before.census.processes.has(id) =>
+      told?.first_ticks else 0
+    some(_) => counted
+  }
+
+  @ledger.lifetime.use_of(id).own == total and interval.use_of(id).own == total - baseline
+}
+
+// What's known of a process comes from its own records. It keeps its first `ppid`, and an exit is
+// final. One that was running and has no record now has the status `unlisted`.
+spec fn Monitor.has_noted(
+  self,
+  before: Monitor,
+  id: Id,
+  told: Report?,
+  at: Ticks,
+  unlisted: Status,
+) -> Bool {
+  known = before.census.processes.get(id)
+  now = @census.processes.get(id)
+  if known is some(was) and was.status is :exited(_) { return now == known }
+  found = told else return now == unmentioned(known, unlisted)
+  now is some(process)
+    and process.ppid == (known?.ppid else found.first_ppid)
+    and process.last_seen == max(known?.last_seen else id.started, found.exited else at)
+    and process.status == if found.exited is some(time) { Status.exited(time) } else { :running }
+}
+
+spec fn unmentioned(known: Process?, unlisted: Status) -> Process? {
+  if known is some(was) and was.status is :running { return Process { ..was, status: unlisted } }
+  known
+}
+
+// The latest interval runs from the snapshot before to the one at `at`. The earlier ones are as
+// they were, but that a full history has lost its oldest.
+spec fn Monitor.has_added_interval(self, before: Monitor, at: Ticks) -> Bool {
+  history = @ledger.history
+  earlier = before.ledger.history
+  span = before.span else return @span == Span { first: at, latest: at } and history.is_empty()
+  @span == Span { first: span.first, latest: at }
+    and history.last() is some(latest)
+    and latest.length == at - span.latest
+    and has_same_use(history[..history.size - 1], earlier.last_items(history_size - 1))
+}
+
+// An exit changes nothing yet, and is kept for the next snapshot. That counts the exits and its own
+// readings, in the interval that it ends.
+pub spec fn Monitor.has_taken(self, before: Monitor, entry: Record) -> Bool {
+  match entry {
+    :exit(exit) => @pending_exits == before.pending_exits + [exit]
+      and identical(self, Monitor { ..before, pending_exits: @pending_exits })
+    :snapshot(snapshot) => @pending_exits.is_empty()
+      and @has_added_interval(before, snapshot.at)
+      and every id: Id {
+        told = report(before.pending_exits, snapshot.processes, id)
+        @has_counted(before, id, told, @latest_tally())
+          and @has_noted(before, id, told, snapshot.at, :missing(snapshot.at))
+      }
+  }
+}
+
+// The latest interval's ticks. Before there's an interval, this is an empty tally.
+spec fn Monitor.latest_tally(self) -> Tally { @ledger.history.last()?.tally else @ledger.open }
