@@ -33,6 +33,7 @@ pub type Monitor {
   claim every child, parent in @ledger.parents.links {
     @census.processes.get(child)?.ppid == parent.pid
       and @census.processes.has(parent)
+      and parent.pid != child.pid
       and parent.started <= child.started
   }
 

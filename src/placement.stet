@@ -5,6 +5,7 @@ part of monitor
 spec fn Monitor.is_placed(self, child: Id) -> Bool {
   process = @census.processes.get(child) else return false
   parent = @ledger.parents.get(child)
+  if process.ppid == child.pid { return parent is none }
   is_certain = parent is some(id)
     and @census.was_there(id, child.started)
     and (not @census.is_tied(id, child.started) or @contested.has(id))
@@ -23,10 +24,15 @@ spec fn Monitor.would_close_circle(self, child: Id) -> Bool {
 }
 
 // Each process's parent is whoever held its `ppid` when it started, as far as the records show.
+// One that gives its own number is a root.
 spec fn Monitor.has_right_parents(self) -> Bool {
   every child, process in @census.processes {
-    @census.is_holder(@ledger.parents.get(child), process.ppid, child.started)
-      or @would_close_circle(child)
+    parent = @ledger.parents.get(child)
+    if process.ppid == child.pid {
+      parent is none
+    } else {
+      @census.is_holder(parent, process.ppid, child.started) or @would_close_circle(child)
+    }
   }
 }
 
@@ -91,7 +97,7 @@ fn Monitor.retry_refused(edit self) {
   }
 }
 
-// Returns false, and leaves the child as a root, if it would be its own ancestor.
+// Returns false, and leaves the child as a root, if its parent would be one of its descendants.
 fn Monitor.place(edit self, child: Id) -> Bool {
   proved require @unplaced.has(child)
   claim @ledger.has_same_use(old @ledger)
@@ -111,6 +117,7 @@ fn Monitor.place(edit self, child: Id) -> Bool {
 
   spec before = @ledger.parents
   ppid = @census.processes[child].ppid
+  if ppid == child.pid { return true }  // It stays a root, and needn't be tried at each snapshot.
   parent = @census.holder(ppid, child.started)
   if parent is some(id) and @ledger.parents.is_in_branch(id, child) {
     @ledger.set_parent(child, none)

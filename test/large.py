@@ -19,14 +19,20 @@ def snapshot(at, processes):
     return {"type": "snapshot", "at": at, "processes": processes}
 
 
-def long_file():
+def long_file(parent_of=lambda pid: 1):
     """Half a million helpers, which reuse 30,000 numbers."""
     for second in range(500):
         yield snapshot(second * 100, [process(1, 0, 0)])
         for helper in range(second * 1000, (second + 1) * 1000):
             at = second * 100 + 1
-            yield {"type": "exit", "at": at, **process(2 + helper % 30_000, 1, 3, started=at)}
+            pid = 2 + helper % 30_000
+            yield {"type": "exit", "at": at, **process(pid, parent_of(pid), 3, started=at)}
     yield snapshot(50_000, [process(1, 0, 77)])
+
+
+def long_file_of_roots():
+    """The same, but each helper gives its own number as its parent's."""
+    return long_file(parent_of=lambda pid: pid)
 
 
 def wide_file():
@@ -69,9 +75,12 @@ def check(records, expected):
     finally:
         program.kill()
     print(f"{records.__name__}: read in {loaded - began:.1f} s, keys {time.monotonic() - loaded:.1f} s")
+    return loaded - began
 
 
 # These are the first process's OWN%, DESC%, TOTAL% and TICKS.
-check(long_file, "77.0 3000.0 3077.0  1500k")
+usual_seconds = check(long_file, "77.0 3000.0 3077.0  1500k")
+# Looking for their parents again at each snapshot takes over 30 times as long.
+assert check(long_file_of_roots, "77.0    0.0   77.0     77") < 10 * usual_seconds
 check(wide_file, "0.0 3333.3 3333.3   200k")
 check(deep_file, "0.0   83.0   83.0     83")
