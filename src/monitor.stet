@@ -165,6 +165,11 @@ fn Monitor.take_reading(edit self, reading: Reading, status: Status, at: Ticks) 
   newcomer = Id { pid: id.pid, started: at }
   if id.started < at and @ledger.parents.ever_parents.has(newcomer) { @contested.add(newcomer) }
 
+  // The reading has only unsettled the parents that are now due to be looked for.
+  prove every child: Id {
+    if (old self).is_placed(child) { @is_placed(child) or @unplaced.has(child) }
+  }
+
   // There's no telling when a process that's older than the file used its first reading's ticks.
   is_current = @span is some(span) and (not is_new or id.started >= span.first)
   @ledger.count(id, reading.ticks, is_current)

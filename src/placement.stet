@@ -38,6 +38,15 @@ spec fn Monitor.has_right_parents(self) -> Bool {
 
 // There's news of who held this number, so the guesses that rest on it have to be made again.
 fn reconsider(edit awaiting_parent: Map<Pid, List<Id>>, pid: Pid, edit unplaced: List<Id>) {
+  claim every other: Pid {
+    other == pid or awaiting_parent.get(other) == (old awaiting_parent).get(other)
+  }
+
+  claim every id in old unplaced { unplaced.has(id) }
+  claim if (old awaiting_parent).get(pid) is some(children) {
+    every id in children { unplaced.has(id) }
+  }
+
   if awaiting_parent.swap_remove(pid) is some(children) { unplaced.append(children) }
 }
 
