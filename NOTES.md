@@ -9,6 +9,7 @@
   times in ticks. Nothing here records a real machine.
 - **Whose family is an orphan in?** The system hands it to another parent. Here it stays in the
   family where it was first seen, so that a parent can't shed its helpers' time by exiting.
+  But one that's handed over before its first record in the file is known only by its new `ppid`.
 - **What does a pin hold?** Here it holds one process on its line of the screen, and the selection
   is still free to move.
 - **Can one file span a reboot?** Here it can't. A snapshot that isn't later than the one before is

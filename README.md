@@ -48,19 +48,56 @@ Every process is remembered, so that no record is too late to be counted right. 
 process takes a step for each ancestor, so a busy chain 10,000 deep takes 3 seconds a snapshot.
 
 ## What's proved
-- A process's descendants are charged exactly the sum of its children's branches, and the roots'
-  branches add up to exactly what all the processes used. That holds for TICKS and for each interval
-  of the history.
-- Counting a reading adds only the ticks above that process's highest earlier one, and adds none to
-  another process's own time, even one with the same number. Each interval starts from nothing.
-- Sorting and reading more lines never change which process is selected or pinned.
-- The rows that are chosen for the screen have the pinned process on its line, if the table still
-  has that line, and include the selected one, if the table has two lines. That those two processes
-  have rows at all is checked at run time.
-- A snapshot is refused for its time exactly when it isn't later than the one before, and then it
-  changes no number.
+These hold for any file and any keys. Unless one says otherwise, it's about a run that doesn't panic.
 
-The rest is only tested: following and parsing the file, passing each record on to be counted,
-finding each process's parent, the order of rows, folding and drawing. Parents and totals are
-compared with a simulated machine that reuses numbers, and delays and repeats exit records. Indexes
-and overflow are checked at run time.
+**Ticks**
+- Every exit is kept until the next snapshot, which counts it along with its own readings.
+- A process's own total is the highest of its own readings, so a late or repeated record adds nothing
+  twice. It has no ticks until it has a record, and gets none from another with the same number.
+- The interval that a snapshot ends is as long as the time since the one before, and has exactly what
+  each process's total grew by. The first reading of a process that's older than the file is in no
+  interval, and nor is anything up to the first snapshot.
+- After that, an interval's length and each process's own ticks in it never change, until it's
+  dropped as the oldest of a full history.
+- A process's descendants are charged exactly the sum of its children's branches, and the roots'
+  branches add up to exactly what all the processes used. That holds for TICKS and for each interval.
+
+**Parents**
+- A process's parent has the number that was its first `ppid`, and didn't start after it. So a
+  process that takes a used number never gets a child that started in an earlier tick. Nor does it
+  get one from the same tick, if the latest record of the holder before it is from that tick.
+- After each snapshot, that parent is one that the records show to have had the number when the child
+  started, or else the last one known to have taken it, unless that one is known to have ended. A
+  process is a root only if there's no such guess, if it gives its own number, or if the holder is
+  its own descendant. If the records show two holders at once, the proof allows either.
+- No process is its own ancestor. Counting a record always ends, and so does the search for the row
+  that an exit is noted on.
+
+**Lines**
+- The bytes that are read are cut into whole lines with none lost, and an unfinished line is held back.
+- Each line of a batch is read once, in order. One that the parser refuses, or a snapshot that isn't
+  later than the one before, changes nothing but the count of lines and the warning. Any other record
+  is counted as above.
+
+**The screen**
+- Once there's a selection, only a key that moves it changes which process is selected. Only p changes
+  the pin, and only a key that folds or opens changes which processes are folded. A row is folded only
+  if that very process was. A file that's replaced starts all of these again.
+- The selected and pinned processes always have rows, and choosing the rows for the screen never panics.
+- Those rows have the pinned process on its line, if the table still has that line, and include the
+  selected one, if the table has two lines.
+
+## What's only tested
+The proofs start at the bytes that were read and stop at the rows and their numbers. These are tested:
+- reading the file as it grows, and noticing that it's been replaced;
+- which lines the parser accepts, what it reads from them, and that no line makes it panic;
+- laying the rows out again after a snapshot, their order, what a fold hides, and the notes on exits;
+- names, percentages, bars and drawing, which key does what, and which line a new pin gets.
+
+That the parent which the records point to is the real one is tested too, against a simulated machine.
+It reuses numbers, has several events in one tick, and gives orphans a new `ppid`. It delays, repeats
+and loses exit records, writes them ahead of earlier snapshots, and leaves live processes out. After
+each snapshot, every parent, total and interval is compared with a plain account of its file. Where
+the file can't tell who a parent was, NOTES.md says what's chosen.
+
+Other indexes, and overflow, are checked at run time.
