@@ -80,6 +80,7 @@ These hold for any file and any keys. Unless one says otherwise, it's about a ru
   is counted as above.
 
 **The screen**
+- No key changes a number or a parent.
 - Once there's a selection, only a key that moves it changes which process is selected. Only p changes
   the pin, and only a key that folds or opens changes which processes are folded. A row is folded only
   if that very process was. A file that's replaced starts all of these again.
@@ -89,7 +90,7 @@ These hold for any file and any keys. Unless one says otherwise, it's about a ru
 
 ## What's only tested
 The proofs start at the bytes that were read and stop at the rows and their numbers. These are tested:
-- reading the file as it grows, and noticing that it's been replaced;
+- reading the file as it grows, handing its lines on, and noticing that it's been replaced;
 - which lines the parser accepts, what it reads from them, and that no line makes it panic;
 - laying the rows out again after a snapshot, their order, what a fold hides, and the notes on exits;
 - names, percentages, bars and drawing, which key does what, and which line a new pin gets.

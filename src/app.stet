@@ -32,6 +32,9 @@ pub type App {
   claim if @selected is some(id) { has_row(@outline.rows, id) }
   claim if @pin is some(pin) { @selected is not none and has_row(@outline.rows, pin.id) }
 
+  // No key changes a number.
+  claim every pub method except [read_lines] { identical(@monitor, old @monitor) }
+
   // Only a move changes the selection, only p the pin, and only a fold key what's folded.
   claim every pub method except [move_by, step_in, step_out] {
     old @selected is none or @selected == old @selected
