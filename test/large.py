@@ -49,13 +49,24 @@ def deep_file():
         yield snapshot(second * 100, [*chain, process(100_000, 99_999, second * 83)])
 
 
+def runaway_file():
+    """A wrapper script calls itself until it's 20,000 deep, and then all of them are killed."""
+    chain = [process(pid, pid - 1, 1, started=pid) for pid in range(2, 20_002)]
+    yield snapshot(0, [process(1, 0, 0)])
+    yield snapshot(30_000, [process(1, 0, 0), *chain])
+    for link in reversed(chain):
+        yield {"type": "exit", "at": 30_001, **link, "ticks": 2}
+    yield snapshot(40_000, [process(1, 0, 0)])
+
+
 def check(records, expected):
+    """Returns the processor time that it takes to show `expected`, and then to handle some keys."""
     with open("ps.jsonl", "w") as file:
         file.writelines(json.dumps(record) + "\n" for record in records())
 
     keyboard, terminal = pty.openpty()
     fcntl.ioctl(terminal, termios.TIOCSWINSZ, struct.pack("4H", 24, 80, 0, 0))
-    began = time.monotonic()
+    began, used_before = time.monotonic(), sum(os.times()[2:4])
     program = subprocess.Popen([os.environ["PROGRAM"], "ps.jsonl"], stdin=terminal, stdout=terminal)
     os.close(terminal)
     try:
@@ -75,7 +86,7 @@ def check(records, expected):
     finally:
         program.kill()
     print(f"{records.__name__}: read in {loaded - began:.1f} s, keys {time.monotonic() - loaded:.1f} s")
-    return loaded - began
+    return sum(os.times()[2:4]) - used_before
 
 
 # These are the first process's OWN%, DESC%, TOTAL% and TICKS.
@@ -84,3 +95,4 @@ usual_seconds = check(long_file, "77.0 3000.0 3077.0  1500k")
 assert check(long_file_of_roots, "77.0    0.0   77.0     77") < 10 * usual_seconds
 check(wide_file, "0.0 3333.3 3333.3   200k")
 check(deep_file, "0.0   83.0   83.0     83")
+assert check(runaway_file, "0.0  200.0  200.0  40000") < 3 * usual_seconds
