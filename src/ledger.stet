@@ -31,10 +31,17 @@ pub type Ledger {
   // The latest intervals, oldest first.
   pub readonly history: List<Interval> = [],
 }
-  claim @lifetime.adds_up(@parents)
-  claim @open.adds_up(@parents)
-  claim every interval in @history { interval.tally.adds_up(@parents) }
+  claim @lifetime.will_add_up(@parents)
+  claim @open.will_add_up(@parents)
+  claim every interval in @history { interval.tally.will_add_up(@parents) }
   claim @history.size <= history_size
+
+// Each tick is counted once in a branch's total, in all and in each interval.
+pub spec fn Ledger.adds_up(self) -> Bool {
+  @lifetime.adds_up(@parents)
+    and @open.adds_up(@parents)
+    and every interval in @history { interval.tally.adds_up(@parents) }
+}
 
 // Each process has used the same ticks, in all and in each interval. Only parents may differ.
 pub spec fn Ledger.has_same_use(self, earlier: Ledger) -> Bool {
@@ -90,6 +97,15 @@ pub fn Ledger.set_parent(edit self, child: Id, parent: Id?) {
   for edit interval in @history {
     interval.tally.move_branch(proof_only(before), @parents, child, former)
   }
+}
+
+// Brings the ancestors' ticks up to date, after any number of readings and new parents.
+pub fn Ledger.settle(edit self) {
+  claim @adds_up() and @has_same_use(old self) and identical(@parents, old @parents)
+
+  @lifetime.settle(@parents)
+  @open.settle(@parents)
+  for edit interval in @history { interval.tally.settle(@parents) }
 }
 
 pub fn Ledger.close_interval(edit self, length: Length) {

@@ -34,6 +34,7 @@ test "old ticks are in the lifetime's total, but aren't current use" {
 test "a parent that's found late is charged in the right intervals" {
   var ledger = after_readings([10, 30])
   ledger.set_parent(compiler, make)
+  ledger.settle()
   expect ledger.branch_history(make) == [10, 20] and ledger.lifetime.use_of(make).below == 30
 }
 

@@ -51,6 +51,7 @@ pub type Monitor {
 // This holds between one record and the next.
 pub spec fn Monitor.is_settled(self) -> Bool {
   @has_right_parents()
+    and @ledger.adds_up()
     and (@span is not none or @ledger.history.is_empty())
     and every id: Id { @ledger.open.use_of(id).own == 0 }
     and every id: Id { @running.has(id) == @is_running(id) }
@@ -114,6 +115,7 @@ fn Monitor.advance(edit self, snapshot: Snapshot) {
   @place_all()
   @retry_refused()
 
+  @ledger.settle()
   if @span is some(span) { @ledger.close_interval(snapshot.at - span.latest) }
   @span = Span { first: @span?.first else snapshot.at, latest: snapshot.at }
 }

@@ -119,23 +119,7 @@ proof fn reaches_all(monitor: Monitor, rows: [Row], shown: Set<Id>, members: Set
 fn with_ancestors(monitor: Monitor, ids: [Id]) -> Set<Id> {
   claim has_ancestors(monitor, result) and every id in ids { result.has(id) }
 
-  var found = Set<Id>()
-  for done, id in ids {
-    var next: Id? = id
-    while next is some(ancestor) and not found.has(ancestor) {
-      invariant every one in found {
-        if monitor.parent(one) is some(parent) { found.has(parent) or next == parent }
-      }
-
-      invariant (found.has(id) or next == id)
-        and every earlier in ids[..done] { found.has(earlier) }
-
-      found.add(ancestor)
-      next = monitor.parent(ancestor)
-    }
-  }
-
-  found
+  Set.of(monitor.ledger.parents.with_ancestors(ids))
 }
 
 // Ties go by number, so that idle rows keep still.
@@ -178,16 +162,16 @@ fn Outline.add_exits(edit self, monitor: Monitor) {
   var positions = Map<Id, Size>()
   for at, row in @rows { positions[row.id] = at }
 
-  for id in monitor.just_ended {
-    if positions.has(id) { continue }
-    var nearest = monitor.parent(id)
-    while nearest is some(ancestor) and not positions.has(ancestor) {
-      decreases monitor.ledger.parents.steps_left(nearest)
+  // Parents come first, so a process with no row can take the answer that its parent got.
+  var nearest_rows = Map<Id, Size?>()
+  for id in monitor.ledger.parents.with_ancestors(monitor.just_ended.keys()) {
+    own_row = positions.get(id)
+    nearest = own_row
+      else if monitor.parent(id) is some(parent) { nearest_rows[parent] } else { none }
+    nearest_rows[id] = nearest
+    if own_row is not none or not monitor.just_ended.has(id) { continue }
 
-      nearest = monitor.parent(ancestor)
-    }
-
-    edit exits = if nearest is some(shown) { @rows[positions[shown]].exits } else { @stray_exits }
+    edit exits = if nearest is some(at) { @rows[at].exits } else { @stray_exits }
     exits.count += 1
     exits.ticks_by_name.get_or_insert(monitor.name(id), 0) += monitor.current_use(id).own
   }

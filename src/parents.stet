@@ -96,6 +96,56 @@ pub fn Parents.is_in_branch(self, id: Id, top: Id) -> Bool {
   false
 }
 
+// Lists `ids` and their ancestors, with each parent ahead of its children. An ancestor that many
+// of them share is visited once, so use this in place of a walk up the tree from each.
+pub fn Parents.with_ancestors(self, ids: [Id]) -> List<Id> {
+  claim every id in ids { result.has(id) }
+  claim @is_top_down(result)
+  claim terminates
+
+  var listed = List<Id>(), found = Set<Id>(), path = List<Id>()
+  for done, id in ids {
+    invariant @is_top_down(listed) and path.is_empty()
+    invariant every one: Id { found.has(one) == listed.has(one) }
+    invariant every earlier in ids[..done] { found.has(earlier) }
+
+    var next: Id? = id
+    while next is some(ancestor) and not found.has(ancestor) {
+      invariant every at in 1..path.size { @get(path[at - 1]) == path[at] }
+      invariant if path.last() is some(last) {
+        @get(last) == next and path[0] == id
+      } else {
+        next == id
+      }
+
+      decreases @steps_left(next)
+
+      path.push(ancestor)
+      next = @get(ancestor)
+    }
+
+    while path.pop() is some(ancestor) {
+      invariant @is_top_down(listed)
+      invariant every one: Id { found.has(one) == listed.has(one) }
+      invariant every earlier in ids[..done] { found.has(earlier) }
+      invariant every at in 1..path.size { @get(path[at - 1]) == path[at] }
+      invariant if path.last() is some(last) and @get(last) is some(parent) { found.has(parent) }
+      invariant found.has(id) or path.first() == id
+
+      listed.push(ancestor)
+      found.add(ancestor)
+    }
+  }
+
+  listed
+}
+
+pub spec fn Parents.is_top_down(self, ids: [Id]) -> Bool {
+  every at, id in ids {
+    if @get(id) is some(parent) { ids[..at].has(parent) }
+  }
+}
+
 // Processes that started in the same tick could name each other as parents.
 pub spec fn Parents.allows(self, child: Id, parent: Id?) -> Bool {
   if parent is some(id) { id.started <= child.started and not @descends(id, child) } else { true }

@@ -7,8 +7,13 @@ pub data Use { own: i128 = 0, below: i128 = 0 }
 
 pub fn Use.branch(self) -> i128 { @own + @below }
 
-// Most processes are idle, so `uses` leaves out the branches that used nothing.
-pub type Tally { pub readonly uses: Map<Id, Use> = Map(), pub readonly total: i128 = 0 }
+pub type Tally {
+  // Most processes are idle, so this leaves out the branches that used nothing.
+  pub readonly uses: Map<Id, Use> = Map(),
+  pub readonly total: i128 = 0,
+  // Children's ticks that won't reach their parent's `below`, or anything above, until `settle`.
+  pub readonly owed: Map<Id, i128> = Map(),
+}
 
 pub fn Tally.new() -> Tally { Tally {} }
 
@@ -35,38 +40,22 @@ pub spec fn Tally.adds_up(self, parents: Parents) -> Bool {
   @total == @own_total() and every parent: Id? { @shortfall(parents, parent) == 0 }
 }
 
-// Charges a child's ticks to `first`, to each of its ancestors, and then to the total.
-fn Tally.pass_up(edit self, parents: Parents, first: Id?, ticks: i128) {
-  claim every parent: Id? {
-    @shortfall(parents, parent) + (if parent == first { ticks } else { 0 })
-      == (old self).shortfall(parents, parent)
+// It adds up, but for what's owed.
+pub spec fn Tally.will_add_up(self, parents: Parents) -> Bool {
+  @total + @owed.values().sum() == @own_total() and every parent: Id? {
+    @shortfall(parents, parent) == if parent is some(id) { @owed.get(id) else 0 } else { 0 }
   }
+}
 
-  claim @total == old @total + ticks and @own_total() == (old self).own_total()
-  claim every id: Id { @use_of(id).own == (old self).use_of(id).own }
-  claim terminates
-
-  var next = first
-  while next is some(ancestor) {
-    invariant every parent: Id? {
-      @shortfall(parents, parent) + (if parent == first { ticks } else { 0 })
-        == (old self).shortfall(parents, parent) + (if parent == next { ticks } else { 0 })
-    }
-
-    decreases parents.steps_left(next)
-
-    use = @use_of(ancestor)
-    @uses[ancestor] = Use { ..use, below: use.below + ticks }
-    next = parents.get(ancestor)
-  }
-
-  @total += ticks
+// A child's ticks are owed to its parent, and a root's go straight to the total.
+fn Tally.pass_to(edit self, parent: Id?, ticks: i128) {
+  if parent is some(id) { @owed[id] = (@owed.get(id) else 0) + ticks } else { @total += ticks }
 }
 
 // Records that a process has used `ticks` more.
 pub fn Tally.charge(edit self, parents: Parents, id: Id, ticks: Ticks) {
-  proved require @adds_up(parents)
-  claim @adds_up(parents)
+  proved require @will_add_up(parents)
+  claim @will_add_up(parents)
   claim every other: Id {
     @use_of(other).own == (old self).use_of(other).own + (if other == id { ticks } else { 0 })
   }
@@ -74,10 +63,10 @@ pub fn Tally.charge(edit self, parents: Parents, id: Id, ticks: Ticks) {
   if ticks == 0 { return }
   use = @use_of(id)
   @uses[id] = Use { ..use, own: use.own + ticks }
-  @pass_up(parents, parents.get(id), ticks)
+  @pass_to(parents.get(id), ticks)
 }
 
-// Moves a branch's ticks from its former ancestors to its new ones, after its parent has changed.
+// Moves a branch's ticks from its former parent to its new one, after its parent has changed.
 pub fn Tally.move_branch(
   edit self,
   before: ProofOnly<Parents>,
@@ -85,13 +74,33 @@ pub fn Tally.move_branch(
   child: Id,
   former: Id?,
 ) {
-  proved require @adds_up(before) and before.get(child) == former
+  proved require @will_add_up(before) and before.get(child) == former
   proved require every id: Id { id == child or parents.get(id) == before.get(id) }
-  claim @adds_up(parents)
+  claim @will_add_up(parents)
   claim every id: Id { @use_of(id).own == (old self).use_of(id).own }
 
   ticks = @use_of(child).branch()
   if ticks == 0 { return }
-  @pass_up(parents, former, -ticks)
-  @pass_up(parents, parents.get(child), ticks)
+  @pass_to(former, -ticks)
+  @pass_to(parents.get(child), ticks)
+}
+
+// Passes all that's owed up the tree. Children go first, so each process takes one step, however
+// many of its descendants were charged.
+pub fn Tally.settle(edit self, parents: Parents) {
+  proved require @will_add_up(parents)
+  claim @adds_up(parents) and @owed.is_empty()
+  claim every id: Id { @use_of(id).own == (old self).use_of(id).own }
+  claim terminates
+
+  top_down = parents.with_ancestors(@owed.keys())
+  for at, id in reverse top_down {
+    invariant @will_add_up(parents)
+    invariant every owed_id, _ in @owed { top_down[..at].has(owed_id) }
+
+    ticks = @owed.swap_remove(id) else continue
+    use = @use_of(id)
+    @uses[id] = Use { ..use, below: use.below + ticks }
+    @pass_to(parents.get(id), ticks)
+  }
 }
