@@ -19,6 +19,17 @@ def long_file_of_roots():
     return long_file(parent_of=lambda pid: pid)
 
 
+def lossy_file():
+    """Half a million helpers, which reuse 1,000 numbers. Half of them had a parent with no record."""
+    for second in range(500):
+        yield snapshot(second * 1500, [process(1, 0, 0)])
+        for at in range(second * 1500, (second + 1) * 1500, 3):
+            shell, helper, other = (2 + (at + turn) % 1000 for turn in range(3))
+            yield exit_record(at, process(helper, shell, 3, started=at))
+            yield exit_record(at, process(other, 1, 3, started=at))
+    yield snapshot(750_000, [process(1, 0, 0)])
+
+
 def wide_file():
     """One parent of 100,000 running children."""
     for ticks in range(3):
@@ -47,6 +58,7 @@ def runaway_file():
 usual_seconds = check("long", long_file(), "77.0 3000.0 3077.0  1500k")
 # Looking for their parents again at each snapshot takes over 30 times as long.
 assert check("roots", long_file_of_roots(), "77.0    0.0   77.0     77") < 10 * usual_seconds
+assert check("lossy", lossy_file(), "0.0  100.0  100.0   750k") < 5 * usual_seconds
 check("wide", wide_file(), "0.0 3333.3 3333.3   200k")
 check("deep", deep_file(), "0.0   83.0   83.0     83")
 assert check("runaway", runaway_file(), "0.0  200.0  200.0  40000") < 3 * usual_seconds
