@@ -1,5 +1,5 @@
 #!/usr/bin/env python3
-"""Checks that the time which a file takes depends on its size, and not on its family tree."""
+"""Checks that the time which a file takes depends on its size, and not on what happens in it."""
 import itertools
 import random
 
@@ -44,6 +44,37 @@ def family_seconds(*kind):
     return check(", ".join(kind), family_file(*kind), "0.0  200.0  200.0  60000")
 
 
+def churn_file(numbers, lost_share, told_by):
+    """In each interval, ten shells start a helper each. Some of the shells have no record."""
+    pids = itertools.cycle(range(2, numbers + 2))
+    for at in range(0, 500_000, 100):
+        told = []
+        for started in range(at + 1, at + 11):
+            shell, helper = next(pids), next(pids)
+            told.append(process(helper, shell, 1, started))
+            if rng.random() >= lost_share:
+                told.append(process(shell, 1, 0, started))
+
+        listed = [process(1, 0, 0)]
+        for reading in told:
+            if told_by == "snapshots" or told_by == "both" and rng.random() < 0.5:
+                listed.append(reading)
+            else:
+                yield exit_record(at + 50, reading)
+        yield snapshot(at + 100, listed)
+    yield snapshot(500_100, [process(1, 0, 77)])
+
+
+def churn_seconds(*kind):
+    # These are the whole machine's TOTAL% and TICKS.
+    return check("{} numbers, {:.0%} lost, told by {}".format(*kind), churn_file(*kind), "77.0  50077")
+
+
 flat_seconds = family_seconds("flat", "parents first", "one by one")
 for kind in itertools.product(SHAPES, ORDERS, STARTS):
     assert family_seconds(*kind) < MOST_SLOWDOWN * flat_seconds, kind
+
+for told_by in ["exits", "snapshots", "both"]:
+    tidy_seconds = churn_seconds(100_000, 0, told_by)
+    for kind in itertools.product([41, 300], [0, 0.2, 1], [told_by]):
+        assert churn_seconds(*kind) < MOST_SLOWDOWN * tidy_seconds, kind
