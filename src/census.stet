@@ -76,13 +76,15 @@ pub spec fn Census.is_holder(self, holder: Id?, pid: Pid, time: Int) -> Bool {
     or holder is some(id) and id.pid == pid and @was_there(id, time) and not @is_tied(id, time)
 }
 
-// What the records showed before, they still show, and only a guess about `changed` may be stale.
-pub spec fn Census.keeps_answers(self, before: Census, changed: Pid?) -> Bool {
+// What the records showed before, they still show, and a guess may be stale only if it's about
+// the number of `changed`, at a time since that one started.
+pub spec fn Census.keeps_answers(self, before: Census, changed: Id?) -> Bool {
   every time: Int {
     keeps_sightings = every id: Id { not before.was_there(id, time) or @was_there(id, time) }
     keeps_sightings and every pid: Pid {
       every holder: Id? {
-        if pid != changed and before.is_guess(holder, pid, time) { @is_guess(holder, pid, time) }
+        is_affected = changed is some(id) and id.pid == pid and id.started <= time
+        if not is_affected and before.is_guess(holder, pid, time) { @is_guess(holder, pid, time) }
       }
     }
   }
@@ -111,7 +113,7 @@ pub fn Census.enter(edit self, reading: Reading, status: Status, at: Ticks) -> B
 
   claim result == (@processes.get(id)?.status != before?.status)
 
-  claim @keeps_answers(old self, if result { id.pid } else { none })
+  claim @keeps_answers(old self, if result { id } else { none })
   claim every other: Id {
     if @is_tied(other, other.started) and not (old self).is_tied(other, other.started) {
       other.pid == id.pid and id.started < other.started and other.started == at
@@ -151,7 +153,7 @@ pub fn Census.mark_missing(edit self, id: Id, since: Ticks) {
       }
   }
 
-  claim @keeps_answers(old self, id.pid)
+  claim @keeps_answers(old self, id)
   claim every other: Id {
     if @is_tied(other, other.started) { (old self).is_tied(other, other.started) }
   }

@@ -6,6 +6,7 @@ import ./ledger { Ledger, has_same_use, history_size }
 import ./parents
 import ./record { Exit, Id, Pid, Reading, Record, Snapshot, Ticks }
 import ./tally { Tally, Use }
+import ./waitlist { Waitlist }
 
 // The times of the first snapshot and of the latest.
 pub data Span { first: Ticks, latest: Ticks }
@@ -21,8 +22,8 @@ pub type Monitor {
   pub readonly just_ended: Set<Id> = Set(),
   // Exits wait for the snapshot that ends their interval, so that all the numbers change together.
   pub readonly pending_exits: List<Exit> = [],
-  // The processes whose real parent may yet turn up, by that parent's number.
-  awaiting_parent: Map<Pid, List<Id>> = Map(),
+  // The processes whose parents are guesses, to be made again when there's news of that number.
+  awaiting_parent: Waitlist = Waitlist.new(),
   // The processes whose parents are to be looked for at the end of the snapshot.
   unplaced: List<Id> = [],
   // Parents that started in a tick when, as a late record has just shown, another had the number.
@@ -160,7 +161,7 @@ fn Monitor.take_reading(edit self, reading: Reading, status: Status, at: Ticks) 
   is_new = not @census.processes.has(id)
   if is_new { @unplaced.push(id) }
   if @census.enter(reading, status, at) {
-    reconsider(edit @awaiting_parent, id.pid, edit @unplaced)
+    @awaiting_parent.release(id, edit @unplaced)
     if status is :exited(_) { @just_ended.add(id) }
   }
 
@@ -217,6 +218,6 @@ fn Monitor.update_running(edit self, snapshot: Snapshot) {
 
 fn Monitor.mark_missing(edit self, id: Id, since: Ticks) {
   @census.mark_missing(id, since)
-  reconsider(edit @awaiting_parent, id.pid, edit @unplaced)
+  @awaiting_parent.release(id, edit @unplaced)
   @just_ended.add(id)
 }

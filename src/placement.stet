@@ -11,8 +11,7 @@ spec fn Monitor.is_placed(self, child: Id) -> Bool {
     and (not @census.is_tied(id, child.started) or @contested.has(id))
   is_certain
     or @census.is_guess(parent, process.ppid, child.started)
-      and @awaiting_parent.get(process.ppid) is some(children)
-      and children.has(child)
+      and @awaiting_parent.has(process.ppid, child)
 }
 
 // It's a root, because whoever held its `ppid` is itself or one of its descendants.
@@ -34,20 +33,6 @@ spec fn Monitor.has_right_parents(self) -> Bool {
       @census.is_holder(parent, process.ppid, child.started) or @would_close_circle(child)
     }
   }
-}
-
-// There's news of who held this number, so the guesses that rest on it have to be made again.
-fn reconsider(edit awaiting_parent: Map<Pid, List<Id>>, pid: Pid, edit unplaced: List<Id>) {
-  claim every other: Pid {
-    other == pid or awaiting_parent.get(other) == (old awaiting_parent).get(other)
-  }
-
-  claim every id in old unplaced { unplaced.has(id) }
-  claim if (old awaiting_parent).get(pid) is some(children) {
-    every id in children { unplaced.has(id) }
-  }
-
-  if awaiting_parent.swap_remove(pid) is some(children) { unplaced.append(children) }
 }
 
 // This is too rare to be worth keeping a list of each process's children.
@@ -142,6 +127,6 @@ fn Monitor.place(edit self, child: Id) -> Bool {
   // A parent that hasn't been seen since the child started is only a guess, even if it seems to be
   // running. It may have ended in time for its number to be reused.
   is_certain = parent is some(id) and @census.processes[id].last_seen >= child.started
-  if not is_certain { @awaiting_parent.get_or_insert(ppid, []).push(child) }
+  if not is_certain { @awaiting_parent.add(ppid, child) }
   true
 }
