@@ -176,6 +176,15 @@ test "a pin outlasts a fold above it, an exit and the reuse of its number" {
   expect pinned_line(press(edit app, "")) is some((4, text)) and text.contains("◆ ld (exited)")
 }
 
+test "a fold far above a pin hides all but the way down to it" {
+  var app = busy_app()
+  compiler = sample("cc", 12, started: 350, ppid: 10)
+  app.read_lines(lines([snapshot(400, [(init, 0), (make, 2), (linker, 200), (compiler, 1)])]))
+  expect press(edit app, "jjpkk").text().contains("── cc")
+  folded = press(edit app, " ").text()
+  expect folded.contains("▸ init") and folded.contains("◆ ld") and not folded.contains("── cc")
+}
+
 type Number = Int where 1 <= it <= 6
 type Height = Int where 7 <= it <= 13
 
