@@ -1,5 +1,6 @@
 // Lays the family tree out as rows, with siblings sorted and branches folded.
 import ./monitor { Monitor }
+import ./parents { Parents }
 import ./record { Id }
 
 pub type SortKey = total | own | ticks | pid | name
@@ -27,6 +28,14 @@ pub spec fn has_row(rows: [Row], id: Id) -> Bool {
   any row in rows { row.id == id }
 }
 
+// One of its ancestors is folded.
+pub spec fn is_folded_away(parents: Parents, folded: Set<Id>, id: Id) -> Bool {
+  decreases parents.steps_left(id)
+
+  parents.get(id) is some(parent)
+    and (folded.has(parent) or is_folded_away(parents, folded, parent))
+}
+
 // The running processes have rows, as do their ancestors. So does each of `kept`, even if it has
 // exited or is in a folded branch.
 pub fn build(monitor: Monitor, order: Order, folded: Set<Id>, kept: [Id]) -> Outline {
@@ -34,6 +43,12 @@ pub fn build(monitor: Monitor, order: Order, folded: Set<Id>, kept: [Id]) -> Out
 
   claim every row in result.rows {
     if row.shape is :folded { folded.has(row.id) }
+  }
+
+  // A fold hides all that's below it, apart from the way down to what's kept.
+  claim every row in result.rows {
+    not is_folded_away(monitor.ledger.parents, folded, row.id)
+      or any id in kept { monitor.ledger.parents.descends(id, row.id) }
   }
 
   // If nothing is folded, every running process has a row.
