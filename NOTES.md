@@ -42,7 +42,8 @@
 - Exits that have no ancestor among the rows are noted on the top line.
 - An exited process has a row while it's selected or pinned, or is the ancestor of one that's running,
   selected or pinned.
-- A folded branch still shows the way down to a selected or pinned process.
+- A folded branch still shows the way down to a selected or pinned process, and nothing else, even
+  that process's children. The rows on the way keep their own marks of being open or folded.
 - There's one pin, and p on another process moves it there. If the selection is too far away for
   both to fit, the other rows slide past the pin. On a screen that's too short, it takes the last line.
 - Shares and ticks sort busiest first, names ignore ASCII case, and ties go by number. s undoes r.

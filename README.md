@@ -84,6 +84,8 @@ These hold for any file and any keys. Unless one says otherwise, it's about a ru
 - Once there's a selection, only a key that moves it changes which process is selected. Only p changes
   the pin, and only a key that folds or opens changes which processes are folded. A row is folded only
   if that very process was. A file that's replaced starts all of these again.
+- Whenever the rows are laid out, a fold hides all that's below it but the way down to the selected and
+  pinned processes, and every other running process has a row.
 - The selected and pinned processes always have rows, and choosing the rows for the screen never panics.
 - Those rows have the pinned process on its line, if the table still has that line, and include the
   selected one, if the table has two lines.
@@ -92,7 +94,7 @@ These hold for any file and any keys. Unless one says otherwise, it's about a ru
 The proofs start at the bytes that were read and stop at the rows and their numbers. These are tested:
 - reading the file as it grows, handing its lines on, and noticing that it's been replaced;
 - which lines the parser accepts, what it reads from them, and that no line makes it panic;
-- laying the rows out again after a snapshot, their order, what a fold hides, and the notes on exits;
+- laying the rows out again after a snapshot, their order, and the notes on exits;
 - names, percentages, bars and drawing, which key does what, and which line a new pin gets.
 
 That the parent which the records point to is the real one is tested too, against a simulated machine.

@@ -1,7 +1,7 @@
 // The state of the interface, and what the user can do to it.
 import json
 import ./monitor { Monitor, StaleSnapshot }
-import ./outline { Order, Outline, SortKey, has_row }
+import ./outline { Order, Outline, SortKey, has_row, is_folded_away }
 import ./record { Id }
 import ./viewport
 
@@ -97,6 +97,19 @@ fn App.arrange(edit self) {
   // A row is folded only if that very process was, and not another with its number.
   claim every row in @outline.rows {
     if row.shape is :folded { @folded.has(row.id) }
+  }
+
+  // A fold hides all that's below it, apart from the way down to the selection and the pin.
+  claim every row in @outline.rows {
+    parents = @monitor.ledger.parents
+    not is_folded_away(parents, @folded, row.id)
+      or @selected is some(id) and parents.descends(id, row.id)
+      or @pin is some(pin) and parents.descends(pin.id, row.id)
+  }
+
+  // Nothing else hides a running process.
+  claim every id in @monitor.running {
+    is_folded_away(@monitor.ledger.parents, @folded, id) or has_row(@outline.rows, id)
   }
 
   kept = [@selected, @pin?.id].filter_map(id => id)
@@ -206,9 +219,11 @@ pub fn App.step_out(edit self) {
 
 // Opens the selected branch, or if it's open, goes to its first child.
 pub fn App.step_in(edit self) {
-  match @outline.rows[@cursor() else return].shape {
+  cursor = @cursor() else return
+  match @outline.rows[cursor].shape {
     :leaf => {}
-    :open => @move_by(1)
+    // A fold further up may hide all of its children.
+    :open => if @outline.rows.get(cursor + 1)?.parent_row == cursor { @move_by(1) }
     :folded => @toggle_fold()
   }
 }

@@ -51,90 +51,118 @@ pub fn build(monitor: Monitor, order: Order, folded: Set<Id>, kept: [Id]) -> Out
       or any id in kept { monitor.ledger.parents.descends(id, row.id) }
   }
 
-  // If nothing is folded, every running process has a row.
-  claim if folded.is_empty() {
-    every id in monitor.running { has_row(result.rows, id) }
+  // Nothing else hides a running process.
+  claim every id in monitor.running {
+    is_folded_away(monitor.ledger.parents, folded, id) or has_row(result.rows, id)
   }
 
-  always_shown = with_ancestors(monitor, kept)
-  members = with_ancestors(monitor, monitor.running.keys() + kept)
-  children = sorted(monitor, order, members.keys()).group_by(id => monitor.parent(id))
-  prove every id in members {
-    children.get(monitor.parent(id)) is some(siblings) and siblings.has(id)
+  parents = monitor.ledger.parents
+  members = parents.with_ancestors(monitor.running.keys() + kept)
+  branches = Set.of(members.filter_map(id => parents.get(id)))
+  var shown = outside_folds(parents, folded, members)
+  shown.extend(parents.with_ancestors(kept))
+  prove has_ancestors(parents, shown)
+
+  var outline = Outline { rows: rows_of(monitor, order, shown) }
+  for edit row in outline.rows {
+    if branches.has(row.id) {
+      row.shape = if folded.has(row.id) { :folded } else { :open }
+    }
   }
+
+  outline.add_exits(monitor)
+  outline
+}
+
+// Puts each process below its parent, and leaves every shape as a leaf.
+fn rows_of(monitor: Monitor, order: Order, shown: Set<Id>) -> List<Row> {
+  proved require has_ancestors(monitor.ledger.parents, shown)
+  claim every id: Id { has_row(result, id) == shown.has(id) }
+  claim every row in result { row.shape is :leaf }
+
+  children = sorted_children(monitor, order, shown)
 
   // A family can be any depth, so this keeps its own stack.
   var rows = List<Row>(), stack = List<Row>()
   if children.get(none) is some(roots) { push_siblings(edit stack, roots, none) }
-  while stack.pop() is some(next) {
-    invariant every row in stack { row.shape is :leaf }
-    invariant every row in rows {
-      if row.shape is :folded { folded.has(row.id) }
+  while stack.pop() is some(row) {
+    invariant every one in stack { one.shape is :leaf }
+    invariant every one in rows { one.shape is :leaf }
+    invariant every id: Id {
+      if has_row(rows, id) or has_row(stack, id) { shown.has(id) }
     }
 
-    // A process that must be shown is on its way once its parent has a row.
-    invariant every id in members {
-      if (always_shown.has(id) or folded.is_empty()) and is_reachable(monitor, rows, id) {
-        has_row(rows, id) or has_row(stack, id)
-      }
+    // A process is on its way once its parent has a row.
+    invariant every id in shown {
+      if is_reachable(monitor, rows, id) { has_row(rows, id) or has_row(stack, id) }
     }
 
-    var row = next
-    if children.get(row.id) is some(below) {
-      row.shape = if folded.has(row.id) { :folded } else { :open }
-      shown = below.filter(id => row.shape is :open or always_shown.has(id))
-      push_siblings(edit stack, shown, rows.size)
-    }
-
+    if children.get(row.id) is some(below) { push_siblings(edit stack, below, rows.size) }
     rows.push(row)
   }
 
-  prove every id in kept { has_row(rows, id) } by {
-    reaches_all(monitor, rows, always_shown, members, id)
+  prove every id in shown { has_row(rows, id) } by { reaches_all(monitor, rows, shown, id) }
+  rows
+}
+
+fn sorted_children(monitor: Monitor, order: Order, ids: Set<Id>) -> Map<Id?, List<Id>> {
+  claim every id in ids {
+    result.get(monitor.parent(id)) is some(siblings) and siblings.has(id)
   }
 
-  prove every id in monitor.running {
-    if folded.is_empty() { has_row(rows, id) }
-  } by {
-    reaches_all(monitor, rows, members, members, id)
+  claim every _, siblings in result {
+    every id in siblings { ids.has(id) }
   }
 
-  var outline = Outline { rows }
-  outline.add_exits(monitor)
-  outline
+  ordered = sorted(monitor, order, ids.keys())
+  prove every id: Id { ordered.has(id) == ids.has(id) }
+  ordered.group_by(id => monitor.parent(id))
+}
+
+fn outside_folds(parents: Parents, folded: Set<Id>, top_down: [Id]) -> Set<Id> {
+  proved require parents.is_top_down(top_down)
+  claim every id: Id {
+    result.has(id) == (top_down.has(id) and not is_folded_away(parents, folded, id))
+  }
+
+  var found = Set<Id>()
+  for done, id in top_down {
+    invariant every one: Id {
+      found.has(one) == (top_down[..done].has(one) and not is_folded_away(parents, folded, one))
+    }
+
+    if parents.get(id) is some(parent) and (folded.has(parent) or not found.has(parent)) {
+      continue
+    }
+
+    found.add(id)
+  }
+
+  found
 }
 
 spec fn is_reachable(monitor: Monitor, rows: [Row], id: Id) -> Bool {
   if monitor.parent(id) is some(parent) { has_row(rows, parent) } else { true }
 }
 
-spec fn has_ancestors(monitor: Monitor, ids: Set<Id>) -> Bool {
+spec fn has_ancestors(parents: Parents, ids: Set<Id>) -> Bool {
   every id in ids {
-    if monitor.parent(id) is some(parent) { ids.has(parent) }
+    if parents.get(id) is some(parent) { ids.has(parent) }
   }
 }
 
 // Every process can be reached from a root, since none is its own ancestor.
-proof fn reaches_all(monitor: Monitor, rows: [Row], shown: Set<Id>, members: Set<Id>, id: Id) {
-  require has_ancestors(monitor, shown),
-    has_ancestors(monitor, members),
-    shown.has(id),
-    members.has(id)
-  claim if every other in members {
-    if shown.has(other) and is_reachable(monitor, rows, other) { has_row(rows, other) }
+proof fn reaches_all(monitor: Monitor, rows: [Row], shown: Set<Id>, id: Id) {
+  require has_ancestors(monitor.ledger.parents, shown), shown.has(id)
+  claim if every other in shown {
+    if is_reachable(monitor, rows, other) { has_row(rows, other) }
   } {
     has_row(rows, id)
   }
 
   decreases monitor.ledger.parents.steps_left(id)
 
-  if monitor.parent(id) is some(parent) { reaches_all(monitor, rows, shown, members, parent) }
-}
-
-fn with_ancestors(monitor: Monitor, ids: [Id]) -> Set<Id> {
-  claim has_ancestors(monitor, result) and every id in ids { result.has(id) }
-
-  Set.of(monitor.ledger.parents.with_ancestors(ids))
+  if monitor.parent(id) is some(parent) { reaches_all(monitor, rows, shown, parent) }
 }
 
 // Ties go by number, so that idle rows keep still.

@@ -44,6 +44,16 @@ pub proof fn nobody_is_their_own_ancestor(parents: Parents, id: Id) {
   claim if parents.get(id) is some(parent) { not parents.descends(parent, id) }
 }
 
+proof fn descends_from_parent(parents: Parents, id: Id, top: Id) {
+  claim if parents.descends(id, top) and parents.get(top) is some(above) {
+    parents.descends(id, above)
+  }
+
+  decreases parents.steps_left(id)
+
+  if parents.get(id) is some(parent) { descends_from_parent(parents, parent, top) }
+}
+
 // A branch loses nobody when its top is moved, or when a root is given a parent.
 pub proof fn stays_in_branch(before: Parents, after: Parents, id: Id, top: Id) {
   require every other: Id {
@@ -100,12 +110,20 @@ pub fn Parents.is_in_branch(self, id: Id, top: Id) -> Bool {
 // of them share is visited once, so use this in place of a walk up the tree from each.
 pub fn Parents.with_ancestors(self, ids: [Id]) -> List<Id> {
   claim every id in ids { result.has(id) }
+  claim every one in result {
+    any id in ids { @descends(id, one) }
+  }
+
   claim @is_top_down(result)
   claim terminates
 
   var listed = List<Id>(), found = Set<Id>(), path = List<Id>()
   for done, id in ids {
     invariant @is_top_down(listed) and path.is_empty()
+    invariant every one in listed {
+      any below in ids { @descends(below, one) }
+    }
+
     invariant every one: Id { found.has(one) == listed.has(one) }
     invariant every earlier in ids[..done] { found.has(earlier) }
 
@@ -118,14 +136,22 @@ pub fn Parents.with_ancestors(self, ids: [Id]) -> List<Id> {
         next == id
       }
 
+      invariant every one in path { @descends(id, one) }
+      invariant if next is some(one) { @descends(id, one) }
       decreases @steps_left(next)
 
+      proof descends_from_parent(self, id, ancestor)
       path.push(ancestor)
       next = @get(ancestor)
     }
 
     while path.pop() is some(ancestor) {
       invariant @is_top_down(listed)
+      invariant every one in listed {
+        any below in ids { @descends(below, one) }
+      }
+
+      invariant every one in path { @descends(id, one) }
       invariant every one: Id { found.has(one) == listed.has(one) }
       invariant every earlier in ids[..done] { found.has(earlier) }
       invariant every at in 1..path.size { @get(path[at - 1]) == path[at] }

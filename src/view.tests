@@ -185,6 +185,14 @@ test "a fold far above a pin hides all but the way down to it" {
   expect folded.contains("▸ init") and folded.contains("◆ ld") and not folded.contains("── cc")
 }
 
+test "Right stays put on a pinned branch whose children are folded away" {
+  var app = busy_app()
+  backup = sample("backup", 30, started: 350, ppid: 0)
+  app.read_lines(lines([snapshot(400, [(init, 0), (make, 2), (linker, 200), (backup, 0)])]))
+  expect selected_after(edit app, "jpk jl").contains("◆ make")
+  expect selected_after(edit app, "k jl").contains("── ld")
+}
+
 type Number = Int where 1 <= it <= 6
 type Height = Int where 7 <= it <= 13
 
