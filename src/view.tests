@@ -69,6 +69,25 @@ test "a long or hostile name can't disturb the figures" {
   expect text.lines()[2].contains("7      -      -      -     42") and not text.contains("\x1b")
 }
 
+// Process n is named <n>, and is the child of `ppids[n - 1]`.
+fn family_screen(ppids: [Int], width: Int) -> Text {
+  var app = App.new()
+  listed: List<(Sample, Ticks)> =
+    List.filled_by(ppids.size, i => (sample("<{i + 1}>", i + 1, started: i, ppid: ppids[i]), 0))
+  app.read_lines(lines([snapshot(1000, listed)]))
+  press(edit app, "", (width, ppids.size + 5)).text()
+}
+
+fn left_of_name(screen: Str, pid: Int) -> Text {
+  line = screen.lines().first_where(text => text.contains("<{pid}>")) else panic("it has a row")
+  line.cut('<').0
+}
+
+test "a deep child doesn't look like its parent's sibling" {
+  screen = family_screen([0, 1, 2, 3, 4, 5, 6, 7, 8, 9, 10, 11], 80)
+  expect left_of_name(screen, 11) != left_of_name(screen, 10)
+}
+
 test "a screen of any size can be drawn" (width: u8, height: u8) {
   var app = busy_app()
   _ = press(edit app, "", (width, height))
