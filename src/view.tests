@@ -1,4 +1,5 @@
 // A Session runs the view with no terminal.
+import random
 import ./record { Ticks }
 import ./samples { Sample, editor, exit, init, lines, linker, make, sample, snapshot }
 
@@ -86,6 +87,24 @@ fn left_of_name(screen: Str, pid: Int) -> Text {
 test "a deep child doesn't look like its parent's sibling" {
   screen = family_screen([0, 1, 2, 3, 4, 5, 6, 7, 8, 9, 10, 11], 80)
   expect left_of_name(screen, 11) != left_of_name(screen, 10)
+}
+
+// A reader goes by a number if the row has one, and otherwise by how far it's indented.
+fn depth_as_drawn(screen: Str, pid: Int) -> Int {
+  left = left_of_name(screen, pid)
+  left.words().filter_map(word => word.to_int()).first() else left.char_count() / 2 - 1
+}
+
+type Width = Int where 30 <= it <= 200
+
+test "each row shows how deep it is, in any family and at any width" (seed: u32, width: Width) {
+  var rng = random.new(seed)
+  ppids = List.filled_by(40, i => max(i - rng.below(3), 0))
+  screen = family_screen(ppids, width)
+  for i, ppid in ppids {
+    expect depth_as_drawn(screen, i + 1)
+      == if ppid == 0 { 0 } else { depth_as_drawn(screen, ppid) + 1 }
+  }
 }
 
 test "a screen of any size can be drawn" (width: u8, height: u8) {
