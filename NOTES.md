@@ -49,6 +49,8 @@
 - Shares and ticks sort busiest first, names ignore ASCII case, and ties go by number. s undoes r.
 - A history's full bar is one processor, or that row's highest share if that's more.
 - A narrow screen leaves out TICKS, then PID, then HISTORY, and then OWN% and DESC%.
+- A process that has more ancestors than a tenth of the screen's width shows how many, as `depth 9`,
+  in place of the lines that join it to them.
 - A line counts once its newline is written. Blank lines are ignored, and bad ones are counted, with
   the latest one's number and reason on the screen.
 - A file that's replaced, cut short or rewritten starts everything again, even the selection and order.

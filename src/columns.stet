@@ -74,14 +74,18 @@ table shape_mark(shape: Shape) -> Str {
   :folded => "▸"
 }
 
-// The lines that join a row to its ancestors. Those beyond `max_levels` become an ellipsis.
+// The lines that join a row to its ancestors. A row that's deeper than `max_levels` gives its depth
+// in their place, since part of the lines would show it as a sibling of its parent.
 pub fn tree_lines(rows: [Row], at: Size, max_levels: Size) -> Text {
-  var lines: Text = shape_mark(rows[at].shape), current = at, levels = 0
+  row = rows[at]
+  var lines: Text = shape_mark(row.shape), current = at
+  if row.depth > max_levels {
+    return "depth {row.depth} ".pad_start(2 * max_levels + 2) + lines
+  }
+
   while rows[current].parent_row is some(parent) {
-    if levels == max_levels { return "…" + lines }
     lines = tree_line(current == at, rows[current].is_last_sibling) + lines
     current = parent
-    levels += 1
   }
 
   lines

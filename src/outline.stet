@@ -16,6 +16,7 @@ pub data Exits { count: Int = 0, ticks_by_name: Map<Text, i128> = Map() }
 pub data Row {
   id: Id,
   parent_row: Size?,
+  depth: Size,
   is_last_sibling: Bool,
   shape: Shape = :leaf,
   exits: Exits = Exits {},
@@ -84,7 +85,7 @@ fn rows_of(monitor: Monitor, order: Order, shown: Set<Id>) -> List<Row> {
 
   // A family can be any depth, so this keeps its own stack.
   var rows = List<Row>(), stack = List<Row>()
-  if children.get(none) is some(roots) { push_siblings(edit stack, roots, none) }
+  if children.get(none) is some(roots) { push_siblings(edit stack, roots, none, depth: 0) }
   while stack.pop() is some(row) {
     invariant every one in stack { one.shape is :leaf }
     invariant every one in rows { one.shape is :leaf }
@@ -97,7 +98,10 @@ fn rows_of(monitor: Monitor, order: Order, shown: Set<Id>) -> List<Row> {
       if is_reachable(monitor, rows, id) { has_row(rows, id) or has_row(stack, id) }
     }
 
-    if children.get(row.id) is some(below) { push_siblings(edit stack, below, rows.size) }
+    if children.get(row.id) is some(below) {
+      push_siblings(edit stack, below, rows.size, row.depth + 1)
+    }
+
     rows.push(row)
   }
 
@@ -182,7 +186,7 @@ fn sorted(monitor: Monitor, order: Order, ids: [Id]) -> List<Id> {
   ordered
 }
 
-fn push_siblings(edit stack: List<Row>, siblings: [Id], parent_row: Size?) {
+fn push_siblings(edit stack: List<Row>, siblings: [Id], parent_row: Size?, depth: Size) {
   proved require every row in stack { row.shape is :leaf }
   claim every row in stack { row.shape is :leaf }
   claim every id: Id {
@@ -190,7 +194,7 @@ fn push_siblings(edit stack: List<Row>, siblings: [Id], parent_row: Size?) {
   }
 
   for at, id in reverse siblings {
-    stack.push(Row { id, parent_row, is_last_sibling: at == siblings.size - 1 })
+    stack.push(Row { id, parent_row, depth, is_last_sibling: at == siblings.size - 1 })
   }
 }
 
