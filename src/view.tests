@@ -198,6 +198,23 @@ test "the selection can leave a pin behind" {
   expect frame.text().contains("PROCESS ↑2 more  ")
 }
 
+const page_down = "\x1b[6~"
+
+fn app_with_roots(count: Size) -> App {
+  var app = App.new()
+  listed: List<(Sample, Ticks)> =
+    List.filled_by(count, i => (sample("<{i + 1}>", i + 1, started: 0, ppid: 0), 0))
+  app.read_lines(lines([snapshot(100, listed)]))
+  app
+}
+
+test "Page Down doesn't skip a row while there's a pin" {
+  var app = app_with_roots(20)
+  first = press(edit app, "p{page_down}", (80, 9)).text()
+  second = press(edit app, page_down, (80, 9)).text()
+  expect first.contains("<6>") or second.contains("<6>")
+}
+
 test "a warning doesn't push a pin off the last line" {
   var app = busy_app()
   pinned = pinned_line(press(edit app, "jp", (80, 7)))
