@@ -199,6 +199,7 @@ test "the selection can leave a pin behind" {
 }
 
 const page_down = "\x1b[6~"
+const page_up = "\x1b[5~"
 
 fn app_with_roots(count: Size) -> App {
   var app = App.new()
@@ -213,6 +214,18 @@ test "Page Down doesn't skip a row while there's a pin" {
   first = press(edit app, "p{page_down}", (80, 9)).text()
   second = press(edit app, page_down, (80, 9)).text()
   expect first.contains("<6>") or second.contains("<6>")
+}
+
+test "paging from end to end shows every process, wherever the pin is" {
+  count = 12
+  var app = app_with_roots(count)
+  size = (80, each(7, 8, 10))
+  if each(false, true) { _ = press(edit app, "j".repeat(each(0..count)) + "p", size) }
+  for (start, page) in [("\x1b[H", page_down), ("\x1b[F", page_up)] {
+    var seen = press(edit app, start, size).text()
+    for _ in 0..count { seen += press(edit app, page, size).text() }
+    for pid in 1..=count { expect seen.contains("<{pid}>") }
+  }
 }
 
 test "a warning doesn't push a pin off the last line" {
