@@ -24,7 +24,7 @@ pub type App {
   pub readonly pin: Pin? = none,
   // The first row that's on the screen while nothing is pinned, and how many fit.
   top: Size = 0,
-  pub readonly height: Size = 0,
+  height: Size = 0,
 }
   claim @monitor.is_settled()
 
@@ -182,6 +182,11 @@ pub fn App.toggle_pin(edit self) {
 fn App.select(edit self, row: Size) {
   @selected = @outline.rows[row].id
   @arrange()  // The row that was left may have been there only because it was selected.
+}
+
+// How many rows scroll past in a screenful. A pinned row's line isn't one of them.
+pub fn App.page_size(self) -> Size {
+  if @pin is none { @height } else { max(@height - 1, 1) }
 }
 
 pub fn App.move_by(edit self, rows: Int) {

@@ -29,8 +29,8 @@ pub fn show(edit app: App, progress: Progress) {
 fn handle_keys(edit app: App) {
   if ui.is_pressed(:up) or ui.is_pressed(:char('k')) { app.move_by(-1) }
   if ui.is_pressed(:down) or ui.is_pressed(:char('j')) { app.move_by(1) }
-  if ui.is_pressed(:page_up) { app.move_by(-app.height) }
-  if ui.is_pressed(:page_down) { app.move_by(app.height) }
+  if ui.is_pressed(:page_up) { app.move_by(-app.page_size()) }
+  if ui.is_pressed(:page_down) { app.move_by(app.page_size()) }
   if ui.is_pressed(:home) { app.move_by(-app.outline.rows.size) }
   if ui.is_pressed(:end) { app.move_by(app.outline.rows.size) }
   if ui.is_pressed(:left) or ui.is_pressed(:char('h')) { app.step_out() }
