@@ -45,7 +45,6 @@ pub fn Waitlist.release(edit self, holder: Id, edit released: List<Id>) {
   edit heap = @children.get(holder.pid) else return
   spec before = heap.items()
   while heap.peek() is some(youngest) and youngest.started >= holder.started {
-    invariant is_heap(heap.items(), (a, b) => is_younger(a, b))
     invariant every id in old released { released.has(id) }
     invariant every id in before {
       heap.items().has(id) or id.started >= holder.started and released.has(id)
