@@ -1,5 +1,5 @@
 #!/usr/bin/env python3
-"""Checks that the time which a file takes depends on its size, and not on what happens in it."""
+"""Checks that the time which a file takes grows with its size, for many kinds of machine."""
 import itertools
 import random
 
@@ -44,6 +44,21 @@ def family_seconds(*kind):
     return check(", ".join(kind), family_file(*kind), "0.0  200.0  200.0  60000")
 
 
+def dynasty_file(shape):
+    """One member starts in each interval. They all exit, so no snapshot lists any of them."""
+    init = process(1, 0, 0)
+    yield snapshot(0, [init])
+    for pid in range(2, FAMILY_SIZE + 2):
+        yield exit_record(90_000, process(pid, SHAPES[shape](pid), 3, started=pid))
+        yield snapshot(pid, [init])
+    yield snapshot(FAMILY_SIZE + 101, [process(1, 0, 77)])
+
+
+def dynasty_seconds(shape):
+    # These are init's OWN%, DESC%, TOTAL% and TICKS.
+    return check(f"{shape}, over many snapshots", dynasty_file(shape), "77.0    0.0   77.0  60077")
+
+
 def churn_file(numbers, lost_share, told_by):
     """In each interval, ten shells start a helper each. Some of the shells have no record."""
     pids = itertools.cycle(range(2, numbers + 2))
@@ -73,6 +88,10 @@ def churn_seconds(*kind):
 flat_seconds = family_seconds("flat", "parents first", "one by one")
 for kind in itertools.product(SHAPES, ORDERS, STARTS):
     assert family_seconds(*kind) < MOST_SLOWDOWN * flat_seconds, kind
+
+# These files are about as long.
+for shape in SHAPES:
+    assert dynasty_seconds(shape) < MOST_SLOWDOWN * flat_seconds, shape
 
 for told_by in ["exits", "snapshots", "both"]:
     tidy_seconds = churn_seconds(100_000, 0, told_by)
