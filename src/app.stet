@@ -32,6 +32,11 @@ pub type App {
   claim if @selected is some(id) { has_row(@outline.rows, id) }
   claim if @pin is some(pin) { @selected is not none and has_row(@outline.rows, pin.id) }
 
+  // Each tick is counted once in a branch's total, whenever the screen can look.
+  claim every pub method {
+    if (old @monitor).ledger.adds_up() { @monitor.ledger.adds_up() }
+  }
+
   // No key changes a number.
   claim every pub method except [read_lines] { identical(@monitor, old @monitor) }
 
@@ -42,7 +47,11 @@ pub type App {
   claim every pub method except [toggle_pin] { @pin == old @pin }
   claim every pub method except [toggle_fold, step_in, step_out] { @folded == old @folded }
 
-pub fn App.new() -> App { App {} }
+pub fn App.new() -> App {
+  claim result.monitor.ledger.adds_up()
+
+  App {}
+}
 
 pub fn App.read_lines(edit self, lines: [List<u8>]) {
   // Lines that aren't valid records change nothing but the count of lines and the warning.
@@ -54,10 +63,17 @@ pub fn App.read_lines(edit self, lines: [List<u8>]) {
   claim before App.read_line(_, line) { lines.get(App.read_line.calls.size) == line }
 
   latest = @monitor.span
-  for line in lines { @read_line(line) }
+  for line in lines {
+    invariant @monitor.span == latest and identical(@monitor.ledger, old @monitor.ledger)
+      or @monitor.span is some(span) and span.latest > (latest?.latest else -1)
 
-  // Only a snapshot changes the rows.
-  if @monitor.span != latest { @arrange() }
+    @read_line(line)
+  }
+
+  // Only a snapshot changes the numbers or the rows.
+  if @monitor.span == latest { return }
+  @monitor.add_up()
+  @arrange()
 }
 
 // A record, unless it's a snapshot that isn't later than the monitor's latest.

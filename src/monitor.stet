@@ -52,7 +52,6 @@ pub type Monitor {
 // This holds between one record and the next.
 pub spec fn Monitor.is_settled(self) -> Bool {
   @has_right_parents()
-    and @ledger.adds_up()
     and (@span is not none or @ledger.history.is_empty())
     and every id: Id { @ledger.open.use_of(id).own == 0 }
     and every id: Id { @running.has(id) == @is_running(id) }
@@ -61,7 +60,7 @@ pub spec fn Monitor.is_settled(self) -> Bool {
 spec fn Monitor.is_running(self, id: Id) -> Bool { @census.processes.get(id)?.status == :running }
 
 pub fn Monitor.new() -> Monitor {
-  claim result.is_settled() and result.census.processes.is_empty()
+  claim result.is_settled() and result.ledger.adds_up() and result.census.processes.is_empty()
 
   Monitor {}
 }
@@ -97,6 +96,17 @@ pub fn Monitor.apply(edit self, take entry: Record) {
   }
 }
 
+// Brings the descendants' ticks and the totals up to date. It takes a step for each ancestor of
+// those that were charged, so call it before the numbers are read, and not after every record.
+pub fn Monitor.add_up(edit self) {
+  proved require @is_settled()
+  claim @is_settled() and @ledger.adds_up()
+  claim @ledger.has_same_use(old @ledger) and identical(@ledger.parents, old @ledger.parents)
+  claim identical(self, Monitor { ..old self, ledger: @ledger })
+
+  @ledger.settle()
+}
+
 fn Monitor.advance(edit self, snapshot: Snapshot) {
   proved require @is_settled()
   claim @is_settled()
@@ -116,7 +126,6 @@ fn Monitor.advance(edit self, snapshot: Snapshot) {
   @place_all()
   @retry_refused()
 
-  @ledger.settle()
   if @span is some(span) { @ledger.close_interval(snapshot.at - span.latest) }
   @span = Span { first: @span?.first else snapshot.at, latest: snapshot.at }
 }

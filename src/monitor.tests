@@ -5,8 +5,13 @@ const compiler = sample("cc", 31, started: 110, ppid: 30)
 
 fn after(records: [Record]) -> Monitor {
   var monitor = Monitor.new()
-  for entry in records { monitor.apply(entry) }
+  monitor.read(records)
   monitor
+}
+
+fn Monitor.read(edit self, records: [Record]) {
+  for entry in records { @apply(entry) }
+  @add_up()
 }
 
 fn Monitor.history(self, process: Sample) -> List<i128> {
@@ -45,10 +50,9 @@ test "a process that vanishes keeps its ticks, and a late exit or a return adds 
   var monitor = after([snapshot(100, [(make, 0), (linker, 10)]), snapshot(200, [(make, 0)])])
   expect monitor.total(make) == 10 and monitor.just_ended == Set.of([linker.id])
   if comes_back {
-    monitor.apply(snapshot(300, [(make, 0), (linker, 14)]))
+    monitor.read([snapshot(300, [(make, 0), (linker, 14)])])
   } else {
-    monitor.apply(exit(199, linker, 14))
-    monitor.apply(snapshot(300, [(make, 0)]))
+    monitor.read([exit(199, linker, 14), snapshot(300, [(make, 0)])])
   }
 
   expect monitor.history(make) == [0, 4] and monitor.running.has(linker.id) == comes_back
@@ -87,7 +91,7 @@ test "a child isn't given to an earlier holder of its parent's number" {
     snapshot(200, [(make, 0), (editor, 0), (compiler, 9)]),
   ])
   expect monitor.parent(compiler.id) is none
-  monitor.apply(snapshot(300, [(make, 0), (editor, 0), (shell, 0), (compiler, 9)]))
+  monitor.read([snapshot(300, [(make, 0), (editor, 0), (shell, 0), (compiler, 9)])])
   expect monitor.total(make) == 9 and monitor.total(editor) == 0
 }
 
@@ -99,13 +103,11 @@ test "late exits can show that a child belongs to a later holder of the number" 
     snapshot(200, [(make, 0), (editor, 0)]),
   ])
   expect monitor.parent(compiler.id) == earlier.id
-  for entry in [
+  monitor.read([
     exit(105, earlier, 0),
     exit(121, shell, 0),
     snapshot(300, [(make, 0), (editor, 0)]),
-  ] {
-    monitor.apply(entry)
-  }
+  ])
 
   expect monitor.history(make) == [9, 0] and monitor.history(editor) == [0, 0]
 }

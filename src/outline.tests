@@ -6,6 +6,7 @@ fn busy_machine(exits: [Record] = []) -> Monitor {
   monitor.apply(snapshot(100, [(init, 0), (editor, 900), (make, 0), (linker, 0)]))
   for entry in exits { monitor.apply(entry) }
   monitor.apply(snapshot(200, [(init, 0), (editor, 910), (make, 1), (linker, 50)]))
+  monitor.add_up()
   monitor
 }
 

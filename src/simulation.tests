@@ -125,7 +125,7 @@ fn expect_right_parent(monitor: Monitor, account: Account, life: Life) {
 
 // Gives the machine's file to a monitor, and checks that after each snapshot.
 fn checked_monitor(machine: Machine) -> Monitor {
-  var monitor = Monitor.new(), account = Account {}
+  var monitor = Monitor.new(), added_up_once = Monitor.new(), account = Account {}
   for entry in machine.written {
     if entry is :snapshot(snapshot) and snapshot.at == account.snapshot_times.last() {
       expect monitor.apply(entry) fails StaleSnapshot { latest: snapshot.at }
@@ -133,14 +133,19 @@ fn checked_monitor(machine: Machine) -> Monitor {
     }
 
     monitor.apply(entry)
+    added_up_once.apply(entry)
     account.read(entry)
     if entry is :exit(_) { continue }
+    monitor.add_up()
     for life in machine.lives { expect_right_parent(monitor, account, life) }
     expect_ticks_in_place(monitor, account)
     running = account.processes.filter((_, one) => one.exited is none and one.missed_since is none)
     expect monitor.running == Set.of(running.keys())
   }
 
+  // A file that's already there is read in one batch.
+  added_up_once.add_up()
+  expect_ticks_in_place(added_up_once, account)
   monitor
 }
 
