@@ -9,12 +9,20 @@
   times in ticks. Nothing here records a real machine.
 - **Whose family is an orphan in?** The system hands it to another parent. Here it stays in the
   family where it was first seen, so that a parent can't shed its helpers' time by exiting.
-  But one that's handed over before its first record in the file is known only by its new `ppid`.
+  But one that's handed over before its first record in the file is known only by its new `ppid`,
+  even if an earlier snapshot that's written after its exit has the old one. And a job that keeps
+  starting its own successor gains a row for each generation, since they're all its ancestors.
 - **What does a pin hold?** Here it holds one process on its line of the screen, and the selection
   is still free to move.
 - **Can one file span a reboot?** Here it can't. A snapshot that isn't later than the one before is
   skipped with a warning, so a recorder has to start a new file. One with a wrong time far in the
-  future has the same effect on all that follow it.
+  future has the same effect on all that follow it. If a recorder does carry on after a reboot, its
+  snapshots are taken again once the new clock passes the old. A process with the number and starting
+  time of one from the earlier boot then gets that one's history, against rule 1. The alternative is
+  a boot id in each record.
+- **Does an edit in the middle of the file have to be noticed?** Here it isn't, if the file is changed in
+  place and the first and last 1,024 bytes that were read stay as they were. The old numbers stay, with
+  no warning. To be sure, the monitor would have to read the whole file again whenever it changes.
 - **May an exited process ever be forgotten?** Here it never is, so memory grows with the file.
   Forgetting would need a limit on how late a record can be, which SPEC.md doesn't give.
 
@@ -38,7 +46,9 @@
   shows who that was, it's the last one known to have taken the number, or nobody if that one is
   known to have ended. When a late record shows the real parent, the branch's ticks and history move
   there.
-- A process that would be its own ancestor, by the `ppid`s in the file, is a root.
+- A process that would be its own ancestor, by the `ppid`s in the file, is a root. Which one of a circle
+  that is depends on the order in which they're placed.
+- A process that a snapshot leaves out is noted as exited then, and once more if its exit record comes later.
 - Exits that have no ancestor among the rows are noted on the top line.
 - An exited process has a row while it's selected or pinned, or is the ancestor of one that's running,
   selected or pinned.
@@ -54,5 +64,6 @@
 - A line counts once its newline is written. Blank lines are ignored, and bad ones are counted, with
   the latest one's number and reason on the screen.
 - A file that's replaced, cut short or rewritten starts everything again, even the selection and order.
+  The open questions have the one exception.
 - If the file can't be read at the start, or is a pipe, the exit code is 1. Later, the monitor warns
   and keeps trying.

@@ -45,7 +45,8 @@ ignored.
 
 Every process is remembered, so that no record is too late to be counted right. That takes about
 300 MB for each million. An 840 MB file with four million exits loads in about 7 seconds. A family's
-depth costs little: a chain 20,000 deep loads in under a second.
+depth costs little: a chain 20,000 deep loads in under a second. Processes that name each other as
+parents in a circle are tried again at every snapshot, so a file of 100,000 circles takes 20 seconds.
 
 ## What's proved
 These hold for any file and any keys. Unless one says otherwise, it's about a run that doesn't panic.
@@ -83,7 +84,7 @@ These hold for any file and any keys. Unless one says otherwise, it's about a ru
 - No key changes a number or a parent.
 - Once there's a selection, only a key that moves it changes which process is selected. Only p changes
   the pin, and only a key that folds or opens changes which processes are folded. A row is folded only
-  if that very process was. A file that's replaced starts all of these again.
+  if that very process was.
 - Whenever the rows are laid out, a fold hides all that's below it but the way down to the selected and
   pinned processes, and every other running process has a row.
 - The selected and pinned processes always have rows, and choosing the rows for the screen never panics.
@@ -92,10 +93,11 @@ These hold for any file and any keys. Unless one says otherwise, it's about a ru
 
 ## What's only tested
 The proofs start at the bytes that were read and stop at the rows and their numbers. These are tested:
-- reading the file as it grows, handing its lines on, and noticing that it's been replaced;
+- reading the file as it grows, handing its lines on, and starting everything again when it's replaced;
 - which lines the parser accepts, what it reads from them, and that no line makes it panic;
 - laying the rows out again after a snapshot, their order, and the notes on exits;
-- names, percentages, bars and drawing, which key does what, and which line a new pin gets.
+- names, percentages, bars and drawing, which key does what, and which line a new pin gets;
+- that deep families, reused numbers and lost records don't make a file slow to load.
 
 That the parent which the records point to is the real one is tested too, against a simulated machine.
 It reuses numbers, has several events in one tick, and gives orphans a new `ppid`. It delays, repeats
