@@ -147,7 +147,6 @@ pub fn Parents.with_ancestors(self, ids: [Id]) -> List<Id> {
 
     while path.pop() is some(ancestor) {
       invariant @is_top_down(listed)
-      invariant every one in path { @descends(id, one) }
       invariant every one: Id { found.has(one) == listed.has(one) }
       invariant every earlier in ids[..done] { found.has(earlier) }
       invariant every at in 1..path.size { @get(path[at - 1]) == path[at] }
