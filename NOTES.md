@@ -1,30 +1,9 @@
 # Notes
 
 ## Open questions
-- **Whose child is it, if its parent's number changes hands in the tick when it starts?** No record
-  can say, so rule 1 or rule 3 has to give way. Here it's the earlier holder's, which keeps rule 1,
-  once a record shows that one in that tick. Without such a record, it's the newcomer's. And two
-  holders of a number that start in one tick are taken for one process. A finer clock avoids both.
-- **What writes the file?** SPEC.md gives no format, so README.md defines one: JSON Lines, with all
-  times in ticks. Nothing here records a real machine.
-- **Whose family is an orphan in?** The system hands it to another parent. Here it stays in the
-  family where it was first seen, so that a parent can't shed its helpers' time by exiting.
-  But one that's handed over before its first record in the file is known only by its new `ppid`,
-  even if an earlier snapshot that's written after its exit has the old one. And a job that keeps
-  starting its own successor gains a row for each generation, since they're all its ancestors.
-- **What does a pin hold?** Here it holds one process on its line of the screen, and the selection
-  is still free to move.
-- **Can one file span a reboot?** Here it can't. A snapshot that isn't later than the one before is
-  skipped with a warning, so a recorder has to start a new file. One with a wrong time far in the
-  future has the same effect on all that follow it. If a recorder does carry on after a reboot, its
-  snapshots are taken again once the new clock passes the old. A process with the number and starting
-  time of one from the earlier boot then gets that one's history, against rule 1. The alternative is
-  a boot id in each record.
-- **Does an edit in the middle of the file have to be noticed?** Here it isn't, if the file is changed in
-  place and the first and last 1,024 bytes that were read stay as they were. The old numbers stay, with
-  no warning. To be sure, the monitor would have to read the whole file again whenever it changes.
-- **May an exited process ever be forgotten?** Here it never is, so memory grows with the file.
-  Forgetting would need a limit on how late a record can be, which SPEC.md doesn't give.
+- **Which name does a `(not yet seen)` row have, if the process changes its name?** The held snapshot
+  knows none. Here it's the one that the row last showed, so that neither a step back nor a new line
+  makes it look like another process. The alternative is the first or the latest in the file.
 
 ## Rules that must always hold
 1. A process that gets a used number starts with nothing of the earlier process's: no time,
@@ -35,6 +14,13 @@
 4. Sorting never moves my selection to another process, and nor does a new snapshot.
 5. A process that I pin stays on its line of the screen.
 6. A line that's half written, or isn't a valid record, never changes a number, and never stops the monitor.
+7. A held view's numbers are exactly those that the file up to that snapshot gives, whatever came
+   later and whichever keys took me there.
+8. Looking back loses nothing and counts nothing twice: back in the live view, every number is as if
+   I'd never left.
+9. Travelling never moves my selection or pin to another process, even one with the same number.
+
+Rules 1 and 2 hold within the limits that README.md gives for the file.
 
 ## Other rules
 - An exit is counted when the next snapshot in the file comes, and its ticks are in that snapshot's
@@ -46,6 +32,9 @@
   shows who that was, it's the last one known to have taken the number, or nobody if that one is
   known to have ended. When a late record shows the real parent, the branch's ticks and history move
   there.
+- An orphan stays in the family where it was first seen. One that's handed over before its first record
+  in the file is known only by its new `ppid`, even if an earlier snapshot that's written after its exit
+  has the old one. A job that keeps starting its own successor gains a row for each generation.
 - A process that would be its own ancestor, by the `ppid`s in the file, is a root. Which one of a circle
   that is depends on the order in which they're placed.
 - A process that a snapshot leaves out is noted as exited then, and once more if its exit record comes later.
@@ -63,7 +52,26 @@
   in place of the lines that join it to them.
 - A line counts once its newline is written. Blank lines are ignored, and bad ones are counted, with
   the latest one's number and reason on the screen.
-- A file that's replaced, cut short or rewritten starts everything again, even the selection and order.
-  The open questions have the one exception.
+- A file that's replaced, cut short or rewritten starts everything again, even the selection and order,
+  and the view is live.
 - If the file can't be read at the start, or is a pipe, the exit code is 1. Later, the monitor warns
   and keeps trying.
+
+### Looking back
+- Snapshots are numbered from 1, leaving out skipped ones. From the live view, steps count from the
+  newest that has been read. A step past either end stops there.
+- `[`, `]`, `{`, `}` and `b` leave the view held, even on the newest snapshot. With no snapshot they do
+  nothing, and nor does `b` with one.
+- A held view shows what a file ending with that snapshot's line would give, so it never says that exits
+  are waiting to be counted. New lines change only the number of snapshots and the warnings.
+- `Snapshot 3 of 5, at 300` goes at the start of the help line, so it moves no row and hides no warning.
+- The busiest snapshot ends the interval with the highest total share, compared exactly. Ties go to the
+  earliest. Each further `b` goes to the busiest that's more than 60 from all that this run has visited,
+  or if none is left, begins a new run. Only `[`, `]`, `{`, `}` and `n` end a run.
+- There's one selection, pin, order and set of folds, and they stay with their processes.
+- A selected or pinned process that the held snapshot has no record of has a `(not yet seen)` row, with
+  `-` for each figure and no history. It's last in any order and outside every family, and two go by
+  number and then by starting time. A pinned one keeps its line.
+- With six hours of 300 processes, a snapshot each second and 100,000 exits, each of these keys answers
+  within half a second, and memory stays below the file's size. Keeping the past may at most double the
+  time to load.

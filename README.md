@@ -43,6 +43,18 @@ Linux that's utime + stime. `at` and `started` are times on one clock, in the sa
 known by its `pid` and `started` together. Numbers are whole and not negative, and other fields are
 ignored.
 
+The format has three limits:
+- **A number mustn't change hands within a tick.** If it does, no record can say whose a child from that
+  tick is. It goes to the earlier holder once a record shows that one in that tick, and otherwise to
+  the newcomer, so its ticks may be charged to the wrong family. Two holders that start in one tick are
+  taken for one process, with the higher of their readings. A finer clock avoids both.
+- **A file is only ever added to or replaced.** An edit in place goes unnoticed if the first and last
+  1,024 bytes that were read stay as they were. The old numbers then stay, with no warning.
+- **A file has one clock, so a recorder must start a new file after a reboot.** If it carries on, its
+  snapshots are skipped with a warning until the new clock passes the old. From then on, a process with
+  the number and starting time of one from the earlier boot is taken for that one, and gets its history.
+  One snapshot that's dated far in the future likewise has all that follow it skipped.
+
 Every process is remembered, so that no record is too late to be counted right. That takes about
 300 MB for each million. An 840 MB file with four million exits loads in about 7 seconds. A family's
 depth costs little: a chain 20,000 deep loads in under a second. Processes that name each other as
