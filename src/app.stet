@@ -3,6 +3,7 @@ import json
 import ./monitor { Monitor, StaleSnapshot }
 import ./outline { Order, Outline, SortKey, has_row, is_folded_away }
 import ./record { Id }
+import ./timeline { Timeline }
 import ./viewport
 
 // How many lines have been skipped, and the latest of them.
@@ -13,6 +14,7 @@ pub data Pin { id: Id, line: Size }
 
 pub type App {
   pub readonly monitor: Monitor = Monitor.new(),
+  pub readonly timeline: Timeline = Timeline.new(),
   lines_read: Int = 0,
   pub readonly skipped: Skipped? = none,
   pub readonly outline: Outline = Outline {},
@@ -99,7 +101,7 @@ fn App.read_line(edit self, line: [u8]) {
 
   @lines_read += 1
   if line.trim().is_empty() { return }
-  @monitor.apply(record.parse(line)) catch e {
+  @timeline.apply(edit @monitor, record.parse(line)) catch e {
     reason = match e {
       json.Error(problem) => "{problem}"
       StaleSnapshot(stale) => "the snapshot isn't later than the one at {stale.latest}"

@@ -1,5 +1,6 @@
 // A simulated machine, which knows who really used each tick. It has so few process numbers that
 // they're reused all the time, and its exit records may come late, out of order or twice.
+import random
 import ./record { Id, Record, Ticks }
 import ./samples { Sample, exit, init, sample, snapshot }
 
@@ -44,6 +45,29 @@ pub fn run(events: [Event]) -> Machine {
   while not machine.delayed.is_empty() { machine.play(:usual(:deliver(0))) }
   machine.play(:usual(:look))
   machine
+}
+
+// A generated list seldom has enough launches to build a family.
+pub fn busy_events(edit rng: random.Rng, count: Size) -> List<Event> {
+  choices: List<Event> = [
+    :usual(:launch(0, 3)),
+    :usual(:launch(0, 4)),
+    :usual(:launch(1, 5)),
+    :usual(:work(1, 7)),
+    :usual(:end(0, :prompt)),
+    :usual(:end(0, :twice)),
+    :usual(:end(1, :late)),
+    :usual(:deliver(0)),
+    :usual(:look),
+    :adopt_orphans,
+    :lose_exit(1),
+    :overlook(1),
+    :look_slowly,
+    :catch_up,
+    :stall_clock(1),
+  ]
+
+  List.filled_by(count, _ => choices[rng.below(choices.size)])
 }
 
 fn Machine.living(self, slot: Slot) -> Size {

@@ -1,4 +1,5 @@
 // The records in a monitored file. Each is one line of JSON.
+import bytes { Bytes }
 import json { Json }
 
 pub type Pid = Int where it >= 0
@@ -22,6 +23,10 @@ pub data Exit { at: Ticks, pid: Pid, started: Ticks, ppid: Pid, ticks: Ticks, na
 pub type Record = snapshot(Snapshot) | exit(Exit)
 
 pub Record is Json { tag = :member("type") }
+
+// The timeline keeps records in this form, which is only ever in memory.
+pub Snapshot is Bytes
+pub Exit is Bytes
 
 fn has_distinct_pids(readings: [Reading]) -> Bool {
   Set.of(readings.map(reading => reading.pid)).size == readings.size

@@ -195,30 +195,9 @@ test "after mishaps, each branch is charged what the file tells" (events: List<E
   expect_all_that_is_told(events)
 }
 
-// A generated list seldom has enough launches to build a family.
 test "so it is on a busy machine" (seed: u32) {
-  choices: List<Event> = [
-    :usual(:launch(0, 3)),
-    :usual(:launch(0, 4)),
-    :usual(:launch(1, 5)),
-    :usual(:work(1, 7)),
-    :usual(:end(0, :prompt)),
-    :usual(:end(0, :twice)),
-    :usual(:end(1, :late)),
-    :usual(:deliver(0)),
-    :usual(:look),
-    :adopt_orphans,
-    :lose_exit(1),
-    :overlook(1),
-    :look_slowly,
-    :catch_up,
-    :stall_clock(1),
-  ]
-
   var rng = random.new(seed)
-  for _ in 0..10 {
-    expect_all_that_is_told(List.filled_by(40, _ => choices[rng.below(choices.size)]))
-  }
+  for _ in 0..10 { expect_all_that_is_told(machine.busy_events(edit rng, 40)) }
 }
 
 test "so it is for every few events in one tick, whenever the exits are written" {
