@@ -65,6 +65,9 @@ pub fn Monitor.new() -> Monitor {
   Monitor {}
 }
 
+// Whether any record of this process has been counted.
+pub fn Monitor.has_seen(self, id: Id) -> Bool { @census.processes.has(id) }
+
 pub fn Monitor.name(self, id: Id) -> Str { @census.processes[id].name }
 
 pub fn Monitor.parent(self, id: Id) -> Id? { @ledger.parents.get(id) }

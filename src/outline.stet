@@ -38,7 +38,7 @@ pub spec fn is_folded_away(parents: Parents, folded: Set<Id>, id: Id) -> Bool {
 }
 
 // The running processes have rows, as do their ancestors. So does each of `kept`, even if it has
-// exited or is in a folded branch.
+// exited, is in a folded branch or hasn't been seen yet.
 pub fn build(monitor: Monitor, order: Order, folded: Set<Id>, kept: [Id]) -> Outline {
   claim every id in kept { has_row(result.rows, id) }
 
@@ -58,10 +58,11 @@ pub fn build(monitor: Monitor, order: Order, folded: Set<Id>, kept: [Id]) -> Out
   }
 
   parents = monitor.ledger.parents
-  members = parents.with_ancestors(monitor.running.keys() + kept)
+  seen = kept.filter(id => monitor.has_seen(id))
+  members = parents.with_ancestors(monitor.running.keys() + seen)
   branches = Set.of(members.filter_map(id => parents.get(id)))
   var shown = outside_folds(parents, folded, members)
-  shown.extend(parents.with_ancestors(kept))
+  shown.extend(parents.with_ancestors(seen))
   prove has_ancestors(parents, shown)
 
   var outline = Outline { rows: rows_of(monitor, order, shown) }
@@ -72,7 +73,16 @@ pub fn build(monitor: Monitor, order: Order, folded: Set<Id>, kept: [Id]) -> Out
   }
 
   outline.add_exits(monitor)
+  outline.rows.append(unseen_rows(monitor, kept))
   outline
+}
+
+// These come last in any order, outside every family.
+fn unseen_rows(monitor: Monitor, kept: [Id]) -> List<Row> {
+  unseen = Set.of(kept.filter(id => not monitor.has_seen(id))).keys()
+  unseen
+    .sorted_by(id => (id.pid, id.started))
+    .map(id => Row { id, parent_row: none, depth: 0, is_last_sibling: true })
 }
 
 // Puts each process below its parent, and leaves every shape as a leaf.

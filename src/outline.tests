@@ -48,3 +48,13 @@ test "exits are noted on the nearest ancestor that has a row" {
   expect open.stray_exits == Exits { count: 1, ticks_by_name: Map.of_pairs([("stray", 5)]) }
   expect build(monitor, Order {}, Set.of([init.id]), []).rows[0].exits == helpers
 }
+
+test "kept processes that haven't been seen come last in any order, by number and then by start" {
+  monitor = busy_machine()
+  order = Order { key: each(SortKey.all), is_reversed: each(false, true) }
+  usual = build(monitor, order, Set(), []).rows
+  unseen = [Id { pid: 2, started: 900 }, Id { pid: 10, started: 300 }, Id { pid: 10, started: 400 }]
+  rows = build(monitor, order, Set.of(unseen), [unseen[2], unseen[0], unseen[1], unseen[2]]).rows
+  expect rows[..usual.size] == usual and rows[usual.size..].map(row => row.id) == unseen
+  expect rows[usual.size..].all(row => row.parent_row is none and row.shape is :leaf)
+}
