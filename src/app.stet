@@ -12,9 +12,19 @@ pub data Skipped { count: Int, line_number: Int, reason: Text }
 // A process, and the line of the table that it's held on.
 pub data Pin { id: Id, line: Size }
 
+// A snapshot that the view is held on, and the monitor as it was then.
+pub data Held {
+  number: Size,
+  monitor: Monitor,
+  // What the selected and the pinned process were last called, in case it hasn't seen them yet.
+  kept_names: Map<Id, Text>,
+}
+
 pub type App {
+  // This has all of the file, even while the view is held.
   pub readonly monitor: Monitor = Monitor.new(),
   pub readonly timeline: Timeline = Timeline.new(),
+  pub readonly held: Held? = none,
   lines_read: Int = 0,
   pub readonly skipped: Skipped? = none,
   pub readonly outline: Outline = Outline {},
@@ -53,6 +63,17 @@ pub fn App.new() -> App {
   claim result.monitor.ledger.adds_up()
 
   App {}
+}
+
+// The monitor that the screen shows.
+pub fn App.shown(self) -> read Monitor {
+  if @held is some(held) { held.monitor } else { @monitor }
+}
+
+// The name on a process's row.
+pub fn App.name(self, id: Id) -> Str {
+  if @held is some(held) and not held.monitor.has_seen(id) { return held.kept_names[id] }
+  @shown().name(id)
 }
 
 pub fn App.read_lines(edit self, lines: [List<u8>]) {
@@ -111,6 +132,8 @@ fn App.read_line(edit self, line: [u8]) {
   }
 }
 
+fn App.kept(self) -> List<Id> { [@selected, @pin?.id].filter_map(id => id) }
+
 fn App.arrange(edit self) {
   // A row is folded only if that very process was, and not another with its number.
   claim every row in @outline.rows {
@@ -119,19 +142,18 @@ fn App.arrange(edit self) {
 
   // A fold hides all that's below it, apart from the way down to the selection and the pin.
   claim every row in @outline.rows {
-    parents = @monitor.ledger.parents
+    parents = @shown().ledger.parents
     not is_folded_away(parents, @folded, row.id)
       or @selected is some(id) and parents.descends(id, row.id)
       or @pin is some(pin) and parents.descends(pin.id, row.id)
   }
 
   // Nothing else hides a running process.
-  claim every id in @monitor.running {
-    is_folded_away(@monitor.ledger.parents, @folded, id) or has_row(@outline.rows, id)
+  claim every id in @shown().running {
+    is_folded_away(@shown().ledger.parents, @folded, id) or has_row(@outline.rows, id)
   }
 
-  kept = [@selected, @pin?.id].filter_map(id => id)
-  @outline = outline.build(@monitor, @order, @folded, kept)
+  @outline = outline.build(@shown(), @order, @folded, @kept())
   if @selected is none { @selected = @outline.rows.first()?.id }
   @scroll()
 }
@@ -249,4 +271,23 @@ pub fn App.step_in(edit self) {
     :open => if @outline.rows.get(cursor + 1)?.parent_row == cursor { @move_by(1) }
     :folded => @toggle_fold()
   }
+}
+
+// Holds the view this many snapshots later. From the live view, they count from the newest.
+pub fn App.travel_by(edit self, snapshots: Int) {
+  newest = @timeline.count()
+  if newest == 0 { return }
+  @hold(((@held?.number else newest) + snapshots).clamp(1, newest))
+}
+
+fn App.hold(edit self, number: Size) {
+  kept_names: Map<Id, Text> = Map.of(@kept(), id => (id, @name(id)))
+  @held = none  // This frees one monitor before the next is made.
+  @held = Held { number, monitor: @timeline.monitor_at(number), kept_names }
+  @arrange()
+}
+
+pub fn App.go_live(edit self) {
+  @held = none
+  @arrange()
 }

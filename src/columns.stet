@@ -48,6 +48,11 @@ pub fn cells(ledger: Ledger, id: Id, screen_width: Size) -> Text {
   })
 }
 
+// The cells of a process that hasn't been seen yet.
+pub fn unseen_cells(id: Id, screen_width: Size) -> Text {
+  join_cells(screen_width, "", column => if column is :pid { "{id.pid}" } else { "-" })
+}
+
 pub fn machine_cells(ledger: Ledger, screen_width: Size) -> Text {
   history = chart(ledger, screen_width, tally => tally.total)
   join_cells(screen_width, history, column => match column {

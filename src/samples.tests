@@ -33,6 +33,21 @@ pub fn exit(at: Ticks, one: Sample, ticks: Ticks) -> Record {
   })
 }
 
+pub const cron = sample("cron", 5, started: 1, ppid: 1)
+pub const job = sample("job", 9, started: 150, ppid: 5)
+pub const later_editor = sample("editor", 9, started: 500, ppid: 1)
+
+// A slowdown that's over. The job's number has gone to an editor since.
+pub const slowdown: List<Record> = [
+  snapshot(100, [(init, 0), (cron, 0)]),
+  snapshot(200, [(init, 0), (cron, 0), (job, 10)]),
+  exit(280, sample("gzip", 10, started: 210, ppid: 9), 300),
+  snapshot(300, [(init, 0), (cron, 0), (job, 30)]),
+  exit(350, job, 40),
+  snapshot(400, [(init, 0), (cron, 0)]),
+  snapshot(600, [(init, 0), (cron, 0), (later_editor, 400)]),
+]
+
 pub fn lines(records: [Record]) -> List<List<u8>> {
   records.map(entry => json.encode(entry).into_bytes())
 }

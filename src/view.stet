@@ -4,11 +4,17 @@ import extra/tui { Run, Style }
 import ./app { App }
 import ./columns
 import ./figures
+import ./monitor { Monitor }
 import ./outline { Exits, Row }
 
 const heading_lines = 2
 const warning = Style { color: :red, bold: true }
-const help = "q quit  ↑↓ move  Space fold  s sort  r reverse  p pin"
+const long_step = 60
+
+// There's no room for all the keys in full at 80 columns, so a held view explains its own first.
+const usual_keys = "q quit  ↑↓ move  Space fold  s sort  r reverse  p pin"
+const live_help = usual_keys + "  []\{} n travel"
+const held_help = "[]\{} step  n live  " + usual_keys
 
 // How the reading of the file is going.
 pub type Progress = loading | following | unreadable(reason: Text)
@@ -39,13 +45,19 @@ fn handle_keys(edit app: App) {
   if ui.is_pressed(:char('s')) { app.sort_by_next_key() }
   if ui.is_pressed(:char('r')) { app.reverse_order() }
   if ui.is_pressed(:char('p')) { app.toggle_pin() }
+  if ui.is_pressed(:char('[')) { app.travel_by(-1) }
+  if ui.is_pressed(:char(']')) { app.travel_by(1) }
+  if ui.is_pressed(:char('{')) { app.travel_by(-long_step) }
+  if ui.is_pressed(:char('}')) { app.travel_by(long_step) }
+  if ui.is_pressed(:char('n')) { app.go_live() }
   if ui.is_pressed(:char('q')) { ui.quit() }
 }
 
 fn process_table(app: App, width: Size) {
+  monitor = app.shown()
   table_line(
-    [Run { text: "All {app.monitor.running.size} running" }, exits_note(app.outline.stray_exits)],
-    columns.machine_cells(app.monitor.ledger, width),
+    [Run { text: "All {monitor.running.size} running" }, exits_note(app.outline.stray_exits)],
+    columns.machine_cells(monitor.ledger, width),
     Style { bold: true },
   )
   lines = app.lines()
@@ -54,7 +66,7 @@ fn process_table(app: App, width: Size) {
     columns.headings(width),
     Style { color: :cyan },
   )
-  if app.monitor.span is none { ui.label("Waiting for the first snapshot.") }
+  if monitor.span is none { ui.label("Waiting for the first snapshot.") }
   for line, row in lines {
     if row is some(at) {
       process_line(app, at, is_adrift(app, lines, line, at), width)
@@ -89,10 +101,12 @@ fn is_adrift(app: App, lines: [Size?], line: Size, at: Size) -> Bool {
 }
 
 fn process_line(app: App, at: Size, hides_tree: Bool, width: Size) {
+  monitor = app.shown()
   row = app.outline.rows[at]
   is_pinned = row.id == app.pin?.id
   is_selected = row.id == app.selected
-  is_running = app.monitor.running.has(row.id)
+  is_running = monitor.running.has(row.id)
+  is_seen = monitor.has_seen(row.id)
   tree: Text = if hides_tree {
     "╌╌╌╌"
   } else {
@@ -102,8 +116,8 @@ fn process_line(app: App, at: Size, hides_tree: Bool, width: Size) {
   var runs = [
     Run { text: tree, style: Style { dim: true } },
     Run { text: if is_pinned { " ◆" } else { "" } },
-    Run { text: " {app.monitor.name(row.id)}", style: Style { dim: not is_running } },
-    Run { text: if is_running { "" } else { " (exited)" }, style: Style { dim: true } },
+    Run { text: " {app.name(row.id)}", style: Style { dim: not is_running } },
+    Run { text: status_note(is_seen, is_running), style: Style { dim: true } },
     exits_note(row.exits),
   ]
 
@@ -113,7 +127,19 @@ fn process_line(app: App, at: Size, hides_tree: Bool, width: Size) {
   }
 
   style = Style { reverse: is_selected, color: if is_pinned { :magenta } else { :usual } }
-  table_line(runs, columns.cells(app.monitor.ledger, row.id, width), style)
+  cells = if is_seen {
+    columns.cells(monitor.ledger, row.id, width)
+  } else {
+    columns.unseen_cells(row.id, width)
+  }
+
+  table_line(runs, cells, style)
+}
+
+table status_note(is_seen: Bool, is_running: Bool) -> Str {
+  false | _     => " (not yet seen)"
+  true  | false => " (exited)"
+  true  | true  => ""
 }
 
 fn table_line(left: [Run], cells: Str, style: Style) {
@@ -133,20 +159,21 @@ fn exits_note(exits: Exits) -> Run {
 // Describes the selected process, since its row may be too narrow to.
 fn details(app: App) {
   row = app.outline.rows[app.cursor() else return]
-  ui.label("{app.monitor.name(row.id)} ({row.id.pid}): {story(app, row)}", style: Style {
+  ui.label("{app.name(row.id)} ({row.id.pid}): {story(app.shown(), row)}", style: Style {
     color: :cyan,
   })
 }
 
-fn story(app: App, row: Row) -> Text {
+fn story(monitor: Monitor, row: Row) -> Text {
   var text = "started at {row.id.started}"
-  match app.monitor.census.processes[row.id].status {
+  process = monitor.census.processes.get(row.id) else return text + ", no record yet"
+  match process.status {
     :running => {}
     :missing(since) => text += ", gone by {since}"
     :exited(at) => text += ", exited at {at}"
   }
 
-  if row.exits.count > 0 and app.monitor.ledger.history.last() is some(latest) {
+  if row.exits.count > 0 and monitor.ledger.history.last() is some(latest) {
     share = figures.percent(row.exits.ticks_by_name.values().sum(), latest.length)
     text += "; {share}% went to {row.exits.count} that just exited"
   }
@@ -157,6 +184,12 @@ fn story(app: App, row: Row) -> Text {
 fn footer(app: App) {
   order = "by {app.order.key.name}{if app.order.is_reversed { ", reversed" } else { "" }}"
   ui.row(() => {
+    if app.held is some(held) and held.monitor.span is some(span) {
+      place = "Snapshot {held.number} of {app.timeline.count()}, at {span.latest}  "
+      ui.label(place, style: Style { color: :yellow, bold: true }, width: :fixed(place.size))
+    }
+
+    help = if app.held is none { live_help } else { held_help }
     ui.label(help, style: Style { dim: true }, width: :fill)
     ui.label(order, width: :fixed(order.size))
   })
@@ -168,7 +201,7 @@ fn status_line(app: App, progress: Progress) {
     :loading => ui.label("Still reading the file…", style: Style { color: :yellow })
     :unreadable(reason) => ui.label("Can't read {reason}", style: warning)
     :following => {
-      skipped = app.skipped else return pending_note(app.monitor.pending_exits.size)
+      skipped = app.skipped else return pending_note(app.shown().pending_exits.size)
       others = if skipped.count > 1 { " and {skipped.count - 1} earlier" } else { "" }
       ui.label("Skipped line {skipped.line_number}{others}: {skipped.reason}", style: warning)
     }

@@ -1,7 +1,7 @@
-// A Session runs the view with no terminal.
 import random
 import ./record { Ticks }
 import ./samples { Sample, editor, exit, init, lines, linker, make, sample, snapshot }
+import ./screens { pinned_line, press }
 
 const first_snapshot = snapshot(100, [(init, 0), (editor, 900), (make, 0), (linker, 0)])
 
@@ -14,13 +14,6 @@ fn busy_app() -> App {
     snapshot(300, [(init, 0), (editor, 921), (make, 2), (linker, 100)]),
   ]))
   app
-}
-
-fn press(edit app: App, keys: Str, size: (Int, Int) = (80, 12)) -> tui.Frame {
-  var session = ui.Session.new(size)
-  _ = session.render((edit provider) => with ui.View = edit provider { show(edit app, :following) })
-  session.send_keys(keys)
-  session.render((edit provider) => with ui.View = edit provider { show(edit app, :following) })
 }
 
 test "each branch shows its own share, its descendants' and its history" {
@@ -171,12 +164,6 @@ test "a reused number takes neither the selection nor the fold" {
 test "keys do no harm before there are any rows" {
   var app = App.new()
   expect press(edit app, "jkhl srp\x1b[F").text().contains("Waiting")
-}
-
-fn pinned_line(frame: tui.Frame) -> (Int, Text)? {
-  text = frame.text()
-  at = try text.lines().find_where(line => line.contains("◆"))
-  (at, text.lines()[at])
 }
 
 test "a pinned process keeps its line while the rows move around it" {

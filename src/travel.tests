@@ -1,0 +1,149 @@
+// Looking back, as the screen shows it.
+import extra/term_ui as ui
+import ./app { App }
+import ./record { Record, Ticks }
+import ./samples { Sample, cron, exit, init, later_editor, lines, sample, slowdown, snapshot }
+import ./screens { pinned_line, press }
+
+fn app_after(records: [Record]) -> App {
+  var app = App.new()
+  app.read_lines(lines(records))
+  app
+}
+
+fn editor_at(at: Ticks, ticks: Ticks) -> Record {
+  snapshot(at, [(init, 0), (cron, 0), (later_editor, ticks)])
+}
+
+// The screen's lines after these keys, with one space between words.
+fn screen(edit app: App, keys: Str) -> List<Text> {
+  press(edit app, keys).text().lines().map(line => line.words().list().join(" "))
+}
+
+// What the screen says about the snapshot that it's held on.
+fn place(edit app: App, keys: Str) -> Text {
+  footer = press(edit app, keys).text().lines().last() else ""
+  if footer.starts_with("Snapshot") { footer.cut_text("  ").0 } else { "live" }
+}
+
+test "steps stop at either end, and a held view stays put as the file grows" {
+  var app = app_after(slowdown)
+  expect place(edit app, "[") == "Snapshot 4 of 5, at 400"
+  expect place(edit app, "\{") == "Snapshot 1 of 5, at 100"
+  first = screen(edit app, "")
+  expect first[..5] == [
+    "All 2 running - 0",
+    "PROCESS PID OWN% DESC% TOTAL% TICKS HISTORY",
+    "▾ init 1 - - - 0",
+    "└── cron 5 - - - 0",
+    "",
+  ]
+  expect screen(edit app, "[") == first
+  expect place(edit app, "}") == "Snapshot 5 of 5, at 600"
+  app.read_lines(lines([editor_at(700, 450)]))
+  expect place(edit app, "") == "Snapshot 5 of 6, at 600"
+  expect screen(edit app, "")[3].starts_with("├── editor 9 200.0 0.0 200.0 400")
+  live = screen(edit app, "n")
+  expect not live.any(line => line.contains("Snapshot"))
+  expect live[3].starts_with("├── editor 9 50.0") and live[0].contains(" 790 ")
+}
+
+test "a long step is 60 snapshots" {
+  var app = app_after(List.filled_by(200, i => snapshot(i + 1, [(init, i)])))
+  expect place(edit app, "\{") == "Snapshot 140 of 200, at 140"
+  expect place(edit app, "\{[}") == "Snapshot 139 of 200, at 139"
+  expect place(edit app, each("n]", "n}")) == "Snapshot 200 of 200, at 200"
+}
+
+test "a selected process stays selected in the present, though another has its number" {
+  var app = app_after(slowdown)
+  _ = press(edit app, "[[jj")
+  expect ui.highlighted_text(press(edit app, "n")).contains("job (exited)")
+  rows = screen(edit app, "")[3..6]
+  expect rows[0].starts_with("├── editor 9 200.0 0.0 200.0 400")
+  expect rows[1].starts_with("└─▾ cron")
+  expect rows[2].starts_with("└── job (exited) 9 0.0 0.0 0.0 340")
+}
+
+test "a process that hasn't been seen yet is last, and keeps the selection and the pin" {
+  var app = app_after(slowdown)
+  unseen = "─ editor (not yet seen) 9 - - - -"
+  expect screen(edit app, "j[[")[5] == unseen and screen(edit app, "r")[5] == unseen
+  expect ui.highlighted_text(press(edit app, "")).contains("editor (not yet seen)")
+  expect pinned_line(press(edit app, "rnp")) is some((3, text)) and text.contains("editor")
+  frame = press(edit app, "[[")
+  expect pinned_line(frame) is some((3, held)) and held.contains("editor (not yet seen)")
+  expect not ui.highlighted_text(frame).contains("job")
+  expect screen(edit app, "")[2].starts_with("└── job +1 exited: gzip 9 20.0 300.0 320.0")
+}
+
+fn unseen_rows(edit app: App, keys: Str) -> List<Text> {
+  screen(edit app, keys).filter(line => line.contains("(not yet seen)"))
+}
+
+test "such a row goes once it's neither selected nor pinned" {
+  var app = app_after(slowdown)
+  expect unseen_rows(edit app, "j[[").size == 1
+  expect unseen_rows(edit app, "pk").size == 1 and unseen_rows(edit app, "j hl").size == 1
+  expect unseen_rows(edit app, "p").size == 1 and unseen_rows(edit app, "k").is_empty()
+}
+
+test "two such rows with one number go by starting time" {
+  var app = app_after(slowdown)
+  expect unseen_rows(edit app, "[[jjpnkk\{" + each("", "r", "sss"))
+    == ["─ ◆ job (not yet seen) 9 - - - -", "─ editor (not yet seen) 9 - - - -"]
+}
+
+test "such a row keeps its name, and a held row has the name that it had then" {
+  renamed = Sample { ..later_editor, name: "vim" }
+  var app = app_after(slowdown)
+  _ = press(edit app, "j[")
+  app.read_lines(lines([snapshot(700, [(init, 0), (renamed, 400)])]))
+  expect unseen_rows(edit app, each("", "[")) == ["─ editor (not yet seen) 9 - - - -"]
+  expect ui.highlighted_text(press(edit app, "n")).contains("vim")
+  expect ui.highlighted_text(press(edit app, "[")).contains("editor")
+}
+
+test "a fold stays with its process" {
+  var app = app_after(slowdown)
+  expect screen(edit app, "[[j ")[3].starts_with("└─▸ cron +1 exited: gzip")
+  expect screen(edit app, "n\{]")[3].starts_with("└─▸ cron")
+}
+
+test "a held view has no late record and no waiting exit, but has every warning" {
+  var app = app_after(slowdown + [exit(290, sample("tar", 11, started: 220, ppid: 9), 50)])
+  expect press(edit app, "").text().contains("1 exit will be counted")
+  expect not press(edit app, "]").text().contains("will be counted")
+  app.read_lines([copy "junk".bytes] + lines([editor_at(700, 400)]))
+  expect screen(edit app, "n")[3].starts_with("├── cron +1 exited: tar 5 0.0 50.0 50.0 390")
+  warning = screen(edit app, "")[9]
+  expect place(edit app, "[[[") == "Snapshot 3 of 6, at 300"
+  held = screen(edit app, "")
+  expect held[4].starts_with("└── job +1 exited: gzip 9 20.0 300.0 320.0 330")
+  expect warning.starts_with("Skipped line 9: ") and held[9] == warning
+}
+
+test "holding the view moves no row, even a pin on the last line" {
+  var app = app_after(slowdown)
+  live = press(edit app, "jp", (80, 7)).text().lines()
+  expect press(edit app, "]", (80, 7)).text().lines()[..6] == live[..6]
+}
+
+test "one snapshot can be held, and with none the keys do nothing" {
+  var one = app_after(slowdown[..1]), empty = App.new()
+  expect place(edit one, "]") == "Snapshot 1 of 1, at 100"
+  expect place(edit empty, "n[]\{}") == "live"
+  empty.read_lines(lines(slowdown))
+  expect place(edit empty, "") == "live" and screen(edit empty, "")[0].contains(" 200.0 ")
+}
+
+test "the help line has the keys, live or held" {
+  var app = app_after(slowdown)
+  words = screen(edit app, each("", "["))[11].words().list()
+  expect ["[]\{}", "n", "q"].all(key => words.has(key))
+}
+
+test "a held view can be drawn at any size" (width: u8, height: u8) {
+  var app = app_after(slowdown)
+  _ = press(edit app, "jp[[", (width, height))
+}
