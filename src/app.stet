@@ -1,5 +1,6 @@
 // The state of the interface, and what the user can do to it.
 import json
+import ./busiest
 import ./monitor { Monitor, StaleSnapshot }
 import ./outline { Order, Outline, SortKey, has_row, is_folded_away }
 import ./record { Id }
@@ -18,6 +19,8 @@ pub data Held {
   monitor: Monitor,
   // What the selected and the pinned process were last called, in case it hasn't seen them yet.
   kept_names: Map<Id, Text>,
+  // The busiest snapshots that have been visited in a row, up to this one. A step empties it.
+  run: List<Size>,
 }
 
 pub type App {
@@ -277,13 +280,18 @@ pub fn App.step_in(edit self) {
 pub fn App.travel_by(edit self, snapshots: Int) {
   newest = @timeline.count()
   if newest == 0 { return }
-  @hold(((@held?.number else newest) + snapshots).clamp(1, newest))
+  @hold(((@held?.number else newest) + snapshots).clamp(1, newest), run: [])
 }
 
-fn App.hold(edit self, number: Size) {
+pub fn App.go_to_busiest(edit self) {
+  run = busiest.next_in_run(@timeline.loads, @held?.run else [])
+  if run.last() is some(number) { @hold(number, run) }
+}
+
+fn App.hold(edit self, number: Size, take run: List<Size>) {
   kept_names: Map<Id, Text> = Map.of(@kept(), id => (id, @name(id)))
   @held = none  // This frees one monitor before the next is made.
-  @held = Held { number, monitor: @timeline.monitor_at(number), kept_names }
+  @held = Held { number, monitor: @timeline.monitor_at(number), kept_names, run }
   @arrange()
 }
 

@@ -4,7 +4,8 @@ import system { FakeDisk, FakeEnv, FakeLog, FakeStdin, FakeStdout }
 import tasks
 import unix { FakeTerminal }
 import extra/tui
-import ./samples { editor, lines, make, snapshot }
+import ./record { Record }
+import ./samples { editor, lines, make, slowdown, snapshot }
 
 const log = "ps.jsonl"
 
@@ -58,6 +59,30 @@ test "the screen follows a file that grows, goes missing and is replaced" {
   run_as_written()  // If the q were lost, the program would rightly keep running.
   Stdin.after(10s, "q")
   (code, _) = tasks.all(() => main(), () => change_the_file())
+  expect code == 0
+}
+
+fn text_of(records: [Record]) -> List<u8> { lines(records).flat_map(line => line + ['\n']) }
+
+fn take_the_file_away() {
+  expect screen_a_second_later().contains("200.0")
+  Fs.files.swap_remove(log)
+  _ = tasks.sleep(2s)
+  held = screen_a_second_later()
+  expect held.contains("Snapshot 3 of 5, at 300") and held.contains("Can't read")
+
+  Fs.files[log] = text_of(slowdown[..2])
+  replaced = screen_a_second_later()
+  expect not replaced.contains("Snapshot")
+  expect replaced.lines().any(line => line.contains("job") and line.contains(" 10.0 "))
+}
+
+test "looking back doesn't need the file, and a replaced file is live" {
+  run_as_written()  // If the q were lost, the program would rightly keep running.
+  Fs.files[log] = text_of(slowdown)
+  Stdin.after(2s, "b")
+  Stdin.after(10s, "q")
+  (code, _) = tasks.all(() => main(), () => take_the_file_away())
   expect code == 0
 }
 

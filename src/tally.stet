@@ -19,6 +19,9 @@ pub fn Tally.new() -> Tally { Tally {} }
 
 pub fn Tally.use_of(self, id: Id) -> Use { @uses.get(id) else Use {} }
 
+// What `total` will be once the tally is settled.
+pub fn Tally.settled_total(self) -> i128 { @total + @owed.values().sum() }
+
 // The sum of the branches directly below `parent`. For none, those are the roots' branches.
 spec fn Tally.children_total(self, parents: Parents, parent: Id?) -> Int {
   @uses.entry_list().sum(entry => {

@@ -3,6 +3,7 @@
 // A monitor is too large to copy at every snapshot. So this keeps every record, packed, and a copy
 // now and then, and reads the records again from the nearest copy.
 import bytes
+import ./busiest { Load }
 import ./monitor { Monitor }
 import ./record { Exit, Record, Snapshot }
 
@@ -22,6 +23,8 @@ type Allowance = Int where it > 0
 pub type Timeline {
   budget: Budget,
   pages: List<Page> = [],
+  // One for each snapshot but the first.
+  pub readonly loads: List<Load> = [],
   checkpoints: List<Checkpoint> = [],
   checkpoint_bytes: Int = 0,
   // How many readings and exits the pages hold, and at how many to try for the next checkpoint.
@@ -44,6 +47,10 @@ pub fn Timeline.apply(edit self, edit live: Monitor, take entry: Record) {
   readings = live.pending_exits.size + snapshot.processes.size
   live.apply(entry)
   @pages.push(page)
+  if live.ledger.history.last() is some(latest) {
+    @loads.push(Load { ticks: latest.tally.settled_total(), length: latest.length })
+  }
+
   @readings += readings
   if @readings >= @next_try { @try_checkpoint(live) }
 }

@@ -34,6 +34,11 @@ fn expect_every_snapshot_back(records: [Record], budget: Budget, seed: u32) {
   }
 
   expect timeline.count() == seen.size
+  expect timeline.loads == seen.filter_map(((_, monitor)) => {
+    latest = try monitor.ledger.history.last()
+    Load { ticks: latest.tally.total, length: latest.length }
+  })
+
   rng.shuffle(edit seen)
   for (number, wanted) in seen { expect_same(timeline.monitor_at(number), wanted) }
 }

@@ -26,6 +26,54 @@ fn place(edit app: App, keys: Str) -> Text {
   if footer.starts_with("Snapshot") { footer.cut_text("  ").0 } else { "live" }
 }
 
+test "b goes back to the slowdown" {
+  var app = app_after(slowdown)
+  expect screen(edit app, "")[0].starts_with("All 3 running 200.0 740")
+  expect place(edit app, "b") == "Snapshot 3 of 5, at 300"
+  expect screen(edit app, "")[2..6] == [
+    "▾ init 1 0.0 320.0 320.0 330 ▁█",
+    "└─▾ cron 5 0.0 320.0 320.0 330 ▁█",
+    "└── job +1 exited: gzip 9 20.0 300.0 320.0 330 ▁█",
+    "",
+  ]
+  expect place(edit app, "]") == "Snapshot 4 of 5, at 400"
+  expect screen(edit app, "")[3..5] == ["└── cron +1 exited: job 5 0.0 10.0 10.0 340 ▁█▁", ""]
+}
+
+table ticks_in_interval(number: Int) -> Ticks {
+  50 or 250 => 90
+  110       => 80
+  111       => 70
+  else      => 10
+}
+
+fn app_with_slowdowns() -> App {
+  var records = List<Record>(), ticks = 0
+  for number in 1..=300 {
+    ticks += ticks_in_interval(number)
+    records.push(snapshot(number * 100, [(init, ticks)]))
+  }
+
+  app_after(records)
+}
+
+fn expect_stops(edit app: App, stops: [(Str, Int)]) {
+  for (keys, number) in stops {
+    expect place(edit app, keys) == "Snapshot {number} of 300, at {number * 100}"
+  }
+}
+
+test "b tours the separate slowdowns, and then begins again" {
+  var app = app_with_slowdowns()
+  expect_stops(edit app, [("b", 50), ("b", 250), ("b", 111), ("b", 172), ("b", 50), ("b", 250)])
+  expect_stops(edit app, [("]", 251), ("b", 50)])
+}
+
+test "the other five keys end a run, and the old keys don't" {
+  var app = app_with_slowdowns()
+  expect_stops(edit app, [("b", 50), ("jkhl srpb", 250), (each("[b", "]b", "\{b", "}b", "nb"), 50)])
+}
+
 test "steps stop at either end, and a held view stays put as the file grows" {
   var app = app_after(slowdown)
   expect place(edit app, "[") == "Snapshot 4 of 5, at 400"
@@ -57,7 +105,7 @@ test "a long step is 60 snapshots" {
 
 test "a selected process stays selected in the present, though another has its number" {
   var app = app_after(slowdown)
-  _ = press(edit app, "[[jj")
+  _ = press(edit app, "bjj")
   expect ui.highlighted_text(press(edit app, "n")).contains("job (exited)")
   rows = screen(edit app, "")[3..6]
   expect rows[0].starts_with("├── editor 9 200.0 0.0 200.0 400")
@@ -68,10 +116,10 @@ test "a selected process stays selected in the present, though another has its n
 test "a process that hasn't been seen yet is last, and keeps the selection and the pin" {
   var app = app_after(slowdown)
   unseen = "─ editor (not yet seen) 9 - - - -"
-  expect screen(edit app, "j[[")[5] == unseen and screen(edit app, "r")[5] == unseen
+  expect screen(edit app, "jb")[5] == unseen and screen(edit app, "r")[5] == unseen
   expect ui.highlighted_text(press(edit app, "")).contains("editor (not yet seen)")
   expect pinned_line(press(edit app, "rnp")) is some((3, text)) and text.contains("editor")
-  frame = press(edit app, "[[")
+  frame = press(edit app, "b")
   expect pinned_line(frame) is some((3, held)) and held.contains("editor (not yet seen)")
   expect not ui.highlighted_text(frame).contains("job")
   expect screen(edit app, "")[2].starts_with("└── job +1 exited: gzip 9 20.0 300.0 320.0")
@@ -117,7 +165,7 @@ test "a held view has no late record and no waiting exit, but has every warning"
   app.read_lines([copy "junk".bytes] + lines([editor_at(700, 400)]))
   expect screen(edit app, "n")[3].starts_with("├── cron +1 exited: tar 5 0.0 50.0 50.0 390")
   warning = screen(edit app, "")[9]
-  expect place(edit app, "[[[") == "Snapshot 3 of 6, at 300"
+  expect place(edit app, "b") == "Snapshot 3 of 6, at 300"
   held = screen(edit app, "")
   expect held[4].starts_with("└── job +1 exited: gzip 9 20.0 300.0 320.0 330")
   expect warning.starts_with("Skipped line 9: ") and held[9] == warning
@@ -131,8 +179,9 @@ test "holding the view moves no row, even a pin on the last line" {
 
 test "one snapshot can be held, and with none the keys do nothing" {
   var one = app_after(slowdown[..1]), empty = App.new()
+  expect place(edit one, "b") == "live"
   expect place(edit one, "]") == "Snapshot 1 of 1, at 100"
-  expect place(edit empty, "n[]\{}") == "live"
+  expect place(edit empty, "n[]\{}b") == "live"
   empty.read_lines(lines(slowdown))
   expect place(edit empty, "") == "live" and screen(edit empty, "")[0].contains(" 200.0 ")
 }
@@ -140,7 +189,7 @@ test "one snapshot can be held, and with none the keys do nothing" {
 test "the help line has the keys, live or held" {
   var app = app_after(slowdown)
   words = screen(edit app, each("", "["))[11].words().list()
-  expect ["[]\{}", "n", "q"].all(key => words.has(key))
+  expect ["[]\{}", "b", "n", "q"].all(key => words.has(key))
 }
 
 test "a held view can be drawn at any size" (width: u8, height: u8) {

@@ -13,8 +13,8 @@ const long_step = 60
 
 // There's no room for all the keys in full at 80 columns, so a held view explains its own first.
 const usual_keys = "q quit  ↑↓ move  Space fold  s sort  r reverse  p pin"
-const live_help = usual_keys + "  []\{} n travel"
-const held_help = "[]\{} step  n live  " + usual_keys
+const live_help = usual_keys + "  []\{} b n travel"
+const held_help = "[]\{} step  b busiest  n live  " + usual_keys
 
 // How the reading of the file is going.
 pub type Progress = loading | following | unreadable(reason: Text)
@@ -49,6 +49,7 @@ fn handle_keys(edit app: App) {
   if ui.is_pressed(:char(']')) { app.travel_by(1) }
   if ui.is_pressed(:char('{')) { app.travel_by(-long_step) }
   if ui.is_pressed(:char('}')) { app.travel_by(long_step) }
+  if ui.is_pressed(:char('b')) { app.go_to_busiest() }
   if ui.is_pressed(:char('n')) { app.go_live() }
   if ui.is_pressed(:char('q')) { ui.quit() }
 }
