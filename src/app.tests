@@ -1,4 +1,8 @@
+import random
+import ./machine
 import ./samples { exit, init, lines, linker, make, snapshot }
+import ./screens { press }
+import ./timeline { Budget }
 
 const good_lines = lines([
   snapshot(100, [(init, 0), (make, 0), (linker, 0)]),
@@ -45,4 +49,66 @@ test "a line that isn't text, or nests without end, doesn't stop the monitor" {
   not_utf8: List<u8> = [0xff, 0]
   expect_only_skipped(concat([tempting[..tempting.size - 2], not_utf8, `"}]}`]))
   expect_only_skipped(concat([tempting, `],"other":`, each("[", `{"a":`).repeat(200_000)]))
+}
+
+// A busy machine's file. Some lines are junk, and processes change their names.
+fn untidy_file(edit rng: random.Rng) -> List<List<u8>> {
+  var file = List<List<u8>>()
+  for line in lines(machine.run(machine.busy_events(edit rng, 100)).written) {
+    if rng.below(20) == 0 { file.push("junk".bytes) }
+    file.push(line.replace("helper", "helper{rng.below(3)}"))
+  }
+
+  file
+}
+
+// For each snapshot that isn't skipped, how many lines it takes to reach its end.
+fn snapshot_ends(file: [List<u8>]) -> List<Size> {
+  var ends = List<Size>(), latest = -1
+  for at, line in file {
+    entry = record.parse(line) catch _ { continue }
+    if entry is :snapshot(taken) and taken.at > latest {
+      latest = taken.at
+      ends.push(at + 1)
+    }
+  }
+
+  ends
+}
+
+// The screen has to stay the same if all that's known of the file is forgotten, and taken from a
+// monitor that has read only `file`, and has never looked back.
+fn App.expect_screen_of(edit self, file: [List<u8>]) {
+  var fresh = App.new()
+  fresh.read_lines(file)
+  held = @held.map(one => Held { ..one, monitor: fresh.monitor })
+  var twin = App { ..self, monitor: fresh.monitor, held }
+  twin.arrange()
+  expect press(edit self, "", (120, 16)).text() == press(edit twin, "", (120, 16)).text()
+}
+
+test "after any keys, the screen is what the file up to its snapshot gives" (seed: u32) {
+  var rng = random.new(seed)
+  file = untidy_file(edit rng)
+  var app = App { timeline: Timeline.new(Budget { min_spacing: 15, bytes_per_reading: 1000 }) }
+  var lines_given = 0
+  for _ in 0..30 {
+    more = file[lines_given..].first_items(rng.below(6))
+    number_before = app.held?.number
+    app.read_lines(more)
+    lines_given += more.size
+    expect app.held?.number == number_before
+
+    (selected, pin) = (app.selected, app.pin)
+    travels = rng.below(2) == 0
+    keys = if travels { "[[]]\{}bn" } else { "jjkhl srp" }
+    at = rng.below(keys.size)
+    _ = press(edit app, keys[at..at + 1], (120, 16))
+    if travels { expect app.selected == selected and app.pin == pin }
+
+    ends = snapshot_ends(file[..lines_given])
+    expect app.timeline.count() == ends.size
+    end = if app.held is some(held) { ends[held.number - 1] } else { lines_given }
+    app.expect_screen_of(file[..end])
+  }
 }
