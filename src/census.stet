@@ -1,4 +1,6 @@
 // Every process that has been seen, and which of them held each number when.
+import bytes { Bytes }
+import ./packed { Packed, pack }
 import ./record { Id, Pid, Reading, Ticks }
 
 pub type Status =
@@ -9,6 +11,8 @@ pub type Status =
 // `ppid` is the one that it was first seen with. `last_seen` is the latest time at which a record
 // shows that it had its number.
 pub data Process { name: Text, ppid: Pid, status: Status, last_seen: Ticks }
+
+Process is Bytes
 
 fn Process.may_have_lasted(self, time: Ticks) -> Bool {
   time <= @last_seen or @status is :running or @status is :missing(since) and time <= since
@@ -177,4 +181,14 @@ pub fn Census.holder(self, pid: Pid, time: Ticks) -> Id? {
   }
 
   if @processes[id].may_have_lasted(time) { id } else { none }
+}
+
+pub type PackedCensus { processes: Packed<Map<Id, Process>>, starts: Packed<Map<Pid, List<Ticks>>> }
+
+pub fn Census.pack(self) -> PackedCensus {
+  PackedCensus { processes: pack(@processes), starts: pack(@starts) }
+}
+
+pub fn PackedCensus.unpack(self) -> Census {
+  Census { processes: @processes.unpack(), starts: @starts.unpack() }
 }

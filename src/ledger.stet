@@ -1,5 +1,7 @@
 // Turns cumulative readings into the ticks that were used between one snapshot and the next.
-import ./parents { Parents }
+import bytes { Bytes }
+import ./packed { Packed, pack }
+import ./parents { PackedParents, Parents }
 import ./record { Id, Ticks }
 import ./tally { Tally }
 
@@ -9,6 +11,8 @@ pub type Length = Int where it > 0
 
 // The time between two snapshots, and what was used in it.
 pub data Interval { length: Length, tally: Tally }
+
+Interval is Bytes
 
 // It's as long as `earlier`, and each process used the same ticks in it. Only parents may differ.
 pub spec fn Interval.has_same_use(self, earlier: Interval) -> Bool {
@@ -121,4 +125,29 @@ pub fn Ledger.close_interval(edit self, length: Length) {
 
   if @history.size == history_size { @history.remove(0) }
   @history.push(Interval { length, tally: replace(edit @open, Tally.new()) })
+}
+
+pub type PackedLedger {
+  parents: PackedParents,
+  lifetime: Packed<Tally>,
+  open: Tally,
+  history: Packed<List<Interval>>,
+}
+
+pub fn Ledger.pack(self) -> PackedLedger {
+  PackedLedger {
+    parents: @parents.pack(),
+    lifetime: pack(@lifetime),
+    open: @open,
+    history: pack(@history),
+  }
+}
+
+pub fn PackedLedger.unpack(self) -> Ledger {
+  Ledger {
+    parents: @parents.unpack(),
+    lifetime: @lifetime.unpack(),
+    open: @open,
+    history: @history.unpack(),
+  }
 }

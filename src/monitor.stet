@@ -1,8 +1,8 @@
 // Rebuilds the family tree from records, and charges each reading to the ledger.
-part placement, reports
+part packing, placement, reports
 
-import ./census { Census, Process, Status }
-import ./ledger { Ledger, has_same_use, history_size }
+import ./census { Census, PackedCensus, Process, Status }
+import ./ledger { Ledger, PackedLedger, has_same_use, history_size }
 import ./parents
 import ./record { Exit, Id, Pid, Reading, Record, Snapshot, Ticks }
 import ./tally { Tally, Use }

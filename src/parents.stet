@@ -1,4 +1,5 @@
 // Each process's parent. No process is its own ancestor, so every walk up the tree ends.
+import ./packed { Packed, pack }
 import ./record { Id }
 
 spec data Rank { value: Int }
@@ -198,4 +199,26 @@ spec fn Parents.raised(self, ids: [Id], top: Id, amount: Int) -> SpecMap<Id, Ran
   rest = @raised(ids[..ids.size - 1], top, amount)
   if not @descends(last, top) { return rest }
   rest.with_entry(last, Rank { value: rank_in(@ranks, last) + amount })
+}
+
+pub type PackedParents {
+  links: Packed<Map<Id, Id>>,
+  ever_parents: Packed<Set<Id>>,
+  pub readonly original: ProofOnly<Parents>,
+}
+
+pub fn Parents.pack(self) -> PackedParents {
+  PackedParents {
+    links: pack(@links),
+    ever_parents: pack(@ever_parents),
+    original: proof_only(self),
+  }
+}
+
+pub fn PackedParents.unpack(self) -> Parents {
+  Parents {
+    links: @links.unpack(),
+    ever_parents: @ever_parents.unpack(),
+    ranks: proof_only(@original.ranks),
+  }
 }

@@ -24,7 +24,8 @@ pub type Record = snapshot(Snapshot) | exit(Exit)
 
 pub Record is Json { tag = :member("type") }
 
-// The timeline keeps records in this form, which is only ever in memory.
+// The timeline packs these.
+pub Id is Bytes
 pub Snapshot is Bytes
 pub Exit is Bytes
 

@@ -1,4 +1,5 @@
 // The ticks that were used in some stretch of time, added up along the family tree.
+import bytes { Bytes }
 import ./parents { Parents }
 import ./record { Id, Ticks }
 
@@ -14,6 +15,8 @@ pub type Tally {
   // Children's ticks that won't reach their parent's `below`, or anything above, until `settle`.
   pub readonly owed: Map<Id, i128> = Map(),
 }
+
+pub Tally is Bytes
 
 pub fn Tally.new() -> Tally { Tally {} }
 

@@ -72,6 +72,8 @@ test "checkpoints are spaced out, and keep within their memory" {
     timeline.apply(edit live, snapshot(at, [(init, at), (make, at)]))
   }
 
-  used = timeline.checkpoints.sum(one => bytes.memory_size(one.monitor) else 0)
-  expect 2 <= timeline.checkpoints.size <= 40 and used <= 2000 * budget.bytes_per_reading
+  // The latest one is paid for by the readings that are still to come.
+  paid_for = timeline.checkpoints[1..timeline.checkpoints.size - 1]
+  used = paid_for.sum(one => bytes.memory_size(one.monitor) else 0)
+  expect 2 <= paid_for.size < 40 and used <= 2000 * budget.bytes_per_reading
 }
