@@ -3,6 +3,7 @@ import fcntl
 import json
 import os
 import pty
+import re
 import select
 import struct
 import subprocess
@@ -22,21 +23,34 @@ def exit_record(at, reading):
     return {"type": "exit", "at": at, **reading}
 
 
+def start():
+    """Starts the program on ps.jsonl, and returns it and the other end of its terminal."""
+    keyboard, terminal = pty.openpty()
+    fcntl.ioctl(terminal, termios.TIOCSWINSZ, struct.pack("4H", 24, 80, 0, 0))
+    program = subprocess.Popen([os.environ["PROGRAM"], "ps.jsonl"], stdin=terminal, stdout=terminal)
+    os.close(terminal)
+    return program, keyboard
+
+
+def wait_for(name, keyboard, *expected):
+    """Reads what the program draws until that has these texts in order, and returns it."""
+    pattern = re.compile(b".*".join(re.escape(text.encode()) for text in expected), re.DOTALL)
+    screen = b""
+    while not pattern.search(screen):
+        assert select.select([keyboard], [], [], 30)[0], (name, expected, screen[-2000:])
+        screen += os.read(keyboard, 65536)
+    return screen
+
+
 def check(name, records, expected):
     """Returns the processor time that it takes to show `expected`, and then to handle some keys."""
     with open("ps.jsonl", "w") as file:
         file.writelines(json.dumps(record) + "\n" for record in records)
 
-    keyboard, terminal = pty.openpty()
-    fcntl.ioctl(terminal, termios.TIOCSWINSZ, struct.pack("4H", 24, 80, 0, 0))
     began, used_before = time.monotonic(), sum(os.times()[2:4])
-    program = subprocess.Popen([os.environ["PROGRAM"], "ps.jsonl"], stdin=terminal, stdout=terminal)
-    os.close(terminal)
+    program, keyboard = start()
     try:
-        screen = b""
-        while expected.encode() not in screen:
-            assert select.select([keyboard], [], [], 30)[0], (name, expected, screen[-2000:])
-            screen += os.read(keyboard, 65536)
+        wait_for(name, keyboard, expected)
         loaded = time.monotonic()
 
         os.write(keyboard, b"\x1b[Fpsssssrq")  # End, pin, each order, reverse and quit
