@@ -183,12 +183,27 @@ pub fn Census.holder(self, pid: Pid, time: Ticks) -> Id? {
   if @processes[id].may_have_lasted(time) { id } else { none }
 }
 
-pub type PackedCensus { processes: Packed<Map<Id, Process>>, starts: Packed<Map<Pid, List<Ticks>>> }
+pub type PackedCensus {
+  processes: Packed<Map<Id, Process>>,
+  starts: Packed<Map<Pid, List<Ticks>>>,
+  pub readonly original: ProofOnly<Census>,
+}
+  claim identical(@processes.original, @original.processes)
+  claim identical(@starts.original, @original.starts)
 
 pub fn Census.pack(self) -> PackedCensus {
-  PackedCensus { processes: pack(@processes), starts: pack(@starts) }
+  claim identical(result.original, self)
+
+  PackedCensus { processes: pack(@processes), starts: pack(@starts), original: proof_only(self) }
 }
 
 pub fn PackedCensus.unpack(self) -> Census {
+  claim result.processes == @original.processes
+  claim every id: Id {
+    every time: Int { result.is_tied(id, time) == @original.is_tied(id, time) }
+  }
+
+  claim result.keeps_answers(@original, none)
+
   Census { processes: @processes.unpack(), starts: @starts.unpack() }
 }

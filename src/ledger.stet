@@ -132,22 +132,36 @@ pub type PackedLedger {
   lifetime: Packed<Tally>,
   open: Tally,
   history: Packed<List<Interval>>,
+  pub readonly original: ProofOnly<Ledger>,
 }
+  claim identical(@parents.original, @original.parents)
+  claim identical(@lifetime.original, @original.lifetime)
+  claim identical(@open, @original.open)
+  claim identical(@history.original, @original.history)
 
 pub fn Ledger.pack(self) -> PackedLedger {
+  claim identical(result.original, self)
+
   PackedLedger {
     parents: @parents.pack(),
     lifetime: pack(@lifetime),
     open: @open,
     history: pack(@history),
+    original: proof_only(self),
   }
 }
 
 pub fn PackedLedger.unpack(self) -> Ledger {
-  Ledger {
-    parents: @parents.unpack(),
-    lifetime: @lifetime.unpack(),
-    open: @open,
-    history: @history.unpack(),
+  claim result.has_same_use(@original) and result.parents.links == @original.parents.links
+
+  parents = @parents.unpack()
+  history = @history.unpack()
+  prove history.size == @original.history.size
+  prove every at, interval in history {
+    interval.tally.will_add_up(parents) and interval.has_same_use(@original.history[at])
+  } by {
+    tally.copy_is_as_good(interval.tally, parents, @original.history[at].tally, @original.parents)
   }
+
+  Ledger { parents, lifetime: @lifetime.unpack(), open: @open, history }
 }

@@ -57,12 +57,33 @@ pub fn build(monitor: Monitor, order: Order, folded: Set<Id>, kept: [Id]) -> Out
     is_folded_away(monitor.ledger.parents, folded, id) or has_row(result.rows, id)
   }
 
+  var outline = families(monitor, order, folded, kept.filter(id => monitor.has_seen(id)))
+  outline.rows.append(unseen_rows(monitor, kept))
+  outline
+}
+
+// The same, for `kept` processes that have all been seen.
+fn families(monitor: Monitor, order: Order, folded: Set<Id>, kept: [Id]) -> Outline {
+  claim every id in kept { has_row(result.rows, id) }
+
+  claim every row in result.rows {
+    if row.shape is :folded { folded.has(row.id) }
+  }
+
+  claim every row in result.rows {
+    not is_folded_away(monitor.ledger.parents, folded, row.id)
+      or any id in kept { monitor.ledger.parents.descends(id, row.id) }
+  }
+
+  claim every id in monitor.running {
+    is_folded_away(monitor.ledger.parents, folded, id) or has_row(result.rows, id)
+  }
+
   parents = monitor.ledger.parents
-  seen = kept.filter(id => monitor.has_seen(id))
-  members = parents.with_ancestors(monitor.running.keys() + seen)
+  members = parents.with_ancestors(monitor.running.keys() + kept)
   branches = Set.of(members.filter_map(id => parents.get(id)))
   var shown = outside_folds(parents, folded, members)
-  shown.extend(parents.with_ancestors(seen))
+  shown.extend(parents.with_ancestors(kept))
   prove has_ancestors(parents, shown)
 
   var outline = Outline { rows: rows_of(monitor, order, shown) }
@@ -73,12 +94,14 @@ pub fn build(monitor: Monitor, order: Order, folded: Set<Id>, kept: [Id]) -> Out
   }
 
   outline.add_exits(monitor)
-  outline.rows.append(unseen_rows(monitor, kept))
   outline
 }
 
 // These come last in any order, outside every family.
 fn unseen_rows(monitor: Monitor, kept: [Id]) -> List<Row> {
+  claim every id in kept { monitor.has_seen(id) or has_row(result, id) }
+  claim every row in result { kept.has(row.id) and row.shape is :leaf }
+
   unseen = Set.of(kept.filter(id => not monitor.has_seen(id))).keys()
   unseen
     .sorted_by(id => (id.pid, id.started))

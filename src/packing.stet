@@ -11,9 +11,21 @@ pub type PackedMonitor {
   awaiting_parent: Waitlist,
   unplaced: List<Id>,
   contested: Set<Id>,
+  pub readonly original: ProofOnly<Monitor>,
 }
+  claim identical(@census.original, @original.census)
+  claim identical(@ledger.original, @original.ledger)
+  claim identical(@span, @original.span)
+  claim identical(@running, @original.running)
+  claim identical(@just_ended, @original.just_ended)
+  claim identical(@pending_exits, @original.pending_exits)
+  claim identical(@awaiting_parent, @original.awaiting_parent)
+  claim identical(@unplaced, @original.unplaced)
+  claim identical(@contested, @original.contested)
 
 pub fn Monitor.pack(self) -> PackedMonitor {
+  claim identical(result.original, self)
+
   PackedMonitor {
     census: @census.pack(),
     ledger: @ledger.pack(),
@@ -24,13 +36,22 @@ pub fn Monitor.pack(self) -> PackedMonitor {
     awaiting_parent: @awaiting_parent,
     unplaced: @unplaced,
     contested: @contested,
+    original: proof_only(self),
   }
 }
 
 pub fn PackedMonitor.unpack(self) -> Monitor {
+  proved require @original.is_settled()
+  claim result.is_settled()
+  claim result.census.processes == @original.census.processes
+  claim result.ledger.has_same_use(@original.ledger)
+  claim result.span == @original.span and result.pending_exits == @original.pending_exits
+
+  ledger = @ledger.unpack()
+  proof parents.branches_only_grow(@original.ledger.parents, ledger.parents)
   Monitor {
     census: @census.unpack(),
-    ledger: @ledger.unpack(),
+    ledger,
     span: @span,
     running: @running,
     just_ended: @just_ended,

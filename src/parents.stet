@@ -206,8 +206,12 @@ pub type PackedParents {
   ever_parents: Packed<Set<Id>>,
   pub readonly original: ProofOnly<Parents>,
 }
+  claim identical(@links.original, @original.links)
+  claim identical(@ever_parents.original, @original.ever_parents)
 
 pub fn Parents.pack(self) -> PackedParents {
+  claim identical(result.original, self)
+
   PackedParents {
     links: pack(@links),
     ever_parents: pack(@ever_parents),
@@ -216,6 +220,8 @@ pub fn Parents.pack(self) -> PackedParents {
 }
 
 pub fn PackedParents.unpack(self) -> Parents {
+  claim result.links == @original.links
+
   Parents {
     links: @links.unpack(),
     ever_parents: @ever_parents.unpack(),

@@ -53,6 +53,14 @@ pub spec fn Tally.will_add_up(self, parents: Parents) -> Bool {
   }
 }
 
+pub proof fn copy_is_as_good(tally: Tally, parents: Parents, original: Tally, before: Parents) {
+  require tally.uses.entry_list() == original.uses.entry_list()
+  require tally.owed.entry_list() == original.owed.entry_list()
+  require tally.total == original.total, parents.links == before.links, original.will_add_up(before)
+  claim tally.will_add_up(parents)
+  claim every id: Id { tally.use_of(id) == original.use_of(id) }
+}
+
 // A child's ticks are owed to its parent, and a root's go straight to the total.
 fn Tally.pass_to(edit self, parent: Id?, ticks: i128) {
   if parent is some(id) { @owed[id] = (@owed.get(id) else 0) + ticks } else { @total += ticks }

@@ -30,6 +30,7 @@ pub type Timeline {
   // How many more readings and exits it will be.
   until_checkpoint: Int,
 }
+  claim every checkpoint in @checkpoints { checkpoint.monitor.original.is_settled() }
 
 pub fn Timeline.new(budget: Budget = Budget {}) -> Timeline {
   start = Checkpoint { number: 0, monitor: Monitor.new().pack() }
@@ -41,6 +42,13 @@ pub fn Timeline.count(self) -> Size { @pages.size }
 
 // Gives a record to the live monitor, and keeps it unless the monitor refuses it.
 pub fn Timeline.apply(edit self, edit live: Monitor, take entry: Record) {
+  proved require live.is_settled()
+  claim live.is_settled()
+  claim fails
+    == (entry is :snapshot(snapshot) and old live.span is some(span) and snapshot.at <= span.latest)
+  claim if fails { identical(self, old self) and identical(live, old live) }
+  claim if succeeds { live.has_taken(old live, old entry) }
+
   // An exit waits in the monitor, and is kept along with the snapshot that counts it.
   :snapshot(snapshot) = entry else return live.apply(entry)
   page = Page { exits: pack(live.pending_exits), snapshot: pack(snapshot) }
@@ -57,6 +65,8 @@ pub fn Timeline.apply(edit self, edit live: Monitor, take entry: Record) {
 
 // The larger a checkpoint is, the longer it is until the next.
 fn Timeline.add_checkpoint(edit self, live: Monitor) {
+  proved require live.is_settled()
+
   monitor = live.pack()
   size = bytes.memory_size(monitor) else panic("a monitor is plain data")
   @checkpoints.push(Checkpoint { number: @count(), monitor })
@@ -66,17 +76,31 @@ fn Timeline.add_checkpoint(edit self, live: Monitor) {
 // The monitor that a file ending with this snapshot's line would give.
 pub fn Timeline.monitor_at(self, number: Size) -> Monitor {
   require number <= @count()
+  claim result.is_settled() and result.ledger.adds_up()
 
   checkpoint = @checkpoints.last_where(one => one.number <= number) else panic("there's one at 0")
   var monitor = checkpoint.monitor.unpack()
-  for page in @pages[checkpoint.number..number] { replay(edit monitor, page) }
+  for page in @pages[checkpoint.number..number] {
+    invariant monitor.is_settled()
+
+    replay(edit monitor, page)
+  }
+
   monitor.add_up()
   monitor
 }
 
 fn replay(edit monitor: Monitor, page: Page) {
+  proved require monitor.is_settled()
+  claim monitor.is_settled()
+
   {
-    for exit in page.exits.unpack() { monitor.apply(:exit(exit)) }
+    for exit in page.exits.unpack() {
+      invariant monitor.is_settled()
+
+      monitor.apply(:exit(exit))
+    }
+
     monitor.apply(:snapshot(page.snapshot.unpack()))
   } catch _ {
     panic("the live monitor took these records")
