@@ -41,7 +41,16 @@ pub type App {
   top: Size = 0,
   height: Size = 0,
 }
-  claim @monitor.is_settled()
+  claim @monitor.is_settled() and @timeline.recalls(@timeline.count(), @monitor)
+
+  // A held view has the numbers that the file up to its snapshot gave, and its branches add up.
+  claim if @held is some(held) {
+    held.number >= 1
+      and @timeline.recalls(held.number, held.monitor)
+      and held.monitor.is_settled()
+      and held.monitor.ledger.adds_up()
+      and held.monitor.pending_exits.is_empty()
+  }
 
   // The selected and the pinned process have rows.
   claim if @selected is some(id) { has_row(@outline.rows, id) }
@@ -52,8 +61,13 @@ pub type App {
     if (old @monitor).ledger.adds_up() { @monitor.ledger.adds_up() }
   }
 
-  // No key changes a number.
+  // No key changes a number, past or present, and no line changes the past.
   claim every pub method except [read_lines] { identical(@monitor, old @monitor) }
+  claim every pub method except [read_lines] { identical(@timeline, old @timeline) }
+  claim every pub method { @timeline.continues(old @timeline) }
+
+  // Only the keys that travel change a held view, or leave the live one.
+  claim every pub method except [travel_by, go_to_busiest, go_live] { identical(@held, old @held) }
 
   // Only a move changes the selection, only p the pin, and only a fold key what's folded.
   claim every pub method except [move_by, step_in, step_out] {
@@ -92,6 +106,7 @@ pub fn App.read_lines(edit self, lines: [List<u8>]) {
   for line in lines {
     invariant @monitor.span == latest and identical(@monitor.ledger, old @monitor.ledger)
       or @monitor.span is some(span) and span.latest > (latest?.latest else -1)
+    invariant @timeline.continues(old @timeline)
 
     @read_line(line)
   }
@@ -116,6 +131,7 @@ spec fn App.has_only_skipped(self, before: App) -> Bool {
 }
 
 fn App.read_line(edit self, line: [u8]) {
+  claim @timeline.continues(old @timeline)
   claim if not is_valid(old @monitor, line) { @has_only_skipped(old self) }
   claim if is_valid(old @monitor, line) {
     @skipped == old @skipped
@@ -278,6 +294,14 @@ pub fn App.step_in(edit self) {
 
 // Holds the view this many snapshots later. From the live view, they count from the newest.
 pub fn App.travel_by(edit self, snapshots: Int) {
+  spec count = (old @timeline).count()
+  claim count > 0 or identical(self, old self)
+  claim if count > 0 {
+    @held is some(held)
+      and held.number == max(1, min(((old @held)?.number else count) + snapshots, count))
+      and held.run.is_empty()
+  }
+
   newest = @timeline.count()
   if newest == 0 { return }
   @hold(((@held?.number else newest) + snapshots).clamp(1, newest), run: [])
@@ -289,6 +313,9 @@ pub fn App.go_to_busiest(edit self) {
 }
 
 fn App.hold(edit self, number: Size, take run: List<Size>) {
+  require 1 <= number <= @timeline.count()
+  claim @held is some(held) and held.number == number and held.run == old run
+
   kept_names: Map<Id, Text> = Map.of(@kept(), id => (id, @name(id)))
   @held = none  // This frees one monitor before the next is made.
   @held = Held { number, monitor: @timeline.monitor_at(number), kept_names, run }
@@ -296,6 +323,8 @@ fn App.hold(edit self, number: Size, take run: List<Size>) {
 }
 
 pub fn App.go_live(edit self) {
+  claim @held is none
+
   @held = none
   @arrange()
 }

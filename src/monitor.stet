@@ -61,6 +61,7 @@ spec fn Monitor.is_running(self, id: Id) -> Bool { @census.processes.get(id)?.st
 
 pub fn Monitor.new() -> Monitor {
   claim result.is_settled() and result.ledger.adds_up() and result.census.processes.is_empty()
+  claim result.span is none and result.pending_exits.is_empty()
 
   Monitor {}
 }

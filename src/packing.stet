@@ -42,10 +42,9 @@ pub fn Monitor.pack(self) -> PackedMonitor {
 
 pub fn PackedMonitor.unpack(self) -> Monitor {
   proved require @original.is_settled()
-  claim result.is_settled()
+  claim result.is_settled() and result.agrees_with(@original)
   claim result.census.processes == @original.census.processes
-  claim result.ledger.has_same_use(@original.ledger)
-  claim result.span == @original.span and result.pending_exits == @original.pending_exits
+  claim result.pending_exits == @original.pending_exits
 
   ledger = @ledger.unpack()
   proof parents.branches_only_grow(@original.ledger.parents, ledger.parents)

@@ -111,3 +111,34 @@ pub spec fn Monitor.has_taken(self, before: Monitor, entry: Record) -> Bool {
 
 // The latest interval's ticks. Before there's an interval, this is an empty tally.
 spec fn Monitor.latest_tally(self) -> Tally { @ledger.history.last()?.tally else @ledger.open }
+
+// Both have the same processes, running or ended alike, and the same ticks for each, in all and in
+// each interval. This says nothing of names, parents or exits that are still waiting.
+pub spec fn Monitor.agrees_with(self, other: Monitor) -> Bool {
+  @span == other.span and has_same_use(@ledger.history, other.ledger.history) and every id: Id {
+    @ledger.lifetime.use_of(id).own == other.ledger.lifetime.use_of(id).own
+      and is_same_story(@census.processes.get(id), other.census.processes.get(id))
+  }
+}
+
+spec fn is_same_story(a: Process?, b: Process?) -> Bool {
+  a?.ppid == b?.ppid and a?.status == b?.status and a?.last_seen == b?.last_seen
+}
+
+pub proof fn agree_through(a: Monitor, b: Monitor, c: Monitor) {
+  require a.agrees_with(b), b.agrees_with(c)
+  claim a.agrees_with(c)
+}
+
+// What a monitor makes of a snapshot depends on nothing else.
+pub proof fn still_agree(
+  a: Monitor,
+  a_after: Monitor,
+  b: Monitor,
+  b_after: Monitor,
+  snapshot: Snapshot,
+) {
+  require a.agrees_with(b), a.pending_exits == b.pending_exits
+  require a_after.has_taken(a, :snapshot(snapshot)), b_after.has_taken(b, :snapshot(snapshot))
+  claim a_after.agrees_with(b_after)
+}

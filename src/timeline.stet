@@ -4,12 +4,21 @@
 // then, and reads the records again from the nearest copy.
 import bytes
 import ./busiest { Load }
-import ./monitor { Monitor, PackedMonitor }
+import ./monitor { Monitor, PackedMonitor, agree_through, still_agree }
 import ./packed { Packed, pack }
 import ./record { Exit, Record, Snapshot }
 
-// A snapshot and the exits that it counted.
-data Page { exits: Packed<List<Exit>>, snapshot: Packed<Snapshot> }
+// A snapshot and the exits that it counted, and for proofs, the live monitor on either side of it.
+type Page {
+  exits: Packed<List<Exit>>,
+  snapshot: Packed<Snapshot>,
+  before: ProofOnly<Monitor>,
+  after: ProofOnly<Monitor>,
+}
+  claim @exits.original == @before.pending_exits
+  claim any snapshot: Snapshot {
+    snapshot == @snapshot.original and @after.has_taken(@before, :snapshot(snapshot))
+  }
 
 // The monitor, just after the snapshot with this number. Number 0 is before the first.
 data Checkpoint { number: Size, monitor: PackedMonitor }
@@ -30,9 +39,39 @@ pub type Timeline {
   // How many more readings and exits it will be.
   until_checkpoint: Int,
 }
-  claim every checkpoint in @checkpoints { checkpoint.monitor.original.is_settled() }
+  claim every at, page in @pages { is_as_after(page.before, @pages, at) }
+  claim every checkpoint in @checkpoints {
+    saved = checkpoint.monitor.original
+    saved.is_settled()
+      and saved.pending_exits.is_empty()
+      and is_as_after(saved, @pages, checkpoint.number)
+  }
+
+spec fn is_as_after(monitor: Monitor, pages: [Page], count: Int) -> Bool {
+  if count == 0 {
+    return monitor.span is none
+      and monitor.ledger.history.is_empty()
+      and monitor.census.processes.is_empty()
+  }
+
+  0 < count <= pages.size and monitor.agrees_with(pages[count - 1].after)
+}
+
+// It has the numbers that the live monitor had just after this snapshot, when that was all that had
+// been read.
+pub spec fn Timeline.recalls(self, number: Int, monitor: Monitor) -> Bool {
+  is_as_after(monitor, @pages, number)
+}
+
+// It has the same past as `earlier`, and perhaps more.
+pub spec fn Timeline.continues(self, earlier: Timeline) -> Bool {
+  earlier.pages.size <= @pages.size
+    and every at, page in earlier.pages { identical(@pages[at].after, page.after) }
+}
 
 pub fn Timeline.new(budget: Budget = Budget {}) -> Timeline {
+  claim result.count() == 0
+
   start = Checkpoint { number: 0, monitor: Monitor.new().pack() }
   Timeline { budget, checkpoints: [start], until_checkpoint: budget.min_spacing }
 }
@@ -42,8 +81,13 @@ pub fn Timeline.count(self) -> Size { @pages.size }
 
 // Gives a record to the live monitor, and keeps it unless the monitor refuses it.
 pub fn Timeline.apply(edit self, edit live: Monitor, take entry: Record) {
-  proved require live.is_settled()
-  claim live.is_settled()
+  proved require live.is_settled() and @recalls(@count(), live)
+  claim live.is_settled() and @recalls(@count(), live)
+  claim @continues(old self)
+  claim if succeeds {
+    @count() == old @count() + if old entry is :snapshot(_) { 1 } else { 0 }
+  }
+
   claim fails
     == (entry is :snapshot(snapshot) and old live.span is some(span) and snapshot.at <= span.latest)
   claim if fails { identical(self, old self) and identical(live, old live) }
@@ -51,10 +95,12 @@ pub fn Timeline.apply(edit self, edit live: Monitor, take entry: Record) {
 
   // An exit waits in the monitor, and is kept along with the snapshot that counts it.
   :snapshot(snapshot) = entry else return live.apply(entry)
-  page = Page { exits: pack(live.pending_exits), snapshot: pack(snapshot) }
+  spec before = live
+  exits = pack(live.pending_exits)
+  listed = pack(snapshot)
   readings = live.pending_exits.size + snapshot.processes.size
   live.apply(entry)
-  @pages.push(page)
+  @pages.push(Page { exits, snapshot: listed, before: proof_only(before), after: proof_only(live) })
   if live.ledger.history.last() is some(latest) {
     @loads.push(Load { ticks: latest.tally.settled_total(), length: latest.length })
   }
@@ -65,7 +111,8 @@ pub fn Timeline.apply(edit self, edit live: Monitor, take entry: Record) {
 
 // The larger a checkpoint is, the longer it is until the next.
 fn Timeline.add_checkpoint(edit self, live: Monitor) {
-  proved require live.is_settled()
+  proved require live.is_settled() and live.pending_exits.is_empty() and @recalls(@count(), live)
+  claim identical(@pages, old @pages)
 
   monitor = live.pack()
   size = bytes.memory_size(monitor) else panic("a monitor is plain data")
@@ -77,13 +124,18 @@ fn Timeline.add_checkpoint(edit self, live: Monitor) {
 pub fn Timeline.monitor_at(self, number: Size) -> Monitor {
   require number <= @count()
   claim result.is_settled() and result.ledger.adds_up()
+  claim @recalls(number, result) and result.pending_exits.is_empty()
 
   checkpoint = @checkpoints.last_where(one => one.number <= number) else panic("there's one at 0")
   var monitor = checkpoint.monitor.unpack()
-  for page in @pages[checkpoint.number..number] {
-    invariant monitor.is_settled()
+  proof if checkpoint.number > 0 {
+    agree_through(monitor, checkpoint.monitor.original, @pages[checkpoint.number - 1].after)
+  }
 
-    replay(edit monitor, page)
+  for at in checkpoint.number..number {
+    invariant monitor.is_settled() and monitor.pending_exits.is_empty() and @recalls(at, monitor)
+
+    replay(edit monitor, @pages[at])
   }
 
   monitor.add_up()
@@ -91,17 +143,25 @@ pub fn Timeline.monitor_at(self, number: Size) -> Monitor {
 }
 
 fn replay(edit monitor: Monitor, page: Page) {
-  proved require monitor.is_settled()
-  claim monitor.is_settled()
+  proved require monitor.is_settled() and monitor.pending_exits.is_empty()
+  proved require monitor.agrees_with(page.before)
+  claim monitor.is_settled() and monitor.pending_exits.is_empty()
+  claim monitor.agrees_with(page.after)
 
+  exits = page.exits.unpack()
+  snapshot = page.snapshot.unpack()
   {
-    for exit in page.exits.unpack() {
-      invariant monitor.is_settled()
+    for done, exit in exits {
+      invariant monitor.is_settled() and monitor.agrees_with(page.before)
+      invariant monitor.pending_exits == exits[..done]
 
       monitor.apply(:exit(exit))
     }
 
-    monitor.apply(:snapshot(page.snapshot.unpack()))
+    spec before = monitor
+    spec replayed = snapshot
+    monitor.apply(:snapshot(snapshot))
+    proof still_agree(before, monitor, page.before, page.after, replayed)
   } catch _ {
     panic("the live monitor took these records")
   }
