@@ -308,6 +308,14 @@ pub fn App.travel_by(edit self, snapshots: Int) {
 }
 
 pub fn App.go_to_busiest(edit self) {
+  claim if @timeline.count() < 2 {
+    identical(self, old self)
+  } else {
+    @held is some(held)
+      and held.run.last() == held.number
+      and busiest.follows(@timeline.loads, (old @held)?.run else [], held.run)
+  }
+
   run = busiest.next_in_run(@timeline.loads, @held?.run else [])
   if run.last() is some(number) { @hold(number, run) }
 }

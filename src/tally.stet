@@ -38,7 +38,7 @@ spec fn Tally.shortfall(self, parents: Parents, parent: Id?) -> Int {
   @children_total(parents, parent) - charged
 }
 
-spec fn Tally.own_total(self) -> Int { @uses.entry_list().sum(entry => entry.value.own) }
+pub spec fn Tally.own_total(self) -> Int { @uses.entry_list().sum(entry => entry.value.own) }
 
 // Each tick is counted once: a process is charged exactly the sum of its children's branches, and
 // the roots' branches add up to exactly what all the processes used themselves.

@@ -40,6 +40,15 @@ pub type Timeline {
   until_checkpoint: Int,
 }
   claim every at, page in @pages { is_as_after(page.before, @pages, at) }
+
+  // A load is all that the processes used in its interval, which is what the top line adds up to.
+  claim @loads.size == max(@pages.size - 1, 0)
+  claim every at, load in @loads {
+    @pages[at + 1].after.ledger.history.last() is some(interval)
+      and load.length == interval.length
+      and load.ticks == interval.tally.own_total()
+  }
+
   claim every checkpoint in @checkpoints {
     saved = checkpoint.monitor.original
     saved.is_settled()
