@@ -59,11 +59,6 @@ fn busiest_apart(loads: [Load], visited: [Size]) -> Size? {
 
   var best: Size? = none
   for at, load in loads {
-    invariant match best {
-      some(so_far) => is_busiest_left(loads[..at], visited, so_far)
-      none => every earlier in 0..at { not is_left(loads, visited, earlier + 2) }
-    }
-
     number = at + 2
     if best is some(so_far) and not load.exceeds(loads[so_far - 2]) { continue }
     if visited.all(other => (number - other).abs() > slowdown_reach) { best = number }

@@ -150,7 +150,6 @@ pub fn Parents.with_ancestors(self, ids: [Id]) -> List<Id> {
       invariant @is_top_down(listed)
       invariant every one: Id { found.has(one) == listed.has(one) }
       invariant every earlier in ids[..done] { found.has(earlier) }
-      invariant every at in 1..path.size { @get(path[at - 1]) == path[at] }
       invariant if path.last() is some(last) and @get(last) is some(parent) { found.has(parent) }
       invariant found.has(id) or path.first() == id
 

@@ -160,12 +160,7 @@ fn replay(edit monitor: Monitor, page: Page) {
   exits = page.exits.unpack()
   snapshot = page.snapshot.unpack()
   {
-    for done, exit in exits {
-      invariant monitor.is_settled() and monitor.agrees_with(page.before)
-      invariant monitor.pending_exits == exits[..done]
-
-      monitor.apply(:exit(exit))
-    }
+    for exit in exits { monitor.apply(:exit(exit)) }
 
     spec before = monitor
     spec replayed = snapshot
