@@ -29,7 +29,36 @@ ended, and gives the name that used the most.
 | s | Sort siblings by the next of total, own, ticks, pid and name |
 | r | Reverse the order |
 | p | Pin the selected process to its line of the screen, or let it go |
+| [ ] | Go back or forward one snapshot |
+| { } | Go back or forward 60 |
+| b | Go to the busiest snapshot, and then to the busiest of each other slowdown |
+| n | Return to the live view |
 | q | Quit |
+
+## Looking back
+The keys that go to a snapshot hold the view there, and the last line says `Snapshot 3 of 5, at 300`.
+You see what a file ending with that snapshot would show. New lines are still read, and warnings cover
+the whole file. The selection, pin, order and folds stay with their processes. If the selected or pinned
+one had no record yet, it's on a last row that says `(not yet seen)`.
+
+The busiest snapshot has the highest share on the top line. Each further b goes to the busiest that's
+more than 60 snapshots from all that it has visited, and begins again if there's none, or after one of
+the other five keys.
+
+The past is kept in memory. These costs were measured on a 467 MB file: six hours of 300 processes that
+are all busy, with a snapshot each second and 100,000 exits.
+
+| | Exits spread evenly | All in the first 100 seconds | Before there was a past |
+|-|-|-|-|
+| Loading | 3.4 s | 3.5 s | 3.0 s |
+| Memory once it's loaded | 325 MB | 350 MB | 40 to 45 MB |
+| Most memory while travelling | 350 MB | 380 MB | |
+| A key that travels, usually | 0.07 s | 0.10 s | |
+| The slowest of 250 | 0.17 s | 0.22 s | |
+
+A key takes longer the more there is to know about each process: up to 0.4 s if the exits all have
+200-byte names, or parents with no record, and 0.6 s if they form one chain 100,000 deep. With four
+million exits it takes 1.4 s, and a held view nearly doubles the memory.
 
 ## The file
 Each line is a snapshot of every running process, or one process's exit. Here, make's total is 42%:
@@ -92,11 +121,23 @@ These hold for any file and any keys. Unless one says otherwise, it's about a ru
   later than the one before, changes nothing but the count of lines and the warning. Any other record
   is counted as above.
 
+**Looking back**
+- A held view has the same processes, running or ended alike, the same intervals, and the same own ticks
+  for each process, in all and in each interval, as there were when its snapshot had just been read.
+  That holds whatever came later, and whichever keys led there.
+- Its branches add up exactly, and its parents follow the rules above. Where those allow two parents,
+  that it has the one which the live view had is only tested.
+- New lines and the old keys change neither which snapshot is held nor any of its numbers.
+- A step goes as far as it's asked to, from the held snapshot or the newest, and stops at either end.
+- b goes to the snapshot with exactly the highest share, and the earliest in a tie, of those that are
+  more than 60 from all in its run. If there are none, it begins a new run. A step or n ends a run.
+
 **The screen**
-- No key changes a number or a parent.
-- Once there's a selection, only a key that moves it changes which process is selected. Only p changes
-  the pin, and only a key that folds or opens changes which processes are folded. A row is folded only
-  if that very process was.
+- No key changes a number or a parent of the live view, so looking back loses nothing and counts nothing
+  twice.
+- Once there's a selection, only a key that moves it changes which process is selected, and travelling
+  doesn't. Only p changes the pin, and only a key that folds or opens changes which processes are
+  folded. A row is folded only if that very process was.
 - Whenever the rows are laid out, a fold hides all that's below it but the way down to the selected and
   pinned processes, and every other running process has a row.
 - The selected and pinned processes always have rows, and choosing the rows for the screen never panics.
@@ -108,13 +149,18 @@ The proofs start at the bytes that were read and stop at the rows and their numb
 - reading the file as it grows, handing its lines on, and starting everything again when it's replaced;
 - which lines the parser accepts, what it reads from them, and that no line makes it panic;
 - laying the rows out again after a snapshot, their order, and the notes on exits;
+- a held view's names and notes on exits, the place of a `(not yet seen)` row, and that the screen is
+  drawn from the held snapshot;
 - names, percentages, bars and drawing, which key does what, and which line a new pin gets;
-- that deep families, reused numbers and lost records don't make a file slow to load.
+- that deep families, reused numbers and lost records don't make a file slow to load, and the time
+  and memory that travelling takes.
 
 That the parent which the records point to is the real one is tested too, against a simulated machine.
 It reuses numbers, has several events in one tick, and gives orphans a new `ppid`. It delays, repeats
 and loses exit records, writes them ahead of earlier snapshots, and leaves live processes out. After
-each snapshot, every parent, total and interval is compared with a plain account of its file. Where
-the file can't tell who a parent was, NOTES.md says what's chosen.
+each snapshot, every parent, total and interval is compared with a plain account of its file. Where the
+file can't tell who a parent was, NOTES.md and the limits above say what's chosen. On the same files,
+with any keys, the screen is compared with that of a monitor which has read no further than the held
+snapshot.
 
 Other indexes, and overflow, are checked at run time.

@@ -53,6 +53,7 @@ pub spec fn Tally.will_add_up(self, parents: Parents) -> Bool {
   }
 }
 
+// An unpacked tally has the same entries as the original, though it isn't identical to it.
 pub proof fn copy_is_as_good(tally: Tally, parents: Parents, original: Tally, before: Parents) {
   require tally.uses.entry_list() == original.uses.entry_list()
   require tally.owed.entry_list() == original.owed.entry_list()

@@ -36,7 +36,7 @@ pub type Timeline {
   // One for each snapshot but the first.
   pub readonly loads: List<Load> = [],
   checkpoints: List<Checkpoint>,
-  // How many more readings and exits it will be.
+  // How many more readings and exits to keep before the next checkpoint.
   until_checkpoint: Int,
 }
   claim every at, page in @pages { is_as_after(page.before, @pages, at) }
