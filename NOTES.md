@@ -68,7 +68,8 @@ Rules 1 and 2 hold within the limits that README.md gives for the file.
 - The busiest snapshot ends the interval with the highest total share, compared exactly. Ties go to the
   earliest. Each further `b` goes to the busiest that's more than 60 from all that this run has visited,
   or if none is left, begins a new run. Only `[`, `]`, `{`, `}` and `n` end a run.
-- There's one selection, pin, order and set of folds, and they stay with their processes.
+- There's one selection, pin, order and set of folds, and they stay with their processes. If there
+  has been no row to select yet, the first row of a held view is selected.
 - A selected or pinned process that the held snapshot has no record of has a `(not yet seen)` row, with
   `-` for each figure and no history. It's last in any order and outside every family, and two go by
   number and then by starting time. A pinned one keeps its line.

@@ -104,7 +104,10 @@ test "after any keys, the screen is what the file up to its snapshot gives" (see
     keys = if travels { "[[]]\{}bn" } else { "jjkhl srp" }
     at = rng.below(keys.size)
     _ = press(edit app, keys[at..at + 1], (120, 16))
-    if travels { expect app.selected == selected and app.pin == pin }
+    if travels {
+      // There's no selection until there's a row, which may be in the past.
+      expect app.selected == (selected else app.outline.rows.first()?.id) and app.pin == pin
+    }
 
     ends = snapshot_ends(file[..lines_given])
     expect app.timeline.count() == ends.size
