@@ -1,9 +1,9 @@
 # Notes
 
 ## Open questions
-- **Which name does a `(not yet seen)` row have, if the process changes its name?** The held snapshot
-  knows none. Here it's the one that the row last showed, so that neither a step back nor a new line
-  makes it look like another process. The alternative is the first or the latest in the file.
+- **Should `i` hide an idle process that's selected or pinned?** The ticket makes no exception, but
+  hiding its row would move the selection or take the pin off its line, against rules 4, 5 and 9. So
+  it keeps its row, as do its ancestors, just as under a fold, and they aren't counted as hidden.
 
 ## Rules that must always hold
 1. A process that gets a used number starts with nothing of the earlier process's: no time,
@@ -19,6 +19,8 @@
 8. Looking back loses nothing and counts nothing twice: back in the live view, every number is as if
    I'd never left.
 9. Travelling never moves my selection or pin to another process, even one with the same number.
+10. Hiding changes no number: a branch's figures still include its hidden rows.
+11. Hiding never takes away the row of a branch that used a tick in the interval on the screen.
 
 Rules 1 and 2 hold within the limits that README.md gives for the file.
 
@@ -53,7 +55,7 @@ Rules 1 and 2 hold within the limits that README.md gives for the file.
 - A line counts once its newline is written. Blank lines are ignored, and bad ones are counted, with
   the latest one's number and reason on the screen.
 - A file that's replaced, cut short or rewritten starts everything again, even the selection and order,
-  and the view is live.
+  with the view live and hiding off.
 - If the file can't be read at the start, or is a pipe, the exit code is 1. Later, the monitor warns
   and keeps trying.
 
@@ -72,7 +74,25 @@ Rules 1 and 2 hold within the limits that README.md gives for the file.
   has been no row to select yet, the first row of a held view is selected.
 - A selected or pinned process that the held snapshot has no record of has a `(not yet seen)` row, with
   `-` for each figure and no history. It's last in any order and outside every family, and two go by
-  number and then by starting time. A pinned one keeps its line.
+  number and then by starting time. A pinned one keeps its line. It keeps the name that it last showed,
+  even if the process is renamed.
 - With six hours of 300 processes, a snapshot each second and 100,000 exits, each of these keys answers
   within half a second, and memory stays below the file's size. Keeping the past may at most double the
-  time to load.
+  time to load. Keys may be slower if the exits form one chain, as README.md says.
+
+### Hiding idle rows
+- `i` turns hiding on or off, even before there's a snapshot. It's off at the start. It doesn't leave a
+  held view or end a run of `b`.
+- A row is idle if nothing in its branch used a tick or exited in the interval on the screen, live or
+  held. One tick is enough, and so is an exit with none. Nothing is idle in the first snapshot.
+- An exit counts in each interval in which it's noted, so a process that a snapshot leaves out counts,
+  and so does a late record. A first reading that's in no share doesn't count.
+- An idle row stays while it's selected or pinned, or is the ancestor of one that is.
+- The rows that are left keep their order, figures, histories, exit notes and marks of being open or
+  folded. The lines that join them, the counts of rows off the screen and the keys that move go by the
+  rows that are left.
+- While hiding is on, the top line starts `All 6 running, 4 hidden`. That's how many rows `i` would
+  bring back, even if it's 0, so it leaves out what's folded away.
+- If there has been no row to select yet, the first that's left is selected. If all are idle, there are
+  no rows and no selection until one appears.
+- The live view's help line mentions `i`, and fits in 80 columns in the starting order.
