@@ -22,8 +22,13 @@ pub data Row {
   exits: Exits = Exits {},
 }
 
-// `stray_exits` are those that have no ancestor among the rows.
-pub data Outline { rows: List<Row> = [], stray_exits: Exits = Exits {} }
+pub data Outline {
+  rows: List<Row> = [],
+  // The exits that have no ancestor among the rows.
+  stray_exits: Exits = Exits {},
+  // How many more rows there would be, if idle ones weren't hidden.
+  hidden_count: Int = 0,
+}
 
 pub spec fn has_row(rows: [Row], id: Id) -> Bool {
   any row in rows { row.id == id }
@@ -37,9 +42,24 @@ pub spec fn is_folded_away(parents: Parents, folded: Set<Id>, id: Id) -> Bool {
     and (folded.has(parent) or is_folded_away(parents, folded, parent))
 }
 
+// There's an interval, and nothing in this branch used a tick or exited in it.
+pub spec fn is_idle(monitor: Monitor, top: Id) -> Bool {
+  not monitor.ledger.history.is_empty() and every id: Id {
+    if monitor.ledger.parents.descends(id, top) {
+      monitor.current_use(id).own == 0 and not monitor.just_ended.has(id)
+    }
+  }
+}
+
 // The running processes have rows, as do their ancestors. So does each of `kept`, even if it has
-// exited, is in a folded branch or hasn't been seen yet.
-pub fn build(monitor: Monitor, order: Order, folded: Set<Id>, kept: [Id]) -> Outline {
+// exited, is in a folded branch, is idle or hasn't been seen yet.
+pub fn build(
+  monitor: Monitor,
+  order: Order,
+  folded: Set<Id>,
+  kept: [Id],
+  hides_idle: Bool = false,
+) -> Outline {
   claim every id in kept { has_row(result.rows, id) }
 
   claim every row in result.rows {
@@ -52,18 +72,27 @@ pub fn build(monitor: Monitor, order: Order, folded: Set<Id>, kept: [Id]) -> Out
       or any id in kept { monitor.ledger.parents.descends(id, row.id) }
   }
 
-  // Nothing else hides a running process.
+  // Nothing else hides a running process, unless it's idle and idle rows are hidden.
   claim every id in monitor.running {
-    is_folded_away(monitor.ledger.parents, folded, id) or has_row(result.rows, id)
+    is_folded_away(monitor.ledger.parents, folded, id)
+      or hides_idle and is_idle(monitor, id)
+      or has_row(result.rows, id)
   }
 
-  var outline = families(monitor, order, folded, kept.filter(id => monitor.has_seen(id)))
+  seen = kept.filter(id => monitor.has_seen(id))
+  var outline = families(monitor, order, folded, seen, hides_idle)
   outline.rows.append(unseen_rows(monitor, kept))
   outline
 }
 
 // The same, for `kept` processes that have all been seen.
-fn families(monitor: Monitor, order: Order, folded: Set<Id>, kept: [Id]) -> Outline {
+fn families(
+  monitor: Monitor,
+  order: Order,
+  folded: Set<Id>,
+  kept: [Id],
+  hides_idle: Bool,
+) -> Outline {
   claim every id in kept { has_row(result.rows, id) }
 
   claim every row in result.rows {
@@ -76,7 +105,9 @@ fn families(monitor: Monitor, order: Order, folded: Set<Id>, kept: [Id]) -> Outl
   }
 
   claim every id in monitor.running {
-    is_folded_away(monitor.ledger.parents, folded, id) or has_row(result.rows, id)
+    is_folded_away(monitor.ledger.parents, folded, id)
+      or hides_idle and is_idle(monitor, id)
+      or has_row(result.rows, id)
   }
 
   parents = monitor.ledger.parents
@@ -86,7 +117,14 @@ fn families(monitor: Monitor, order: Order, folded: Set<Id>, kept: [Id]) -> Outl
   shown.extend(parents.with_ancestors(kept))
   prove has_ancestors(parents, shown)
 
-  var outline = Outline { rows: rows_of(monitor, order, shown) }
+  full_count = shown.size
+  if hides_idle { remove_idle(edit shown, monitor, kept) }
+
+  var outline = Outline {
+    rows: rows_of(monitor, order, shown),
+    hidden_count: full_count - shown.size,
+  }
+
   for edit row in outline.rows {
     if branches.has(row.id) {
       row.shape = if folded.has(row.id) { :folded } else { :open }
@@ -95,6 +133,14 @@ fn families(monitor: Monitor, order: Order, folded: Set<Id>, kept: [Id]) -> Outl
 
   outline.add_exits(monitor)
   outline
+}
+
+// Leaves the branches in which something used a tick or exited, and the way down to what's kept.
+fn remove_idle(edit shown: Set<Id>, monitor: Monitor, kept: [Id]) {
+  latest = monitor.ledger.history.last() else return
+  busy = latest.tally.uses.keys().filter(id => monitor.current_use(id).own != 0)
+  staying = Set.of(monitor.ledger.parents.with_ancestors(busy + monitor.just_ended.keys() + kept))
+  shown.retain(id => staying.has(id))
 }
 
 // These come last in any order, outside every family.

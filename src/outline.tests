@@ -1,5 +1,5 @@
-import ./record { Record }
-import ./samples { editor, exit, init, linker, make, sample, snapshot }
+import ./record { Record, Ticks }
+import ./samples { Sample, editor, exit, init, linker, make, sample, snapshot }
 
 fn busy_machine(exits: [Record] = []) -> Monitor {
   var monitor = Monitor.new()
@@ -57,4 +57,54 @@ test "kept processes that haven't been seen come last in any order, by number an
   rows = build(monitor, order, Set.of(unseen), [unseen[2], unseen[0], unseen[1], unseen[2]]).rows
   expect rows[..usual.size] == usual and rows[usual.size..].map(row => row.id) == unseen
   expect rows[usual.size..].all(row => row.parent_row is none and row.shape is :leaf)
+}
+
+// The rows that are left when idle ones are hidden, and how many are hidden.
+fn unhidden(monitor: Monitor, folded: [Id] = [], kept: [Id] = []) -> (Text, Int) {
+  outline = build(monitor, Order {}, Set.of(folded), kept, hides_idle: true)
+  (outline.rows.map(row => monitor.name(row.id)).join(" "), outline.hidden_count)
+}
+
+const at_rest = snapshot(300, [(init, 0), (editor, 910), (make, 1), (linker, 50)])
+
+fn busy_machine_after(records: [Record]) -> Monitor {
+  var monitor = busy_machine()
+  for entry in records { monitor.apply(entry) }
+  monitor.add_up()
+  monitor
+}
+
+test "a tick saves a row and its ancestors from being hidden, but not its children" {
+  expect unhidden(busy_machine()) == ("init make ld editor", 0)
+  expect unhidden(busy_machine_after([at_rest])) == ("", 4)
+  one_tick = snapshot(300, [(init, 0), (editor, 910), (make, 2), (linker, 50)])
+  expect unhidden(busy_machine_after([one_tick])) == ("init make", 2)
+}
+
+test "so does an exit with no ticks, whether or not the process has a row" {
+  expect unhidden(busy_machine_after([exit(250, linker, 50), at_rest])) == ("init make", 1)
+  expect unhidden(busy_machine_after([exit(250, make, 1), at_rest])) == ("init make", 2)
+}
+
+test "an exit counts whenever it's noted, and a repeated record doesn't" {
+  listed: List<(Sample, Ticks)> = [(init, 0), (editor, 910), (make, 1)]
+  left_out = snapshot(300, listed)
+  late = [left_out, exit(250, linker, 50), snapshot(400, listed)]
+  expect unhidden(busy_machine_after([left_out])) == ("init make", 1)
+  expect unhidden(busy_machine_after(late)) == ("init make", 1)
+  expect unhidden(busy_machine_after(late + [late[1], snapshot(500, listed)])) == ("", 3)
+}
+
+test "an idle process that's kept has a row, and what's folded away isn't counted as hidden" {
+  monitor = busy_machine_after([at_rest])
+  expect unhidden(monitor, kept: [make.id]) == ("init make", 2)
+  expect unhidden(monitor, folded: [make.id]) == ("", 3)
+  expect unhidden(monitor, folded: [init.id], kept: [linker.id]) == ("init make ld", 0)
+}
+
+test "nothing is idle in the first snapshot" {
+  var monitor = Monitor.new()
+  monitor.apply(at_rest)
+  monitor.add_up()
+  expect unhidden(monitor) == ("init make ld editor", 0)
 }
