@@ -2,7 +2,7 @@
 import json
 import ./busiest
 import ./monitor { Monitor, StaleSnapshot }
-import ./outline { Order, Outline, SortKey, has_row, is_folded_away }
+import ./outline { Order, Outline, SortKey, has_row, is_folded_away, is_idle }
 import ./record { Id }
 import ./timeline { Timeline }
 import ./viewport
@@ -33,6 +33,7 @@ pub type App {
   pub readonly outline: Outline = Outline {},
   pub readonly order: Order = Order {},
   folded: Set<Id> = Set(),
+  pub readonly hides_idle: Bool = false,
   // This is a process and not a row, so that it holds when rows move. It's none until there's a
   // row.
   pub readonly selected: Id? = none,
@@ -76,8 +77,11 @@ pub type App {
   claim every pub method except [toggle_pin] { @pin == old @pin }
   claim every pub method except [toggle_fold, step_in, step_out] { @folded == old @folded }
 
+  // Only i turns hiding on or off.
+  claim every pub method except [toggle_hiding] { @hides_idle == old @hides_idle }
+
 pub fn App.new() -> App {
-  claim result.monitor.ledger.adds_up()
+  claim result.monitor.ledger.adds_up() and not result.hides_idle
 
   App {}
 }
@@ -167,12 +171,14 @@ fn App.arrange(edit self) {
       or @pin is some(pin) and parents.descends(pin.id, row.id)
   }
 
-  // Nothing else hides a running process.
+  // Nothing else hides a running process, unless it's idle and idle rows are hidden.
   claim every id in @shown().running {
-    is_folded_away(@shown().ledger.parents, @folded, id) or has_row(@outline.rows, id)
+    is_folded_away(@shown().ledger.parents, @folded, id)
+      or @hides_idle and is_idle(@shown(), id)
+      or has_row(@outline.rows, id)
   }
 
-  @outline = outline.build(@shown(), @order, @folded, @kept())
+  @outline = outline.build(@shown(), @order, @folded, @kept(), @hides_idle)
   if @selected is none { @selected = @outline.rows.first()?.id }
   @scroll()
 }
@@ -260,6 +266,13 @@ pub fn App.sort_by_next_key(edit self) {
 
 pub fn App.reverse_order(edit self) {
   @order.is_reversed = not @order.is_reversed
+  @arrange()
+}
+
+pub fn App.toggle_hiding(edit self) {
+  claim @hides_idle != old @hides_idle
+
+  @hides_idle = not @hides_idle
   @arrange()
 }
 

@@ -5,7 +5,7 @@ import tasks
 import unix { FakeTerminal }
 import extra/tui
 import ./record { Record }
-import ./samples { editor, lines, make, slowdown, snapshot }
+import ./samples { editor, lines, make, quiet_server, slowdown, snapshot }
 
 const log = "ps.jsonl"
 
@@ -83,6 +83,31 @@ test "looking back doesn't need the file, and a replaced file is live" {
   Stdin.after(2s, "b")
   Stdin.after(10s, "q")
   (code, _) = tasks.all(() => main(), () => take_the_file_away())
+  expect code == 0
+}
+
+fn fill_and_replace_the_file() {
+  _ = tasks.sleep(2s)
+  Fs.files[log].extend(text_of(quiet_server))
+  hiding = screen_a_second_later()
+  expect hiding.contains("All 6 running, 4 hidden") and hiding.contains("└─▾ db")
+
+  _ = tasks.sleep(2s)
+  expect screen_a_second_later().contains("db (8): started at 3")
+
+  Fs.files[log] = text_of(quiet_server[..2])
+  replaced = screen_a_second_later()
+  expect ["init", "cron", "sshd", "bash", "db", "logger"].all(name => replaced.contains(name))
+  expect not replaced.contains("hidden")
+}
+
+test "hiding can start on an empty file, and ends when the file is replaced" {
+  run_as_written()  // If the q were lost, the program would rightly keep running.
+  Fs.files[log] = []
+  Stdin.after(1s, "i")
+  Stdin.after(4s, "\x1b[F")
+  Stdin.after(10s, "q")
+  (code, _) = tasks.all(() => main(), () => fill_and_replace_the_file())
   expect code == 0
 }
 

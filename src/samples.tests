@@ -48,6 +48,36 @@ pub const slowdown: List<Record> = [
   snapshot(600, [(init, 0), (cron, 0), (later_editor, 400)]),
 ]
 
+pub const sshd = sample("sshd", 6, started: 1, ppid: 1)
+pub const bash = sample("bash", 7, started: 2, ppid: 6)
+pub const db = sample("db", 8, started: 3, ppid: 1)
+pub const logger = sample("logger", 9, started: 4, ppid: 8)
+
+pub fn server_at(
+  at: Ticks,
+  bash_ticks: Ticks = 0,
+  db_ticks: Ticks = 0,
+  logger_ticks: Ticks = 40,
+) -> Record {
+  snapshot(at, [
+    (init, 0),
+    (cron, 0),
+    (sshd, 70),
+    (bash, bash_ticks),
+    (db, db_ticks),
+    (logger, logger_ticks),
+  ])
+}
+
+// Most of its processes are idle in each interval.
+pub const quiet_server: List<Record> = [
+  server_at(100),
+  server_at(200, db_ticks: 50),
+  exit(250, sample("stat", 20, started: 240, ppid: 5), 0),
+  server_at(300, bash_ticks: 30, db_ticks: 50),
+  server_at(400, bash_ticks: 30, db_ticks: 70),
+]
+
 pub fn lines(records: [Record]) -> List<List<u8>> {
   records.map(entry => json.encode(entry).into_bytes())
 }

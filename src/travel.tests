@@ -3,27 +3,10 @@ import extra/term_ui as ui
 import ./app { App }
 import ./record { Record, Ticks }
 import ./samples { Sample, cron, exit, init, later_editor, lines, sample, slowdown, snapshot }
-import ./screens { pinned_line, press }
-
-fn app_after(records: [Record]) -> App {
-  var app = App.new()
-  app.read_lines(lines(records))
-  app
-}
+import ./screens { app_after, pinned_line, place, press, screen }
 
 fn editor_at(at: Ticks, ticks: Ticks) -> Record {
   snapshot(at, [(init, 0), (cron, 0), (later_editor, ticks)])
-}
-
-// The screen's lines after these keys, with one space between words.
-fn screen(edit app: App, keys: Str) -> List<Text> {
-  press(edit app, keys).text().lines().map(line => line.words().list().join(" "))
-}
-
-// What the screen says about the snapshot that it's held on.
-fn place(edit app: App, keys: Str) -> Text {
-  footer = press(edit app, keys).text().lines().last() else ""
-  if footer.starts_with("Snapshot") { footer.cut_text("  ").0 } else { "live" }
 }
 
 test "b goes back to the slowdown" {
@@ -72,6 +55,11 @@ test "b tours the separate slowdowns, and then begins again" {
 test "the other five keys end a run, and the old keys don't" {
   var app = app_with_slowdowns()
   expect_stops(edit app, [("b", 50), ("jkhl srpb", 250), (each("[b", "]b", "\{b", "}b", "nb"), 50)])
+}
+
+test "nor does i end a run" {
+  var app = app_with_slowdowns()
+  expect_stops(edit app, [("b", 50), ("i", 50), ("b", 250), ("ib", 111)])
 }
 
 test "steps stop at either end, and a held view stays put as the file grows" {

@@ -12,9 +12,10 @@ const warning = Style { color: :red, bold: true }
 const long_step = 60
 
 // There's no room for all the keys in full at 80 columns, so a held view explains its own first.
-const usual_keys = "q quit  ↑↓ move  Space fold  s sort  r reverse  p pin"
-const live_help = usual_keys + "  []\{} b n travel"
-const held_help = "[]\{} step  b busiest  n live  " + usual_keys
+const live_help = "q quit  ↑↓ move  Space fold  s r sort  p pin  i idle  []\{} b n travel"
+
+const held_help =
+  "[]\{} step  b busiest  n live  q quit  ↑↓ move  Space fold  s sort  r reverse  p pin"
 
 // How the reading of the file is going.
 pub type Progress = loading | following | unreadable(reason: Text)
@@ -45,6 +46,7 @@ fn handle_keys(edit app: App) {
   if ui.is_pressed(:char('s')) { app.sort_by_next_key() }
   if ui.is_pressed(:char('r')) { app.reverse_order() }
   if ui.is_pressed(:char('p')) { app.toggle_pin() }
+  if ui.is_pressed(:char('i')) { app.toggle_hiding() }
   if ui.is_pressed(:char('[')) { app.travel_by(-1) }
   if ui.is_pressed(:char(']')) { app.travel_by(1) }
   if ui.is_pressed(:char('{')) { app.travel_by(-long_step) }
@@ -55,19 +57,14 @@ fn handle_keys(edit app: App) {
 }
 
 fn process_table(app: App, width: Size) {
-  monitor = app.shown()
-  table_line(
-    [Run { text: "All {monitor.running.size} running" }, exits_note(app.outline.stray_exits)],
-    columns.machine_cells(monitor.ledger, width),
-    Style { bold: true },
-  )
+  top_line(app, width)
   lines = app.lines()
   table_line(
     [Run { text: "PROCESS{off_screen_note(app, lines)}" }],
     columns.headings(width),
     Style { color: :cyan },
   )
-  if monitor.span is none { ui.label("Waiting for the first snapshot.") }
+  if app.shown().span is none { ui.label("Waiting for the first snapshot.") }
   for line, row in lines {
     if row is some(at) {
       process_line(app, at, is_adrift(app, lines, line, at), width)
@@ -75,6 +72,22 @@ fn process_table(app: App, width: Size) {
       ui.label("")
     }
   }
+}
+
+fn top_line(app: App, width: Size) {
+  monitor = app.shown()
+  var counts = "All {monitor.running.size} running"
+  var cells = columns.machine_cells(monitor.ledger, width)
+  if app.hides_idle {
+    counts += ", {app.outline.hidden_count} hidden"
+
+    // The blank cells make room for that, so it doesn't push the note on exits off the line.
+    cells = " {cells.trim_start()}"
+  }
+
+  table_line([Run { text: counts }, exits_note(app.outline.stray_exits)], cells, Style {
+    bold: true,
+  })
 }
 
 // Says how many rows are above and below the screen. A pinned row is always on it.
