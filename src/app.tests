@@ -1,5 +1,6 @@
 import random
 import ./machine
+import ./outline { Row }
 import ./samples { exit, init, lines, linker, make, snapshot }
 import ./screens { press }
 import ./timeline { Budget }
@@ -101,7 +102,7 @@ test "after any keys, the screen is what the file up to its snapshot gives" (see
 
     (selected, pin) = (app.selected, app.pin)
     travels = rng.below(2) == 0
-    keys = if travels { "[[]]\{}bn" } else { "jjkhl srp" }
+    keys = if travels { "[[]]\{}bn" } else { "jjkhl srpi" }
     at = rng.below(keys.size)
     _ = press(edit app, keys[at..at + 1], (120, 16))
     if travels {
@@ -113,5 +114,51 @@ test "after any keys, the screen is what the file up to its snapshot gives" (see
     expect app.timeline.count() == ends.size
     end = if app.held is some(held) { ends[held.number - 1] } else { lines_given }
     app.expect_screen_of(file[..end])
+  }
+}
+
+// This is written from NOTES.md. It goes by the figure on the row, which hiding doesn't look at.
+fn App.should_stay(self, top: Id) -> Bool {
+  monitor = @shown()
+  reasons = monitor.just_ended.keys() + [@selected, @pin?.id].filter_map(id => id)
+  monitor.ledger.history.is_empty()
+    or monitor.current_use(top).branch() > 0
+    or reasons.any(id => monitor.ledger.parents.is_in_branch(id, top))
+}
+
+// Takes the idle rows out of a layout that has them all, and joins up the rest.
+fn App.rows_left_of(self, all: [Row]) -> List<Row> {
+  left = all.filter(row => @should_stay(row.id))
+  List.filled_by(left.size, at => {
+    row = left[at]
+    parent = row.parent_row.map(above => all[above].id)
+    has_later_sibling = left[at + 1..].any(other => {
+      other.parent_row == row.parent_row and @shown().has_seen(other.id)
+    })
+
+    Row {
+      ..row,
+      parent_row: left.find_where(other => other.id == parent),
+      is_last_sibling: not has_later_sibling,
+    }
+  })
+}
+
+test "after any keys, the rows are those that i would show, without the idle ones" (seed: u32) {
+  var rng = random.new(seed)
+  file = untidy_file(edit rng)
+  var app = App.new()
+  app.toggle_hiding()
+  for batch in file.chunks(1 + rng.below(6)) {
+    app.read_lines(batch)
+    keys = "[[]\{bnnjjkhl srp"
+    at = rng.below(keys.size)
+    _ = press(edit app, keys[at..at + 1])
+
+    var twin = copy app
+    twin.toggle_hiding()
+    expect app.outline.rows == app.rows_left_of(twin.outline.rows)
+    expect app.outline.hidden_count == twin.outline.rows.size - app.outline.rows.size
+    expect app.outline.stray_exits == twin.outline.stray_exits
   }
 }

@@ -260,6 +260,7 @@ type Action =
   | pin
   | sort
   | reverse_order
+  | hide
   | start(Number, Number, u8)
   | stop(Number)
 
@@ -271,6 +272,7 @@ table keys_for(action: Action) -> Str {
   :pin           => "p"
   :sort          => "s"
   :reverse_order => "r"
+  :hide          => "i"
   else           => ""
 }
 
