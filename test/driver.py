@@ -53,7 +53,7 @@ def check(name, records, expected):
         wait_for(name, keyboard, expected)
         loaded = time.monotonic()
 
-        os.write(keyboard, b"\x1b[Fpsssssrq")  # End, pin, each order, reverse and quit
+        os.write(keyboard, b"\x1b[Fpsssssri\x1b[Hq")  # End, pin, each order, reverse, hide, Home, quit
         try:
             while os.read(keyboard, 65536):
                 pass

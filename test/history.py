@@ -71,6 +71,8 @@ def travel(name, exited_by):
     # The long steps cover a whole stretch between two checkpoints, where they're furthest apart.
     steps = [("[", SNAPSHOTS - 1), ("]", SNAPSHOTS), *(("{", SNAPSHOTS - 60 * n) for n in range(1, 31))]
     steps += [("}", SNAPSHOTS - 60 * 29), *(("b", stop) for stop in tour(exited_by)[:10]), ("n", None)]
+    # Hiding costs most when every branch is busy.
+    steps += [("i", None), ("[", SNAPSHOTS - 1), ("b", tour(exited_by)[0]), ("n", None)]
 
     program, keyboard = start()
     try:
