@@ -2,7 +2,7 @@
 import json
 import ./busiest
 import ./monitor { Monitor, StaleSnapshot }
-import ./outline { Order, Outline, SortKey, has_row, is_folded_away, is_idle }
+import ./outline { Order, Outline, SortKey, has_row, is_due_a_row, is_folded_away, is_idle }
 import ./record { Id }
 import ./timeline { Timeline }
 import ./viewport
@@ -176,6 +176,12 @@ fn App.arrange(edit self) {
     is_folded_away(@shown().ledger.parents, @folded, id)
       or @hides_idle and is_idle(@shown(), id)
       or has_row(@outline.rows, id)
+  }
+
+  // Hiding takes away just the idle rows, apart from the way down to the selection and the pin.
+  claim every id: Id {
+    has_row(@outline.rows, id)
+      == is_due_a_row(@shown(), @folded, (old self).kept(), @hides_idle, id)
   }
 
   @outline = outline.build(@shown(), @order, @folded, @kept(), @hides_idle)

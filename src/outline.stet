@@ -42,6 +42,11 @@ pub spec fn is_folded_away(parents: Parents, folded: Set<Id>, id: Id) -> Bool {
     and (folded.has(parent) or is_folded_away(parents, folded, parent))
 }
 
+// It's one of `ids`, or an ancestor of one.
+spec fn leads_to(parents: Parents, top: Id, ids: [Id]) -> Bool {
+  any id in ids { parents.descends(id, top) }
+}
+
 // There's an interval, and nothing in this branch used a tick or exited in it.
 pub spec fn is_idle(monitor: Monitor, top: Id) -> Bool {
   not monitor.ledger.history.is_empty() and every id: Id {
@@ -49,6 +54,22 @@ pub spec fn is_idle(monitor: Monitor, top: Id) -> Bool {
       monitor.current_use(id).own == 0 and not monitor.just_ended.has(id)
     }
   }
+}
+
+// The way down to what's kept always has rows. So does the way down to a running process, as far as
+// it isn't folded away, or idle while idle rows are hidden.
+pub spec fn is_due_a_row(
+  monitor: Monitor,
+  folded: Set<Id>,
+  kept: [Id],
+  hides_idle: Bool,
+  id: Id,
+) -> Bool {
+  parents = monitor.ledger.parents
+  leads_to(parents, id, kept)
+    or leads_to(parents, id, monitor.running.keys())
+      and not is_folded_away(parents, folded, id)
+      and not (hides_idle and is_idle(monitor, id))
 }
 
 // The running processes have rows, as do their ancestors. So does each of `kept`, even if it has
@@ -77,6 +98,10 @@ pub fn build(
     is_folded_away(monitor.ledger.parents, folded, id)
       or hides_idle and is_idle(monitor, id)
       or has_row(result.rows, id)
+  }
+
+  claim every id: Id {
+    has_row(result.rows, id) == is_due_a_row(monitor, folded, kept, hides_idle, id)
   }
 
   seen = kept.filter(id => monitor.has_seen(id))
@@ -110,6 +135,10 @@ fn families(
       or has_row(result.rows, id)
   }
 
+  claim every id: Id {
+    has_row(result.rows, id) == is_due_a_row(monitor, folded, kept, hides_idle, id)
+  }
+
   parents = monitor.ledger.parents
   members = parents.with_ancestors(monitor.running.keys() + kept)
   branches = Set.of(members.filter_map(id => parents.get(id)))
@@ -118,7 +147,9 @@ fn families(
   prove has_ancestors(parents, shown)
 
   full_count = shown.size
-  if hides_idle { remove_idle(edit shown, monitor, kept) }
+  if hides_idle and not monitor.ledger.history.is_empty() {
+    shown = shown.intersection(never_hidden(monitor, kept))
+  }
 
   var outline = Outline {
     rows: rows_of(monitor, order, shown),
@@ -135,12 +166,26 @@ fn families(
   outline
 }
 
-// Leaves the branches in which something used a tick or exited, and the way down to what's kept.
-fn remove_idle(edit shown: Set<Id>, monitor: Monitor, kept: [Id]) {
-  latest = monitor.ledger.history.last() else return
+// The branches in which something used a tick or exited, and the way down to what's kept.
+fn never_hidden(monitor: Monitor, kept: [Id]) -> Set<Id> {
+  proved require not monitor.ledger.history.is_empty()
+  claim has_ancestors(monitor.ledger.parents, result)
+  claim every id: Id {
+    result.has(id) == (not is_idle(monitor, id) or leads_to(monitor.ledger.parents, id, kept))
+  }
+
+  latest = monitor.ledger.history.last() else panic("there's an interval")
   busy = latest.tally.uses.keys().filter(id => monitor.current_use(id).own != 0)
-  staying = Set.of(monitor.ledger.parents.with_ancestors(busy + monitor.just_ended.keys() + kept))
-  shown.retain(id => staying.has(id))
+  active = busy + monitor.just_ended.keys()
+  prove every id: Id {
+    active.has(id) == (monitor.current_use(id).own != 0 or monitor.just_ended.has(id))
+  }
+
+  prove every id: Id {
+    leads_to(monitor.ledger.parents, id, active) == not is_idle(monitor, id)
+  }
+
+  Set.of(monitor.ledger.parents.with_ancestors(active + kept))
 }
 
 // These come last in any order, outside every family.
@@ -300,5 +345,21 @@ fn Outline.add_exits(edit self, monitor: Monitor) {
     edit exits = if nearest is some(at) { @rows[at].exits } else { @stray_exits }
     exits.count += 1
     exits.ticks_by_name.get_or_insert(monitor.name(id), 0) += monitor.current_use(id).own
+  }
+}
+
+// Hiding never takes away the row of a branch in which a process used a tick.
+pub proof fn busy_rows_stay(
+  monitor: Monitor,
+  order: Order,
+  folded: Set<Id>,
+  kept: [Id],
+  busy: Id,
+  top: Id,
+) {
+  require monitor.current_use(busy).own > 0, monitor.ledger.parents.descends(busy, top)
+  claim if build(monitor, order, folded, kept, hides_idle: false) returns all
+      and build(monitor, order, folded, kept, hides_idle: true) returns left {
+    has_row(left.rows, top) == has_row(all.rows, top)
   }
 }

@@ -111,8 +111,8 @@ pub fn Parents.is_in_branch(self, id: Id, top: Id) -> Bool {
 // of them share is visited once, so use this in place of a walk up the tree from each.
 pub fn Parents.with_ancestors(self, ids: [Id]) -> List<Id> {
   claim every id in ids { result.has(id) }
-  claim every one in result {
-    any id in ids { @descends(id, one) }
+  claim every one: Id {
+    result.has(one) == any id in ids { @descends(id, one) }
   }
 
   claim @is_top_down(result)
@@ -158,7 +158,23 @@ pub fn Parents.with_ancestors(self, ids: [Id]) -> List<Id> {
     }
   }
 
+  prove every id in ids {
+    every top: Id {
+      if @descends(id, top) { listed.has(top) }
+    }
+  } by {
+    lists_every_ancestor(self, listed, id, top)
+  }
+
   listed
+}
+
+proof fn lists_every_ancestor(parents: Parents, ids: [Id], id: Id, top: Id) {
+  require parents.is_top_down(ids), ids.has(id)
+  claim if parents.descends(id, top) { ids.has(top) }
+  decreases parents.steps_left(id)
+
+  if parents.get(id) is some(parent) { lists_every_ancestor(parents, ids, parent, top) }
 }
 
 pub spec fn Parents.is_top_down(self, ids: [Id]) -> Bool {
