@@ -29,11 +29,20 @@ ended, and gives the name that used the most.
 | s | Sort siblings by the next of total, own, ticks, pid and name |
 | r | Reverse the order |
 | p | Pin the selected process to its line of the screen, or let it go |
+| i | Hide the idle rows, or bring them back |
 | [ ] | Go back or forward one snapshot |
 | { } | Go back or forward 60 |
 | b | Go to the busiest snapshot, and then to the busiest of each other slowdown |
 | n | Return to the live view |
 | q | Quit |
+
+## Hiding idle rows
+After i, a row is hidden if nothing in its branch used a tick or exited in the interval on the screen,
+live or held. One tick is enough to keep it, even if that shows as 0.0, and so is an exit with no ticks.
+Nothing is idle in the first snapshot. The selected and pinned processes keep their rows even when
+they're idle, and so do their ancestors. A branch's figures still include its hidden rows.
+
+The top line then says `All 6 running, 4 hidden`, which is how many rows a second i would bring back.
 
 ## Looking back
 The keys that go to a snapshot hold the view there, and the last line says `Snapshot 3 of 5, at 300`.
@@ -58,7 +67,8 @@ are all busy, with a snapshot each second and 100,000 exits.
 
 A key takes longer the more there is to know about each process: up to 0.4 s if the exits all have
 200-byte names, or parents with no record, and 0.6 s if they form one chain 100,000 deep. With four
-million exits it takes 1.4 s, and a held view nearly doubles the memory.
+million exits it takes 1.4 s, and a held view nearly doubles the memory. Hiding idle rows adds up to
+about 0.06 s for 100,000 processes that were busy or exited in one interval.
 
 ## The file
 Each line is a snapshot of every running process, or one process's exit. Here, make's total is 42%:
@@ -127,19 +137,22 @@ These hold for any file and any keys. Unless one says otherwise, it's about a ru
   That holds whatever came later, and whichever keys led there.
 - Its branches add up exactly, and its parents follow the rules above. Where those allow two parents,
   that it has the one which the live view had is only tested.
-- New lines and the old keys change neither which snapshot is held nor any of its numbers.
+- New lines and the keys that don't travel, such as i, change neither which snapshot is held nor any of its numbers.
 - A step goes as far as it's asked to, from the held snapshot or the newest, and stops at either end.
 - b goes to the snapshot with exactly the highest share, and the earliest in a tie, of those that are
   more than 60 from all in its run. If there are none, it begins a new run. A step or n ends a run.
 
 **The screen**
 - No key changes a number or a parent of the live view, so looking back loses nothing and counts nothing
-  twice.
+  twice, and hiding changes no number.
 - Once there's a selection, only a key that moves it changes which process is selected, and travelling
   doesn't. Only p changes the pin, and only a key that folds or opens changes which processes are
-  folded. A row is folded only if that very process was.
+  folded. A row is folded only if that very process was. Hiding is off at first, and only i changes that.
 - Whenever the rows are laid out, a fold hides all that's below it but the way down to the selected and
-  pinned processes, and every other running process has a row.
+  pinned processes, and every other running process has a row, unless hiding is on and it's idle.
+- Whenever they're laid out with hiding on, the rows that go are exactly the idle ones, apart from the
+  way down to the selected and pinned processes. So it never takes the row of a branch in which a
+  process used a tick in the interval on the screen.
 - The selected and pinned processes always have rows, and choosing the rows for the screen never panics.
 - Those rows have the pinned process on its line, if the table still has that line, and include the
   selected one, if the table has two lines.
@@ -149,6 +162,8 @@ The proofs start at the bytes that were read and stop at the rows and their numb
 - reading the file as it grows, handing its lines on, and starting everything again when it's replaced;
 - which lines the parser accepts, what it reads from them, and that no line makes it panic;
 - laying the rows out again after a snapshot, their order, and the notes on exits;
+- which processes count as having just exited, the count of hidden rows, and that the rows which are left
+  keep their order, marks and notes and are joined up rightly;
 - a held view's names and notes on exits, the place of a `(not yet seen)` row, and that the screen is
   drawn from the held snapshot;
 - names, percentages, bars and drawing, which key does what, and which line a new pin gets;
@@ -161,6 +176,6 @@ and loses exit records, writes them ahead of earlier snapshots, and leaves live 
 each snapshot, every parent, total and interval is compared with a plain account of its file. Where the
 file can't tell who a parent was, NOTES.md and the limits above say what's chosen. On the same files,
 with any keys, the screen is compared with that of a monitor which has read no further than the held
-snapshot.
+snapshot, and the rows that hiding leaves are compared with a plain filter of all the rows.
 
 Other indexes, and overflow, are checked at run time.
