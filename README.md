@@ -67,8 +67,8 @@ are all busy, with a snapshot each second and 100,000 exits.
 
 A key takes longer the more there is to know about each process: up to 0.4 s if the exits all have
 200-byte names, or parents with no record, and 0.6 s if they form one chain 100,000 deep. With four
-million exits it takes 1.4 s, and a held view nearly doubles the memory. Hiding idle rows adds up to
-about 0.06 s for 100,000 processes that were busy or exited in one interval.
+million exits it takes 1.4 s, and a held view nearly doubles the memory. Hiding idle rows adds at most
+about 0.1 s for 100,000 processes that were busy or exited in one interval.
 
 ## The file
 Each line is a snapshot of every running process, or one process's exit. Here, make's total is 42%:
@@ -137,7 +137,8 @@ These hold for any file and any keys. Unless one says otherwise, it's about a ru
   That holds whatever came later, and whichever keys led there.
 - Its branches add up exactly, and its parents follow the rules above. Where those allow two parents,
   that it has the one which the live view had is only tested.
-- New lines and the keys that don't travel, such as i, change neither which snapshot is held nor any of its numbers.
+- New lines and the keys that don't travel, such as i, change neither which snapshot is held nor any of
+  its numbers.
 - A step goes as far as it's asked to, from the held snapshot or the newest, and stops at either end.
 - b goes to the snapshot with exactly the highest share, and the earliest in a tie, of those that are
   more than 60 from all in its run. If there are none, it begins a new run. A step or n ends a run.
