@@ -100,7 +100,8 @@ depth costs little: a chain 20,000 deep loads in under a second. Processes that 
 parents in a circle are tried again at every snapshot, so a file of 100,000 circles takes 20 seconds.
 
 ## What's proved
-These hold for any file and any keys. Unless one says otherwise, it's about a run that doesn't panic.
+These hold for any file and any keys, until the file is replaced and everything starts again. Unless one
+says otherwise, it's about a run that doesn't panic.
 
 **Ticks**
 - Every exit is kept until the next snapshot, which counts it along with its own readings.
@@ -118,10 +119,11 @@ These hold for any file and any keys. Unless one says otherwise, it's about a ru
 - A process's parent has the number that was its first `ppid`, and didn't start after it. So a
   process that takes a used number never gets a child that started in an earlier tick. Nor does it
   get one from the same tick, if the latest record of the holder before it is from that tick.
-- After each snapshot, that parent is one that the records show to have had the number when the child
-  started, or else the last one known to have taken it, unless that one is known to have ended. A
-  process is a root only if there's no such guess, if it gives its own number, or if the holder is
-  its own descendant. If the records show two holders at once, the proof allows either.
+- After each snapshot, the parent is a process that the records show with that number when the child
+  started. If they show two at once, the proof allows either. If they show none, it's the last one
+  known to have taken the number by then, unless that one is known to have ended.
+- A process is a root only if nobody is known to have taken that number by then, if the last to take
+  it had already ended, or if the process would be its own ancestor.
 - No process is its own ancestor. Counting a record always ends, and so does the search for the row
   that an exit is noted on.
 
@@ -140,8 +142,9 @@ These hold for any file and any keys. Unless one says otherwise, it's about a ru
 - New lines and the keys that don't travel, such as i, change neither which snapshot is held nor any of
   its numbers.
 - A step goes as far as it's asked to, from the held snapshot or the newest, and stops at either end.
-- b goes to the snapshot with exactly the highest share, and the earliest in a tie, of those that are
-  more than 60 from all in its run. If there are none, it begins a new run. A step or n ends a run.
+- b goes to the busiest snapshot that's more than 60 from all that it has visited, or begins again if
+  there's none. Shares are compared exactly, and a tie goes to the earliest. After a step or n, it
+  begins again too.
 
 **The screen**
 - No key changes a number or a parent of the live view, so looking back loses nothing and counts nothing
@@ -149,25 +152,31 @@ These hold for any file and any keys. Unless one says otherwise, it's about a ru
 - Once there's a selection, only a key that moves it changes which process is selected, and travelling
   doesn't. Only p changes the pin, and only a key that folds or opens changes which processes are
   folded. A row is folded only if that very process was. Hiding is off at first, and only i changes that.
-- Whenever the rows are laid out, a fold hides all that's below it but the way down to the selected and
-  pinned processes, and every other running process has a row, unless hiding is on and it's idle.
-- Whenever they're laid out with hiding on, the rows that go are exactly the idle ones, apart from the
-  way down to the selected and pinned processes. So it never takes the row of a branch in which a
-  process used a tick in the interval on the screen.
-- The selected and pinned processes always have rows, and choosing the rows for the screen never panics.
-- Those rows have the pinned process on its line, if the table still has that line, and include the
-  selected one, if the table has two lines.
+- The selected and pinned processes always have rows. The pinned one is on its line, if the table still
+  has that line, and the selected one is on the screen, if the table has at least two lines. Choosing
+  which rows go on the screen never panics.
+
+**Folding and hiding**
+
+These are proved of the rows each time they're laid out. That they're laid out again after each snapshot
+and key, and that hiding looks at the same interval as the figures on the screen, are only tested.
+- Every running process has a row, unless it's below a fold, or it's idle and hiding is on.
+- The selected and pinned processes and their ancestors keep their rows. Apart from those, a fold hides
+  all that's below it, and hiding takes away exactly the idle rows.
+- So hiding never takes the row of a branch in which a process used a tick in the interval.
 
 ## What's only tested
 The proofs start at the bytes that were read and stop at the rows and their numbers. These are tested:
 - reading the file as it grows, handing its lines on, and starting everything again when it's replaced;
-- which lines the parser accepts, what it reads from them, and that no line makes it panic;
-- laying the rows out again after a snapshot, their order, and the notes on exits;
+- which lines the parser accepts, what it reads from them, that no line makes it panic, and that a
+  skipped line gets a warning;
+- that each process has just one row, below its parent's, the order of siblings, and the notes on exits;
 - which processes count as having just exited, the count of hidden rows, and that the rows which are left
   keep their order, marks and notes and are joined up rightly;
 - a held view's names and notes on exits, the place of a `(not yet seen)` row, and that the screen is
   drawn from the held snapshot;
-- names, percentages, bars and drawing, which key does what, and which line a new pin gets;
+- names, percentages, bars and drawing, which key does what, where a move or a page lands, and which line
+  a new pin gets;
 - that deep families, reused numbers and lost records don't make a file slow to load, and the time
   and memory that travelling takes.
 
