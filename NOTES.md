@@ -1,9 +1,7 @@
 # Notes
 
 ## Open questions
-- **Should `i` hide an idle process that's selected or pinned?** The ticket makes no exception, but
-  hiding its row would move the selection or take the pin off its line, against rules 4, 5 and 9. So
-  it keeps its row, as do its ancestors, just as under a fold, and they aren't counted as hidden.
+None.
 
 ## Rules that must always hold
 1. A process that gets a used number starts with nothing of the earlier process's: no time,
@@ -87,7 +85,8 @@ Rules 1 and 2 hold within the limits that README.md gives for the file.
   held. One tick is enough, and so is an exit with none. Nothing is idle in the first snapshot.
 - An exit counts in each interval in which it's noted, so a process that a snapshot leaves out counts,
   and so does a late record. A first reading that's in no share doesn't count.
-- An idle row stays while it's selected or pinned, or is the ancestor of one that is.
+- An idle row stays while it's selected or pinned, or is the ancestor of one that is, and isn't counted
+  as hidden.
 - The rows that are left keep their order, figures, histories, exit notes and marks of being open or
   folded. The lines that join them, the counts of rows off the screen and the keys that move go by the
   rows that are left.
