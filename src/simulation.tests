@@ -3,15 +3,16 @@ import random
 import ./machine { Event, Life, Machine, Step }
 import ./monitor { Monitor, StaleSnapshot }
 import ./record { Id, Pid, Record, Ticks }
-import ./samples { init }
+import ./samples { Sample, init, sample, snapshot }
 
-// What the file has said of one process. `gains` has the ticks that were news in each interval, by
-// the number of the snapshot that ends it.
+// What the file has said of one process. `gains` has the ticks that each interval gets, by the
+// number of the snapshot that ends it.
 data Mentions {
   first_ppid: Pid,
   ticks: Ticks = 0,
   gains: Map<Int, Ticks> = Map(),
   last_seen: Ticks = 0,
+  last_listed: Ticks? = none,
   exited: Ticks? = none,
   missed_since: Ticks? = none,
 }
@@ -19,20 +20,34 @@ data Mentions {
 // This is written from README.md and NOTES.md, and shares no code with the monitor.
 data Account { snapshot_times: List<Ticks> = [], processes: Map<Id, Mentions> = Map() }
 
-fn Account.mention(edit self, id: Id, ppid: Pid, ticks: Ticks, at: Ticks) {
+// Returns the ticks that are news.
+fn Account.mention(edit self, id: Id, ppid: Pid, ticks: Ticks, at: Ticks) -> Ticks {
   edit process = @processes.get_or_insert(id, Mentions { first_ppid: ppid })
   process.last_seen = max(process.last_seen, at)
-  if ticks > process.ticks {
-    process.gains.get_or_insert(@snapshot_times.size, 0) += ticks - process.ticks
-    process.ticks = ticks
-  }
+  gain = max(ticks - process.ticks, 0)
+  process.ticks += gain
+  gain
+}
+
+fn Account.charge(edit self, id: Id, ticks: Ticks) {
+  @processes[id].gains.get_or_insert(@snapshot_times.size, 0) += ticks
+}
+
+// What the interval gets of a gain that the snapshot at `at` shows.
+fn Account.part_of(self, gain: Ticks, id: Id, at: Ticks) -> Ticks {
+  previous = @snapshot_times.last() else return gain
+  last_listed = @processes[id].last_listed
+  if last_listed == previous { return gain }
+  (span, length) = (at - (last_listed else id.started), at - previous)
+  if span > length { (gain * length).ceil_div(span) } else { gain }
 }
 
 fn Account.read(edit self, entry: Record) {
   match entry {
     :exit(exit) => {
       id = Id { pid: exit.pid, started: exit.started }
-      @mention(id, exit.ppid, exit.ticks, exit.at)
+      gain = @mention(id, exit.ppid, exit.ticks, exit.at)
+      @charge(id, gain)
       @processes[id].exited = exit.at
     }
     :snapshot(snapshot) => {
@@ -42,7 +57,9 @@ fn Account.read(edit self, entry: Record) {
 
       for one in snapshot.processes {
         id = Id { pid: one.pid, started: one.started }
-        @mention(id, one.ppid, one.ticks, snapshot.at)
+        gain = @mention(id, one.ppid, one.ticks, snapshot.at)
+        @charge(id, @part_of(gain, id, snapshot.at))
+        @processes[id].last_listed = snapshot.at
         @processes[id].missed_since = none
       }
 
@@ -214,5 +231,31 @@ test "so it is for every few events in one tick, whenever the exits are written"
   for run in 0..choices.size.pow(5) {
     rush = List.filled_by(5, at => choices[run / choices.size.pow(at) % choices.size])
     expect_all_that_is_told(start + rush + [:usual(:look)])
+  }
+}
+
+// The time since the snapshot before, and whether this one lists the process.
+data Look { wait: Wait, is_listed: Bool }
+
+type Wait = Int where 1 <= it <= 1000
+
+// This goes by what the process really did, and not by the rule for those that are left out.
+test "whichever snapshots miss a steady process, it's shown at its true rate" (
+  ticks_per_tick: u8,
+  started: u8,
+  looks: List<Look>,
+) {
+  steady = sample("steady", 5, started, ppid: 0)
+  var monitor = Monitor.new(), now = Int(started)
+  monitor.apply(snapshot(0, []))
+  for look in looks {
+    now += look.wait
+    used = ticks_per_tick * (now - started)
+    listed: List<(Sample, Ticks)> = if look.is_listed { [(steady, used)] } else { [] }
+    monitor.apply(snapshot(now, listed))
+    length = monitor.ledger.history.last()?.length else 0
+    expect monitor.current_use(steady.id).own
+      == if look.is_listed { min(ticks_per_tick * length, used) } else { 0 }
+    if look.is_listed { expect monitor.ledger.lifetime.use_of(steady.id).own == used }
   }
 }
