@@ -6,8 +6,8 @@ None.
 ## Rules that must always hold
 1. A process that gets a used number starts with nothing of the earlier process's: no time,
    history, children, fold, pin or selection.
-2. Each tick is counted once in a branch's total. An exit doesn't lose it, and a record that comes
-   late or twice doesn't count it again.
+2. Each tick is counted once in a branch's TICKS, and at most once in its shares. An exit doesn't lose
+   it, and a record that comes late or twice doesn't count it again.
 3. A helper that starts and exits between two snapshots is charged to its family.
 4. Sorting never moves my selection to another process, and nor does a new snapshot.
 5. A process that I pin stays on its line of the screen.
@@ -23,11 +23,11 @@ None.
 Rules 1 and 2 hold within the limits that README.md gives for the file.
 
 ## Other rules
-- An exit is counted when the next snapshot in the file comes, and its ticks are in that snapshot's
-  interval, even if the snapshot was taken before the exit. The first snapshot has no interval.
-- The first reading of a process that's older than the first snapshot is in TICKS, but in no share.
-- A process that a snapshot leaves out is shown as exited, but may come back, and what it used
-  meanwhile is in the interval when it does. An exit record is final.
+- An exit is counted when the next snapshot in the file comes, even if that was taken before the exit.
+  The first snapshot has no interval.
+- A process that a snapshot leaves out is shown as exited, but may come back. An exit record is final.
+- If a snapshot lists a process with more ticks than its exit record gave, the exit is charged in full,
+  and only the rest goes by README.md's rule for a process that was left out.
 - A process's parent is whoever held its first `ppid` in the file when it started. Until a record
   shows who that was, it's the last one known to have taken the number, or nobody if that one is
   known to have ended. When a late record shows the real parent, the branch's ticks and history move

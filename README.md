@@ -82,6 +82,16 @@ Linux that's utime + stime. `at` and `started` are times on one clock, in the sa
 known by its `pid` and `started` together. Numbers are whole and not negative, and other fields are
 ignored.
 
+The file can't say when a process used its ticks while snapshots were leaving it out. So when a snapshot
+lists a process that the one before left out, its gain is taken over the span since the last snapshot
+that listed it, or since it started if none did. If that span is longer than the interval, the interval
+gets the gain times its own length, divided by the span and rounded up to a whole tick. Otherwise it gets
+all of it. TICKS gets the whole gain. The rest is in no share, and earlier intervals don't change. The
+first reading of a process that's older than the first snapshot is in no share at all.
+
+An exit record is charged in full to the interval that the file's next snapshot ends. So an exit that's
+written early, late or after skipped snapshots can make one interval too high.
+
 The format has three limits:
 - **A number mustn't change hands within a tick.** If it does, no record can say whose a child from that
   tick is. It goes to the earlier holder once a record shows that one in that tick, and otherwise to
@@ -108,7 +118,9 @@ says otherwise, it's about a run that doesn't panic.
 - A process's own total is the highest of its own readings, so a late or repeated record adds nothing
   twice. It has no ticks until it has a record, and gets none from another with the same number.
 - The interval that a snapshot ends is as long as the time since the one before, and has exactly what
-  each process's total grew by. The first reading of a process that's older than the file is in no
+  each process's total grew by. If the snapshot before left a process out, it has all that an exit
+  added, and just the part given above of what this snapshot added. That's at least a tick of any gain,
+  and never more than the gain. The first reading of a process that's older than the file is in no
   interval, and nor is anything up to the first snapshot.
 - After that, an interval's length and each process's own ticks in it never change, until it's
   dropped as the oldest of a full history.

@@ -9,8 +9,9 @@ pub type Status =
   | exited(at: Ticks)      // It has an exit record, which is final.
 
 // `ppid` is the one that it was first seen with. `last_seen` is the latest time at which a record
-// shows that it had its number.
-pub data Process { name: Text, ppid: Pid, status: Status, last_seen: Ticks }
+// shows that it had its number. `last_listed` is the time of the latest snapshot that listed it, or
+// when it started if none has.
+pub data Process { name: Text, ppid: Pid, status: Status, last_seen: Ticks, last_listed: Ticks }
 
 Process is Bytes
 
@@ -109,11 +110,15 @@ pub fn Census.enter(edit self, reading: Reading, status: Status, at: Ticks) -> B
     none => process.ppid == reading.ppid
       and process.status == status
       and process.last_seen == max(id.started, at)
-    some(known) if known.status is :exited(_) => process == known
+    some(known) if known.status is :exited(_) => process
+      == Process { ..known, last_listed: process.last_listed }
     some(known) => process.ppid == known.ppid
       and process.status == status
       and process.last_seen == max(known.last_seen, at)
   }
+
+  claim @processes.get(id)?.last_listed
+    == if status is :running { at } else { before?.last_listed else id.started }
 
   claim result == (@processes.get(id)?.status != before?.status)
 
@@ -125,6 +130,8 @@ pub fn Census.enter(edit self, reading: Reading, status: Status, at: Ticks) -> B
   }
 
   if edit @processes.get(reading.id()) is some(known) {
+    if status is :running { known.last_listed = at }
+
     // A snapshot can list a zombie, or be written just after an exit that it didn't see.
     if known.status is :exited(_) { return false }
     known.name = reading.name
@@ -137,6 +144,7 @@ pub fn Census.enter(edit self, reading: Reading, status: Status, at: Ticks) -> B
     ppid: reading.ppid,
     status,
     last_seen: max(reading.started, at),
+    last_listed: if status is :running { at } else { reading.started },
   }
 
   edit starts = @starts.get_or_insert(reading.pid, [])

@@ -9,6 +9,39 @@ pub const history_size = 20
 
 pub type Length = Int where it > 0
 
+// When the ticks that a reading adds were used, as far as the file can tell.
+pub type Timing =
+  | unknown
+  | current  // in the open interval
+  // over a span that ends with that interval, of that length
+  | spread(length: Length, span: Length)
+
+// What an interval of this length gets of the ticks that were gained over `span`.
+pub spec fn due(gain: Int, length: Int, span: Int) -> Int {
+  opaque
+
+  claim if span <= length { result == gain }
+
+  // Spreading adds no tick, and never makes a busy process look idle.
+  claim if gain >= 0 { min(gain, 1) <= result <= gain }
+
+  if span > length > 0 { (gain * length).ceil_div(span) } else { gain }
+}
+
+// How many of a reading's new ticks the open interval gets.
+fn Timing.part_of(self, gain: Ticks) -> Ticks {
+  claim if self is :spread(length, span) { result == due(gain, length, span) }
+
+  match self {
+    :unknown => 0
+    :current => gain
+    :spread(length, span) => {
+      if span <= length { return gain }
+      gain.mul_div(length, span, :ceiling) else never
+    }
+  }
+}
+
 // The time between two snapshots, and what was used in it.
 pub data Interval { length: Length, tally: Tally }
 
@@ -58,12 +91,16 @@ pub spec fn Ledger.has_same_use(self, earlier: Ledger) -> Bool {
 pub fn Ledger.new() -> Ledger { Ledger {} }
 
 // Records that a process has used `ticks` in all. Any that haven't been counted yet go in its
-// lifetime's total, and if `is_current`, in the open interval too.
-pub fn Ledger.count(edit self, id: Id, ticks: Ticks, is_current: Bool) {
+// lifetime's total, and the open interval gets its part of them.
+pub fn Ledger.count(edit self, id: Id, ticks: Ticks, timing: Timing) {
   // A reading that's repeated or out of date adds nothing, and takes nothing away.
   claim @lifetime.use_of(id).own == max((old @lifetime).use_of(id).own, i128(ticks))
-  claim @open.use_of(id).own - (old @open).use_of(id).own
-    == if is_current { @lifetime.use_of(id).own - (old @lifetime).use_of(id).own } else { 0 }
+  spec gain = max(ticks - (old @lifetime).use_of(id).own, 0)
+  claim @open.use_of(id).own - (old @open).use_of(id).own == match timing {
+    :unknown => 0
+    :current => gain
+    :spread(length, span) => due(gain, length, span)
+  }
 
   // No other process gets them as its own, even one that has the same number.
   claim every other: Id {
@@ -79,7 +116,7 @@ pub fn Ledger.count(edit self, id: Id, ticks: Ticks, is_current: Bool) {
   if ticks <= counted { return }
   uncounted = Int(ticks - counted)
   @lifetime.charge(@parents, id, uncounted)
-  if is_current { @open.charge(@parents, id, uncounted) }
+  @open.charge(@parents, id, timing.part_of(uncounted))
 }
 
 // The new parent is charged for the whole branch, in the intervals when it was busy, and a former

@@ -8,7 +8,7 @@ fn Ledger.branch_history(self, id: Id) -> List<i128> {
 fn after_readings(readings: [Ticks]) -> Ledger {
   var ledger = Ledger.new()
   for ticks in readings {
-    ledger.count(compiler, ticks, true)
+    ledger.count(compiler, ticks, :current)
     ledger.close_interval(100)
   }
 
@@ -25,8 +25,8 @@ test "a reading that dips doesn't get the same ticks counted twice" {
 
 test "old ticks are in the lifetime's total, but aren't current use" {
   var ledger = Ledger.new()
-  ledger.count(make, 9000, false)
-  ledger.count(make, 9004, true)
+  ledger.count(make, 9000, :unknown)
+  ledger.count(make, 9004, :current)
   ledger.close_interval(100)
   expect ledger.lifetime.total == 9004 and ledger.branch_history(make) == [4]
 }

@@ -2,7 +2,7 @@
 part packing, placement, reports
 
 import ./census { Census, PackedCensus, Process, Status }
-import ./ledger { Ledger, PackedLedger, has_same_use, history_size }
+import ./ledger { Ledger, PackedLedger, Timing, due, has_same_use, history_size }
 import ./parents
 import ./record { Exit, Id, Pid, Reading, Record, Snapshot, Ticks }
 import ./tally { Tally, Use }
@@ -117,7 +117,7 @@ fn Monitor.advance(edit self, snapshot: Snapshot) {
   claim @pending_exits.is_empty() and @has_added_interval(old self, snapshot.at)
   claim every id: Id {
     told = report(old @pending_exits, snapshot.processes, id)
-    @has_counted(old self, id, told, @latest_tally())
+    @has_counted(old self, id, told, snapshot.at, @latest_tally())
       and @has_noted(old self, id, told, snapshot.at, :missing(snapshot.at))
   }
 
@@ -139,7 +139,7 @@ fn Monitor.take_readings(edit self, snapshot: Snapshot) {
   claim @pending_exits.is_empty() and identical(@ledger.history, old @ledger.history)
   claim every id: Id {
     told = report(old @pending_exits, snapshot.processes, id)
-    @has_counted(old self, id, told, @ledger.open)
+    @has_counted(old self, id, told, snapshot.at, @ledger.open)
       and @has_noted(old self, id, told, snapshot.at, :running)
   }
 
@@ -148,7 +148,7 @@ fn Monitor.take_readings(edit self, snapshot: Snapshot) {
     invariant identical(@ledger.history, old @ledger.history)
     invariant every id: Id {
       told = report(exits[..done], [], id)
-      @has_counted(old self, id, told, @ledger.open)
+      @has_counted(old self, id, told, snapshot.at, @ledger.open)
         and @has_noted(old self, id, told, snapshot.at, :running)
     }
 
@@ -159,10 +159,11 @@ fn Monitor.take_readings(edit self, snapshot: Snapshot) {
     invariant identical(@ledger.history, old @ledger.history)
     invariant every id: Id {
       told = report(exits, snapshot.processes[..done], id)
-      @has_counted(old self, id, told, @ledger.open)
+      @has_counted(old self, id, told, snapshot.at, @ledger.open)
         and @has_noted(old self, id, told, snapshot.at, :running)
     }
 
+    prove not is_listed(snapshot.processes[..done], reading.id())
     @take_reading(reading, :running, snapshot.at)
   }
 }
@@ -171,8 +172,8 @@ fn Monitor.take_reading(edit self, reading: Reading, status: Status, at: Ticks) 
   require status is not :missing(_)
 
   id = reading.id()
-  is_new = not @census.processes.has(id)
-  if is_new { @unplaced.push(id) }
+  last_listed = @census.processes.get(id)?.last_listed
+  if last_listed is none { @unplaced.push(id) }
   if @census.enter(reading, status, at) {
     @awaiting_parent.release(id, edit @unplaced)
     if status is :exited(_) { @just_ended.add(id) }
@@ -186,9 +187,19 @@ fn Monitor.take_reading(edit self, reading: Reading, status: Status, at: Ticks) 
     if (old self).is_placed(child) { @is_placed(child) or @unplaced.has(child) }
   }
 
+  @ledger.count(id, reading.ticks, timing_of(@span, id, last_listed, status, at))
+}
+
+// When the ticks that a reading adds were used. `last_listed` is none for a process's first.
+fn timing_of(file: Span?, id: Id, last_listed: Ticks?, status: Status, at: Ticks) -> Timing {
+  span = file else return :unknown
+
   // There's no telling when a process that's older than the file used its first reading's ticks.
-  is_current = @span is some(span) and (not is_new or id.started >= span.first)
-  @ledger.count(id, reading.ticks, is_current)
+  if last_listed is none and id.started < span.first { return :unknown }
+
+  since = last_listed else id.started
+  if status is :exited(_) or since >= span.latest { return :current }
+  :spread(at - span.latest, at - since)
 }
 
 fn Monitor.update_running(edit self, snapshot: Snapshot) {

@@ -55,7 +55,8 @@ test "a process that vanishes keeps its ticks, and a late exit or a return adds 
     monitor.read([exit(199, linker, 14), snapshot(300, [(make, 0)])])
   }
 
-  expect monitor.history(make) == [0, 4] and monitor.running.has(linker.id) == comes_back
+  expect monitor.history(make) == [0, if comes_back { 2 } else { 4 }] and monitor.total(make) == 14
+  expect monitor.running.has(linker.id) == comes_back
 }
 
 test "a parent whose record misses a snapshot still brings its child into the family" {

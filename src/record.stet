@@ -30,6 +30,8 @@ pub Snapshot is Bytes
 pub Exit is Bytes
 
 fn has_distinct_pids(readings: [Reading]) -> Bool {
+  claim result == readings.all_distinct(reading => reading.pid)
+
   Set.of(readings.map(reading => reading.pid)).size == readings.size
 }
 

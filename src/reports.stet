@@ -2,8 +2,15 @@
 // claims use this, and it shares no code with the monitor.
 part of monitor
 
-// `exited` is the time in its first exit record.
-spec data Report { first_ppid: Pid, first_ticks: Ticks, highest_ticks: Ticks, exited: Ticks? }
+spec data Report {
+  first_ppid: Pid,
+  first_ticks: Ticks,
+  highest_ticks: Ticks,
+  // The highest in its exit records, and the time in the first of them.
+  exit_ticks: Ticks,
+  exited: Ticks?,
+  is_listed: Bool,
+}
 
 spec fn is_listed(listed: [Reading], id: Id) -> Bool {
   any one in listed { one.pid == id.pid and one.started == id.started }
@@ -11,11 +18,14 @@ spec fn is_listed(listed: [Reading], id: Id) -> Bool {
 
 // The exits come first in the file, and then the snapshot's list. It's none if neither has `id`.
 spec fn report(exits: [Exit], listed: [Reading], id: Id) -> Report? {
-  claim if result is some(found) { 0 <= found.first_ticks <= found.highest_ticks }
+  claim if result is some(found) {
+    0 <= found.first_ticks <= found.highest_ticks and 0 <= found.exit_ticks <= found.highest_ticks
+  }
+
   claim if is_listed(listed, id) {
-    result is not none
-  } else {
-    result is none or result?.exited is not none
+    result is some(found) and found.is_listed
+  } else if result is some(found) {
+    not found.is_listed and found.exited is not none and found.exit_ticks == found.highest_ticks
   }
 
   decreases exits.size + listed.size
@@ -37,23 +47,37 @@ spec fn extended(earlier: Report?, ppid: Pid, ticks: Ticks, exited: Ticks?) -> R
     first_ppid: earlier?.first_ppid else ppid,
     first_ticks: earlier?.first_ticks else ticks,
     highest_ticks: max(earlier?.highest_ticks else 0, ticks),
+    exit_ticks: max(earlier?.exit_ticks else 0, if exited is none { 0 } else { ticks }),
     exited: earlier?.exited else exited,
+    is_listed: exited is none,
   }
 }
 
-// A process's total is the highest of its readings, and `interval` has what that has grown by. The
-// first reading of one that's older than the file, and all up to the first snapshot, are in none.
-spec fn Monitor.has_counted(self, before: Monitor, id: Id, told: Report?, interval: Tally) -> Bool {
+// A process's total is the highest of its readings. `interval` has all that its exit added, and its
+// part of what the snapshot at `at` added to that. The first reading of one that's older than the
+// file, and all up to the first snapshot, are in none.
+spec fn Monitor.has_counted(
+  self,
+  before: Monitor,
+  id: Id,
+  told: Report?,
+  at: Ticks,
+  interval: Tally,
+) -> Bool {
+  known = before.census.processes.get(id)
   counted = before.ledger.lifetime.use_of(id).own
   total = if told is some(found) { max(counted, found.highest_ticks) } else { counted }
-  baseline = match before.span {
-    none => total
-    some(span) if id.started < span.first and not before.census.processes.has(id) =>
-      told?.first_ticks else 0
-    some(_) => counted
+  share = match (before.span, told) {
+    (some(span), some(found)) => {
+      baseline = if id.started < span.first and known is none { found.first_ticks } else { counted }
+      after_exit = if found.exited is none { baseline } else { max(baseline, found.exit_ticks) }
+      since = known?.last_listed else id.started
+      after_exit - baseline + due(total - after_exit, at - span.latest, at - since)
+    }
+    else => 0
   }
 
-  @ledger.lifetime.use_of(id).own == total and interval.use_of(id).own == total - baseline
+  @ledger.lifetime.use_of(id).own == total and interval.use_of(id).own == share
 }
 
 // What's known of a process comes from its own records. It keeps its first `ppid`, and an exit is
@@ -68,9 +92,14 @@ spec fn Monitor.has_noted(
 ) -> Bool {
   known = before.census.processes.get(id)
   now = @census.processes.get(id)
-  if known is some(was) and was.status is :exited(_) { return now == known }
   found = told else return now == unmentioned(known, unlisted)
+  last_listed = if found.is_listed { at } else { known?.last_listed else id.started }
+  if known is some(was) and was.status is :exited(_) {
+    return now == Process { ..was, last_listed }
+  }
+
   now is some(process)
+    and process.last_listed == last_listed
     and process.ppid == (known?.ppid else found.first_ppid)
     and process.last_seen == max(known?.last_seen else id.started, found.exited else at)
     and process.status == if found.exited is some(time) { Status.exited(time) } else { :running }
@@ -103,7 +132,7 @@ pub spec fn Monitor.has_taken(self, before: Monitor, entry: Record) -> Bool {
       and @has_added_interval(before, snapshot.at)
       and every id: Id {
         told = report(before.pending_exits, snapshot.processes, id)
-        @has_counted(before, id, told, @latest_tally())
+        @has_counted(before, id, told, snapshot.at, @latest_tally())
           and @has_noted(before, id, told, snapshot.at, :missing(snapshot.at))
       }
   }
@@ -122,7 +151,10 @@ pub spec fn Monitor.agrees_with(self, other: Monitor) -> Bool {
 }
 
 spec fn is_same_story(a: Process?, b: Process?) -> Bool {
-  a?.ppid == b?.ppid and a?.status == b?.status and a?.last_seen == b?.last_seen
+  a?.ppid == b?.ppid
+    and a?.status == b?.status
+    and a?.last_seen == b?.last_seen
+    and a?.last_listed == b?.last_listed
 }
 
 pub proof fn agree_through(a: Monitor, b: Monitor, c: Monitor) {
