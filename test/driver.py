@@ -1,4 +1,5 @@
 """Runs the built program, $PROGRAM, on a terminal of its own."""
+import contextlib
 import fcntl
 import json
 import os
@@ -9,6 +10,8 @@ import struct
 import subprocess
 import termios
 import time
+
+REDRAW = b"\x0c"  # Otherwise only the cells that change are sent.
 
 
 def process(pid, ppid, ticks, started=0):
@@ -42,6 +45,35 @@ def wait_for(name, keyboard, *expected):
     return screen
 
 
+@contextlib.contextmanager
+def loaded(name):
+    """Gives the program, its terminal and its screen once it has read a long ps.jsonl, and removes that."""
+    program, keyboard = start()
+    try:
+        screen = wait_for(name, keyboard, "Still reading")
+        while b"Still reading" in screen:
+            time.sleep(0.05)
+            os.write(keyboard, REDRAW)
+            screen = wait_for(name, keyboard, "All ", " running", "by total")
+        yield program, keyboard, screen
+    finally:
+        program.kill()
+        program.wait()
+        os.close(keyboard)
+        os.remove("ps.jsonl")
+
+
+def processor_seconds(program):
+    with open(f"/proc/{program.pid}/stat") as stat:
+        fields = stat.read().rpartition(")")[2].split()
+    return (int(fields[11]) + int(fields[12])) / os.sysconf("SC_CLK_TCK")
+
+
+def peak_bytes(program):
+    with open(f"/proc/{program.pid}/status") as status:
+        return 1024 * int(re.search(r"VmHWM:\s*(\d+)", status.read())[1])
+
+
 def check(name, records, expected):
     """Returns the processor time that it takes to show `expected`, and then to handle some keys."""
     with open("ps.jsonl", "w") as file:
@@ -51,7 +83,7 @@ def check(name, records, expected):
     program, keyboard = start()
     try:
         wait_for(name, keyboard, expected)
-        loaded = time.monotonic()
+        shown = time.monotonic()
 
         os.write(keyboard, b"\x1b[Fpsssssri\x1b[Hq")  # End, pin, each order, reverse, hide, Home, quit
         try:
@@ -62,5 +94,5 @@ def check(name, records, expected):
         assert program.wait() == 0
     finally:
         program.kill()
-    print(f"{name}: read in {loaded - began:.1f} s, keys {time.monotonic() - loaded:.1f} s")
+    print(f"{name}: read in {shown - began:.1f} s, keys {time.monotonic() - shown:.1f} s")
     return sum(os.times()[2:4]) - used_before

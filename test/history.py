@@ -1,13 +1,10 @@
 #!/usr/bin/env python3
 """Travels through six hours of 300 busy processes and 100,000 exits, and checks the costs."""
 import os
-import re
-import time
 
-from driver import start, wait_for
+from driver import REDRAW, loaded, peak_bytes, processor_seconds, wait_for
 
 SNAPSHOTS, PROCESSES, EXITS = 21_600, 300, 100_000
-REDRAW = b"\x0c"  # Otherwise only the cells that change are sent.
 
 # Each gives how many processes have exited by a snapshot. Early exits make every checkpoint large.
 PACES = {
@@ -50,22 +47,6 @@ def tour(exited_by):
     return stops
 
 
-def processor_seconds(program):
-    with open(f"/proc/{program.pid}/stat") as stat:
-        fields = stat.read().rpartition(")")[2].split()
-    return (int(fields[11]) + int(fields[12])) / os.sysconf("SC_CLK_TCK")
-
-
-def peak_bytes(program):
-    with open(f"/proc/{program.pid}/status") as status:
-        return 1024 * int(re.search(r"VmHWM:\s*(\d+)", status.read())[1])
-
-
-def redrawn(name, keyboard):
-    os.write(keyboard, REDRAW)
-    return wait_for(name, keyboard, "All 300 running", "by total")
-
-
 def travel(name, exited_by):
     write_file(exited_by)
     # The long steps cover a whole stretch between two checkpoints, where they're furthest apart.
@@ -74,12 +55,7 @@ def travel(name, exited_by):
     # Hiding costs most when every branch is busy.
     steps += [("i", None), ("[", SNAPSHOTS - 1), ("b", tour(exited_by)[0]), ("n", None)]
 
-    program, keyboard = start()
-    try:
-        # A blank status line shows that the whole file has been read.
-        wait_for(name, keyboard, "Still reading")
-        while b"Still reading" in redrawn(name, keyboard):
-            time.sleep(0.1)
+    with loaded(name) as (program, keyboard, _):
         loading = processor_seconds(program)
         slowest = 0
         for key, number in steps:
@@ -89,10 +65,6 @@ def travel(name, exited_by):
             wait_for(name, keyboard, figures(exited_by, number or SNAPSHOTS), place)
             slowest = max(slowest, processor_seconds(program) - before)
         memory, size = peak_bytes(program), os.path.getsize("ps.jsonl")
-    finally:
-        program.kill()
-        program.wait()
-        os.remove("ps.jsonl")
 
     print(f"{name}: read in {loading:.1f} s, slowest key {slowest:.2f} s, {memory >> 20} of {size >> 20} MiB")
     assert memory < size
