@@ -1,4 +1,5 @@
 import random
+import extra/term_ui as ui
 import ./machine
 import ./outline { Row }
 import ./samples { exit, init, lines, linker, make, snapshot }
@@ -114,6 +115,29 @@ test "after any keys, the screen is what the file up to its snapshot gives" (see
     expect app.timeline.count() == ends.size
     end = if app.held is some(held) { ends[held.number - 1] } else { lines_given }
     app.expect_screen_of(file[..end])
+  }
+}
+
+fn drawn(edit app: App, keys: Str, height: Int) -> (Text, Text) {
+  frame = press(edit app, keys, (120, height))
+  (frame.text(), ui.highlighted_text(frame))
+}
+
+// The table is short, so that it has to scroll.
+test "keys that arrive together do just what they do one at a time" (seed: u32) {
+  var rng = random.new(seed), hasty = App.new(), slow = App.new()
+  height = 7 + rng.below(3)
+  if rng.below(2) == 0 {
+    _ = (drawn(edit hasty, "i", height), drawn(edit slow, "i", height))
+  }
+
+  for batch in untidy_file(edit rng).chunks(1 + rng.below(12)) {
+    hasty.read_lines(batch)
+    slow.read_lines(batch)
+    choices = "[[[[[[]]]]\{}bbnnjjjk sprri"
+    keys = List.filled_by(rng.below(12), _ => choices[rng.below(choices.size)..][..1])
+    for key in keys { _ = drawn(edit slow, key, height) }
+    expect drawn(edit hasty, keys.join(""), height) == drawn(edit slow, "", height)
   }
 }
 

@@ -1,6 +1,7 @@
 #!/usr/bin/env python3
 """Holds down the keys that travel, on six hours of 300 processes, and checks that the screen keeps up."""
 import os
+import random
 import re
 import select
 import time
@@ -43,3 +44,12 @@ def hold(keyboard, keys, ends_at):
 write_file(SIX_HOURS)
 with loaded("held keys") as (program, keyboard, _):
     hold(keyboard, "[" * 300, ends_at=21_300)
+    hold(keyboard, "{" * 60, ends_at=17_700)
+    hold(keyboard, "]" * 60, ends_at=17_760)
+    hold(keyboard, "}" * 60, ends_at=21_360)
+    # Every interval is as busy as the next, so the earliest that's left wins.
+    hold(keyboard, "b" * 60, ends_at=2 + 61 * 59)
+    hold(keyboard, "".join(random.Random(1).choices("[]{}bn", k=90)) + "n{", ends_at=21_540)
+
+    repeat(keyboard, "[" * 60 + "q")
+    assert program.wait(timeout=1) == 0
