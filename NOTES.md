@@ -19,6 +19,7 @@ None.
 9. Travelling never moves my selection or pin to another process, even one with the same number.
 10. Hiding changes no number: a branch's figures still include its hidden rows.
 11. Hiding never takes away the row of a branch that used a tick in the interval on the screen.
+12. Keys that arrive together leave me just where they would have if I'd pressed them slowly.
 
 Rules 1 and 2 hold within the limits that README.md gives for the file.
 
@@ -74,9 +75,13 @@ Rules 1 and 2 hold within the limits that README.md gives for the file.
   `-` for each figure and no history. It's last in any order and outside every family, and two go by
   number and then by starting time. A pinned one keeps its line. It keeps the name that it last showed,
   even if the process is renamed.
+- Travelling scrolls only as far as it takes to show the selection, counting from where the rows were
+  before the first key that travelled. So the snapshots on the way don't affect it.
 - With six hours of 300 processes, a snapshot each second and 100,000 exits, each of these keys answers
   within half a second, and memory stays below the file's size. Keeping the past may at most double the
   time to load. Keys may be slower if the exits form one chain, as README.md says.
+- On such a file, while any of these keys repeats 30 times a second, the screen is drawn at least twice a
+  second. It settles, or obeys `q`, within a second of the last.
 
 ### Hiding idle rows
 - `i` turns hiding on or off, even before there's a snapshot. It's off at the start. It doesn't leave a

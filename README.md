@@ -50,6 +50,9 @@ You see what a file ending with that snapshot would show. New lines are still re
 the whole file. The selection, pin, order and folds stay with their processes. If the selected or pinned
 one had no record yet, it's on a last row that says `(not yet seen)`.
 
+You can hold one of these keys down. Every press counts, and the screen shows as many of the stops as it
+has time for.
+
 The busiest snapshot has the highest share on the top line. Each further b goes to the busiest that's
 more than 60 snapshots from all that it has visited, and begins again if there's none, or after one of
 the other five keys.
@@ -153,7 +156,8 @@ says otherwise, it's about a run that doesn't panic.
   that it has the one which the live view had is only tested.
 - New lines and the keys that don't travel, such as i, change neither which snapshot is held nor any of
   its numbers.
-- A step goes as far as it's asked to, from the held snapshot or the newest, and stops at either end.
+- A step goes as far as it's asked to, from where the keys before it led or from the newest snapshot, and
+  stops at either end. When the view catches up with the keys, it's on the snapshot that they led to.
 - b goes to the busiest snapshot that's more than 60 from all that it has visited, or begins again if
   there's none. Shares are compared exactly, and a tie goes to the earliest. After a step or n, it
   begins again too.
@@ -187,6 +191,8 @@ The proofs start at the bytes that were read and stop at the rows and their numb
   keep their order, marks and notes and are joined up rightly;
 - a held view's names and notes on exits, the place of a `(not yet seen)` row, and that the screen is
   drawn from the held snapshot;
+- that the view catches up with the keys, and that keys which arrive together leave the same screen as
+  slow ones;
 - names, percentages, bars and drawing, which key does what, where a move or a page lands, and which line
   a new pin gets;
 - that deep families, reused numbers and lost records don't make a file slow to load, and the time

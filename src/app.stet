@@ -19,8 +19,6 @@ pub data Held {
   monitor: Monitor,
   // What the selected and the pinned process were last called, in case it hasn't seen them yet.
   kept_names: Map<Id, Text>,
-  // The busiest snapshots that have been visited in a row, up to this one. A step empties it.
-  run: List<Size>,
 }
 
 pub type App {
@@ -28,6 +26,11 @@ pub type App {
   pub readonly monitor: Monitor = Monitor.new(),
   pub readonly timeline: Timeline = Timeline.new(),
   pub readonly held: Held? = none,
+  // The snapshots that keys have gone to since the last `arrive`, with none for the live view.
+  // Making a monitor takes longer than a key takes to repeat, so the keys only note where they go.
+  route: List<Size?> = [],
+  // The busiest snapshots that have been gone to in a row. A step empties it.
+  run: List<Size> = [],
   lines_read: Int = 0,
   pub readonly skipped: Skipped? = none,
   pub readonly outline: Outline = Outline {},
@@ -41,6 +44,9 @@ pub type App {
   // The first row that's on the screen while nothing is pinned, and how many fit.
   top: Size = 0,
   height: Size = 0,
+  // What `top` was before travelling. Each stop scrolls from here, so none depends on the one
+  // before.
+  resting_top: Size = 0,
 }
   claim @monitor.is_settled() and @timeline.recalls(@timeline.count(), @monitor)
 
@@ -67,8 +73,11 @@ pub type App {
   claim every pub method except [read_lines] { identical(@timeline, old @timeline) }
   claim every pub method { @timeline.continues(old @timeline) }
 
-  // Only the keys that travel change a held view, or leave the live one.
-  claim every pub method except [travel_by, go_to_busiest, go_live] { identical(@held, old @held) }
+  // Only the keys that travel change a held view, or leave the live one, and they do so on arrival.
+  claim every pub method except [travel_by, go_to_busiest, go_live] {
+    @destination() == (old self).destination() and @run == old @run
+  }
+  claim every pub method except [arrive] { identical(@held, old @held) }
 
   // Only a move changes the selection, only p the pin, and only a fold key what's folded.
   claim every pub method except [move_by, step_in, step_out] {
@@ -118,7 +127,7 @@ pub fn App.read_lines(edit self, lines: [List<u8>]) {
   // Only a snapshot changes the numbers or the rows.
   if @monitor.span == latest { return }
   @monitor.add_up()
-  @arrange()
+  if @held is none { @arrange() }
 }
 
 // A record, unless it's a snapshot that isn't later than the monitor's latest.
@@ -192,9 +201,11 @@ fn App.arrange(edit self) {
 fn App.scroll(edit self) {
   cursor = @cursor() else return
   @top = viewport.scrolled(@top, @outline.rows.size, @height, cursor)
+  @resting_top = @top
 }
 
 pub fn App.resize(edit self, height: Size) {
+  if height == @height { return }
   @height = height
   @scroll()
 }
@@ -311,47 +322,89 @@ pub fn App.step_in(edit self) {
   }
 }
 
-// Holds the view this many snapshots later. From the live view, they count from the newest.
+// The snapshot that the keys so far lead to, or none for the live view.
+fn App.destination(self) -> Size? {
+  if @route.is_empty() { @held?.number } else { @route[@route.size - 1] }
+}
+
+pub fn App.is_on_the_way(self) -> Bool { not @route.is_empty() }
+
+// Sets out for this many snapshots later. From the live view, they count from the newest.
 pub fn App.travel_by(edit self, snapshots: Int) {
   spec count = (old @timeline).count()
   claim count > 0 or identical(self, old self)
   claim if count > 0 {
-    @held is some(held)
-      and held.number == max(1, min(((old @held)?.number else count) + snapshots, count))
-      and held.run.is_empty()
+    @destination() == max(1, min(((old self).destination() else count) + snapshots, count))
+      and @run.is_empty()
   }
 
   newest = @timeline.count()
   if newest == 0 { return }
-  @hold(((@held?.number else newest) + snapshots).clamp(1, newest), run: [])
+  @route.push(((@destination() else newest) + snapshots).clamp(1, newest))
+  @run.clear()
 }
 
 pub fn App.go_to_busiest(edit self) {
   claim if @timeline.count() < 2 {
     identical(self, old self)
   } else {
-    @held is some(held)
-      and held.run.last() == held.number
-      and busiest.follows(@timeline.loads, (old @held)?.run else [], held.run)
+    @destination() == @run.last() and busiest.follows(@timeline.loads, old @run, @run)
   }
 
-  run = busiest.next_in_run(@timeline.loads, @held?.run else [])
-  if run.last() is some(number) { @hold(number, run) }
-}
-
-fn App.hold(edit self, number: Size, take run: List<Size>) {
-  require 1 <= number <= @timeline.count()
-  claim @held is some(held) and held.number == number and held.run == old run
-
-  kept_names: Map<Id, Text> = Map.of(@kept(), id => (id, @name(id)))
-  @held = none  // This frees one monitor before the next is made.
-  @held = Held { number, monitor: @timeline.monitor_at(number), kept_names, run }
-  @arrange()
+  run = busiest.next_in_run(@timeline.loads, @run)
+  number = run.last() else return
+  @route.push(number)
+  @run = run
 }
 
 pub fn App.go_live(edit self) {
-  claim @held is none
+  claim @destination() is none and @run.is_empty()
 
-  @held = none
+  @route.push(none)
+  @run.clear()
+}
+
+// Shows the end of the route, just as if each stop on it had been shown. Call this before anything
+// else that changes the rows.
+pub fn App.arrive(edit self) {
+  claim @held?.number == (old self).destination() and not @is_on_the_way()
+
+  route = replace(edit @route, [])
+  if route.is_empty() { return }
+  for at, stop in route[..route.size - 1] {
+    invariant identical(@monitor, old @monitor) and identical(@timeline, old @timeline)
+    invariant old @selected is none or @selected == old @selected
+
+    if @leaves_a_trace(stop, route[at + 1..]) { @visit(stop) }
+  }
+
+  @visit(route[route.size - 1])
+}
+
+// Whether showing `stop` could matter after the `later` ones. It may have the first row to select,
+// or be the last to have a name for a process that's kept.
+fn App.leaves_a_trace(self, stop: Size?, later: [Size?]) -> Bool {
+  @selected is none
+    or @kept().any(id => @is_seen_at(stop, id) and not later.any(next => @is_seen_at(next, id)))
+}
+
+fn App.is_seen_at(self, stop: Size?, id: Id) -> Bool {
+  number = stop else return true
+  @timeline.has_seen_by(number, @monitor, id)
+}
+
+fn App.visit(edit self, stop: Size?) {
+  require if stop is some(number) { 1 <= number <= @timeline.count() }
+  claim @held?.number == stop
+
+  kept_names: Map<Id, Text> = Map.of(@kept(), id => (id, @name(id)))
+  @held = none  // This frees one monitor before the next is made.
+  if stop is some(number) {
+    @held = Held { number, monitor: @timeline.monitor_at(number), kept_names }
+  }
+
+  resting_top = @resting_top
+  @top = resting_top
   @arrange()
+  @resting_top = resting_top
 }

@@ -126,7 +126,8 @@ fn drawn(edit app: App, keys: Str, height: Int) -> (Text, Text) {
 // The table is short, so that it has to scroll.
 test "keys that arrive together do just what they do one at a time" (seed: u32) {
   var rng = random.new(seed), hasty = App.new(), slow = App.new()
-  height = 7 + rng.below(3)
+  height = 7 + rng.below(2)
+  choices = "[[[[[[]]]]\{}bbnnjjjksri" + each("", " p")  // A pin would stop the scrolling.
   if rng.below(2) == 0 {
     _ = (drawn(edit hasty, "i", height), drawn(edit slow, "i", height))
   }
@@ -134,7 +135,6 @@ test "keys that arrive together do just what they do one at a time" (seed: u32) 
   for batch in untidy_file(edit rng).chunks(1 + rng.below(12)) {
     hasty.read_lines(batch)
     slow.read_lines(batch)
-    choices = "[[[[[[]]]]\{}bbnnjjjk sprri"
     keys = List.filled_by(rng.below(12), _ => choices[rng.below(choices.size)..][..1])
     for key in keys { _ = drawn(edit slow, key, height) }
     expect drawn(edit hasty, keys.join(""), height) == drawn(edit slow, "", height)

@@ -32,6 +32,7 @@ fn read_more(edit file: Follower, edit app: App) -> Progress {
 
 fn follow(edit file: Follower, edit app: App, edit progress: Progress) {
   if ui.every("follow", if progress is :loading { 1ms } else { poll_interval }) {
+    app.arrive()
     progress = read_more(edit file, edit app) catch e { :unreadable("{e}") }
   }
 }

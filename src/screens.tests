@@ -16,6 +16,8 @@ pub fn press(edit app: App, keys: Str, size: (Int, Int) = (80, 12)) -> tui.Frame
   var session = ui.Session.new(size)
   _ = session.render((edit provider) => with ui.View = edit provider { show(edit app, :following) })
   session.send_keys(keys)
+  _ = session.render((edit provider) => with ui.View = edit provider { show(edit app, :following) })
+  session.advance(1ms)
   session.render((edit provider) => with ui.View = edit provider { show(edit app, :following) })
 }
 

@@ -6,12 +6,14 @@ import bytes
 import ./busiest { Load }
 import ./monitor { Monitor, PackedMonitor, agree_through, still_agree }
 import ./packed { Packed, pack }
-import ./record { Exit, Record, Snapshot }
+import ./record { Exit, Id, Record, Snapshot }
 
 // A snapshot and the exits that it counted, and for proofs, the live monitor on either side of it.
 type Page {
   exits: Packed<List<Exit>>,
   snapshot: Packed<Snapshot>,
+  // How many processes had been seen, once it was counted.
+  seen: Size,
   before: ProofOnly<Monitor>,
   after: ProofOnly<Monitor>,
 }
@@ -109,7 +111,15 @@ pub fn Timeline.apply(edit self, edit live: Monitor, take entry: Record) {
   listed = pack(snapshot)
   readings = live.pending_exits.size + snapshot.processes.size
   live.apply(entry)
-  @pages.push(Page { exits, snapshot: listed, before: proof_only(before), after: proof_only(live) })
+  seen = live.census.processes.size
+  @pages.push(Page {
+    exits,
+    snapshot: listed,
+    seen,
+    before: proof_only(before),
+    after: proof_only(live),
+  })
+
   if live.ledger.history.last() is some(latest) {
     @loads.push(Load { ticks: latest.tally.settled_total(), length: latest.length })
   }
@@ -127,6 +137,14 @@ fn Timeline.add_checkpoint(edit self, live: Monitor) {
   size = bytes.memory_size(monitor) else panic("a monitor is plain data")
   @checkpoints.push(Checkpoint { number: @count(), monitor })
   @until_checkpoint = max(@budget.min_spacing, size / @budget.bytes_per_reading)
+}
+
+// Whether the monitor at this snapshot has seen a process, without the cost of making it.
+pub fn Timeline.has_seen_by(self, number: Size, live: Monitor, id: Id) -> Bool {
+  require 1 <= number <= @count()
+
+  // The census keeps its processes in the order that they were first seen.
+  live.census.processes.position(id) is some(at) and at < @pages[number - 1].seen
 }
 
 // The monitor that a file ending with this snapshot's line would give.

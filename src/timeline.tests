@@ -40,7 +40,12 @@ fn expect_every_snapshot_back(records: [Record], budget: Budget, seed: u32) {
   })
 
   rng.shuffle(edit seen)
-  for (number, wanted) in seen { expect_same(timeline.monitor_at(number), wanted) }
+  for (number, wanted) in seen {
+    expect_same(timeline.monitor_at(number), wanted)
+    for id, _ in live.census.processes {
+      expect timeline.has_seen_by(number, live, id) == wanted.has_seen(id)
+    }
+  }
 }
 
 test "each snapshot comes back as it was, whatever came later" (events: List<Event>, seed: u32) {

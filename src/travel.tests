@@ -140,6 +140,29 @@ test "such a row keeps its name, and a held row has the name that it had then" {
   expect ui.highlighted_text(press(edit app, "[")).contains("editor")
 }
 
+test "such a row has the name from the last stop that had seen it, however fast the keys come" {
+  renamed = Sample { ..later_editor, name: "vim" }
+  var app = app_after(slowdown + [snapshot(700, [(init, 0), (renamed, 400)])])
+  expect unseen_rows(edit app, "j[[") == ["─ editor (not yet seen) 9 - - - -"]
+  expect unseen_rows(edit app, "]]\{") == ["─ vim (not yet seen) 9 - - - -"]
+}
+
+test "a stop on the way can give the first selection" {
+  var app = App.new()
+  _ = press(edit app, "i")
+  app.read_lines(lines([editor_at(600, 0), editor_at(700, 0)]))
+  expect app.selected is none
+  expect ui.highlighted_text(press(edit app, "[n")).contains("init")
+}
+
+test "each stop scrolls from where the rows were before travelling" {
+  var app = app_after(samples.quiet_server)
+  before = press(edit app, "jj", (80, 7)).text()
+  expect before.contains("PROCESS ↑1 more ↓3 more  ")
+  expect press(edit app, "[", (80, 7)).text().contains("PROCESS ↑4 more  ")
+  expect press(edit app, "n", (80, 7)).text() == before
+}
+
 test "a fold stays with its process" {
   var app = app_after(slowdown)
   expect screen(edit app, "[[j ")[3].starts_with("└─▸ cron +1 exited: gzip")

@@ -30,7 +30,19 @@ pub fn show(edit app: App, progress: Progress) {
   status_line(app, progress)
   details(app)
   footer(app)
+  end_journey(edit app)
   handle_keys(edit app)
+}
+
+// Keys that travel and come together make one journey, which ends before any other key is handled.
+fn end_journey(edit app: App) {
+  ui.intercept_keys(event => {
+    if event is not :key(:char('[' | ']' | '{' | '}' | 'b' | 'n'), _) { app.arrive() }
+    false
+  })
+
+  // A timer waits for all the keys that have been read, unless it has no delay at all.
+  if app.is_on_the_way() and ui.every("arrive", 1ms) { app.arrive() }
 }
 
 fn handle_keys(edit app: App) {
