@@ -54,6 +54,19 @@ def runaway_file():
     yield snapshot(40_000, [process(1, 0, 0)])
 
 
+def rebooted_file():
+    """Each snapshot is skipped, after one from a later clock, so 200,000 exits are left waiting."""
+    yield snapshot(100_000_000, [process(1, 0, 0)])
+    yield from unbroken_file()
+
+
+def unbroken_file():
+    for at in range(100, 1_000_001, 100):
+        for pid in range(2, 22):
+            yield exit_record(at - 5, {**process(pid, 1, 3, started=at - 50), "name": "cc"})
+        yield snapshot(at, [process(1, 0, 0)])
+
+
 # These are the first process's OWN%, DESC%, TOTAL% and TICKS.
 usual_seconds = check("long", long_file(), "77.0 3000.0 3077.0  1500k")
 # Looking for their parents again at each snapshot takes over 30 times as long.
@@ -62,3 +75,8 @@ assert check("lossy", lossy_file(), "0.0  100.0  100.0   750k") < 5 * usual_seco
 check("wide", wide_file(), "0.0 3333.3 3333.3   200k")
 check("deep", deep_file(), "0.0   83.0   83.0     83")
 assert check("runaway", runaway_file(), "0.0  200.0  200.0  40000") < 3 * usual_seconds
+
+unbroken_seconds = check("unbroken", unbroken_file(), "0.0   60.0   60.0   600k")
+# The warning is cut short at 80 columns.
+warning = "Skipped line 210001 and 9999 earlier: the snapshot isn't later than the one at"
+assert check("rebooted", rebooted_file(), warning) < 2 * unbroken_seconds
