@@ -97,3 +97,37 @@ for told_by in ["exits", "snapshots", "both"]:
     tidy_seconds = churn_seconds(100_000, 0, told_by)
     for kind in itertools.product([41, 300], [0, 0.2, 1], [told_by]):
         assert churn_seconds(*kind) < MOST_SLOWDOWN * tidy_seconds, kind
+
+
+# Each leaves the monitor with a great deal in hand.
+def waiting_exits(family):
+    return [snapshot(30_000, []), *(exit_record(30_001, member) for member in family)]
+
+
+def counted_exits(family):
+    return [*waiting_exits(family), snapshot(40_000, [])]
+
+
+def running_processes(family):
+    return [snapshot(30_000, family)]
+
+
+SKIPPED_LINES = {
+    "earlier snapshots": snapshot(5, [process(1, 0, 0)]),
+    "repeated snapshots": snapshot(30_000, [process(1, 0, 0)]),
+    "invalid snapshots": snapshot(50_000, [process(1, 0, 0)] * 2),
+    "invalid exits": exit_record(1, process(2, 1, 0, started=2)),
+    "lines that aren't records": "junk",
+}
+
+
+def skipping_seconds(backlog, lines):
+    """What a skipped line costs mustn't depend on what came before it."""
+    family = [process(pid, 1, 1, started=pid) for pid in range(2, FAMILY_SIZE + 2)]
+    records = backlog(family) + [SKIPPED_LINES[lines]] * FAMILY_SIZE
+    warning = f"Skipped line {len(records)} and {FAMILY_SIZE - 1} earlier"
+    return check(f"{lines}, after {backlog.__name__}", records, warning)
+
+
+for kind in itertools.product([counted_exits, running_processes, waiting_exits], SKIPPED_LINES):
+    assert skipping_seconds(*kind) < MOST_SLOWDOWN * flat_seconds, kind
