@@ -52,7 +52,7 @@ Rules 1 and 2 hold within the limits that README.md gives for the file.
 - A process that has more ancestors than a tenth of the screen's width shows how many, as `depth 9`,
   in place of the lines that join it to them.
 - A line counts once its newline is written. Blank lines are ignored, and bad ones are counted, with
-  the latest one's number and reason on the screen.
+  the latest one's number and reason on the screen. Skipping a snapshot costs no more than counting it.
 - A file that's replaced, cut short or rewritten starts everything again, even the selection and order,
   with the view live and hiding off.
 - If the file can't be read at the start, or is a pipe, the exit code is 1. Later, the monitor warns

@@ -195,8 +195,8 @@ The proofs start at the bytes that were read and stop at the rows and their numb
   slow ones;
 - names, percentages, bars and drawing, which key does what, where a move or a page lands, and which line
   a new pin gets;
-- that deep families, reused numbers and lost records don't make a file slow to load, and the time
-  and memory that travelling takes.
+- that deep families, reused numbers, lost records and skipped lines don't make a file slow to load,
+  and the time and memory that travelling takes.
 
 That the parent which the records point to is the real one is tested too, against a simulated machine.
 It reuses numbers, has several events in one tick, and gives orphans a new `ppid`. It delays, repeats

@@ -79,6 +79,13 @@ pub fn Monitor.current_use(self, id: Id) -> Use {
   if @ledger.history.last() is some(latest) { latest.tally.use_of(id) } else { Use {} }
 }
 
+// Fails unless this snapshot is later than all that have been counted.
+pub fn Monitor.check_order(self, snapshot: Snapshot) {
+  if @span is some(span) and snapshot.at <= span.latest {
+    fail StaleSnapshot { latest: span.latest }
+  }
+}
+
 pub fn Monitor.apply(edit self, take entry: Record) {
   proved require @is_settled()
   claim @is_settled()
@@ -91,10 +98,7 @@ pub fn Monitor.apply(edit self, take entry: Record) {
   match entry {
     :exit(exit) => @pending_exits.push(exit)
     :snapshot(snapshot) => {
-      if @span is some(span) and snapshot.at <= span.latest {
-        fail StaleSnapshot { latest: span.latest }
-      }
-
+      @check_order(snapshot)
       @advance(snapshot)
     }
   }

@@ -106,6 +106,9 @@ pub fn Timeline.apply(edit self, edit live: Monitor, take entry: Record) {
 
   // An exit waits in the monitor, and is kept along with the snapshot that counts it.
   :snapshot(snapshot) = entry else return live.apply(entry)
+
+  // This comes first, or each skipped snapshot would pack all the exits that are waiting.
+  live.check_order(snapshot)
   spec before = live
   exits = pack(live.pending_exits)
   listed = pack(snapshot)

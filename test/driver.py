@@ -26,10 +26,10 @@ def exit_record(at, reading):
     return {"type": "exit", "at": at, **reading}
 
 
-def start():
+def start(columns=80):
     """Starts the program on ps.jsonl, and returns it and the other end of its terminal."""
     keyboard, terminal = pty.openpty()
-    fcntl.ioctl(terminal, termios.TIOCSWINSZ, struct.pack("4H", 24, 80, 0, 0))
+    fcntl.ioctl(terminal, termios.TIOCSWINSZ, struct.pack("4H", 24, columns, 0, 0))
     program = subprocess.Popen([os.environ["PROGRAM"], "ps.jsonl"], stdin=terminal, stdout=terminal)
     os.close(terminal)
     return program, keyboard
@@ -74,13 +74,13 @@ def peak_bytes(program):
         return 1024 * int(re.search(r"VmHWM:\s*(\d+)", status.read())[1])
 
 
-def check(name, records, expected):
+def check(name, records, expected, columns=80):
     """Returns the processor time that it takes to show `expected`, and then to handle some keys."""
     with open("ps.jsonl", "w") as file:
         file.writelines(json.dumps(record) + "\n" for record in records)
 
     began, used_before = time.monotonic(), sum(os.times()[2:4])
-    program, keyboard = start()
+    program, keyboard = start(columns)
     try:
         wait_for(name, keyboard, expected)
         shown = time.monotonic()

@@ -77,6 +77,5 @@ check("deep", deep_file(), "0.0   83.0   83.0     83")
 assert check("runaway", runaway_file(), "0.0  200.0  200.0  40000") < 3 * usual_seconds
 
 unbroken_seconds = check("unbroken", unbroken_file(), "0.0   60.0   60.0   600k")
-# The warning is cut short at 80 columns.
-warning = "Skipped line 210001 and 9999 earlier: the snapshot isn't later than the one at"
-assert check("rebooted", rebooted_file(), warning) < 2 * unbroken_seconds
+warning = "Skipped line 210001 and 9999 earlier: the snapshot isn't later than the one at 100000000"
+assert check("rebooted", rebooted_file(), warning, columns=100) < 2 * unbroken_seconds
