@@ -46,11 +46,12 @@ def wait_for(name, keyboard, *expected):
 
 
 @contextlib.contextmanager
-def loaded(name):
+def loaded(name, first_keys=b""):
     """Gives the program, its terminal and its screen once it has read a long ps.jsonl, and removes that."""
     program, keyboard = start()
     try:
         screen = wait_for(name, keyboard, "Still reading")
+        os.write(keyboard, first_keys)
         while b"Still reading" in screen:
             time.sleep(0.05)
             os.write(keyboard, REDRAW)
