@@ -1,5 +1,5 @@
 // Finds the busiest snapshots, one slowdown at a time.
-import ./ledger { Length }
+import ./history { Length }
 
 // Snapshots that are no further apart than this belong to one slowdown.
 const slowdown_reach = 60

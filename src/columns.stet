@@ -1,9 +1,9 @@
 // The text of the table: the tree on the left, and the figures to the right of it.
 import ./figures
-import ./ledger { Ledger, history_size }
+import ./history { Position, history_size }
+import ./ledger { Ledger }
 import ./outline { Row, Shape }
 import ./record { Id }
-import ./tally { Tally }
 
 // A narrow screen leaves columns out, so that there's still room for names.
 table Column  | title: Str | width: Size | min_screen_width: Size {
@@ -38,12 +38,12 @@ pub fn headings(screen_width: Size) -> Text {
 }
 
 pub fn cells(ledger: Ledger, id: Id, screen_width: Size) -> Text {
-  history = chart(ledger, screen_width, tally => tally.use_of(id).branch())
+  history = chart(ledger, screen_width, at => ledger.use_in(at, id).branch())
   join_cells(screen_width, history, column => match column {
     :pid => "{id.pid}"
-    :own => share(ledger, tally => tally.use_of(id).own)
-    :descendants => share(ledger, tally => tally.use_of(id).below)
-    :total => share(ledger, tally => tally.use_of(id).branch())
+    :own => share(ledger, at => ledger.use_in(at, id).own)
+    :descendants => share(ledger, at => ledger.use_in(at, id).below)
+    :total => share(ledger, at => ledger.use_in(at, id).branch())
     :ticks => figures.compact(ledger.lifetime.use_of(id).branch())
   })
 }
@@ -54,23 +54,23 @@ pub fn unseen_cells(id: Id, screen_width: Size) -> Text {
 }
 
 pub fn machine_cells(ledger: Ledger, screen_width: Size) -> Text {
-  history = chart(ledger, screen_width, tally => tally.total)
+  history = chart(ledger, screen_width, at => ledger.total_in(at))
   join_cells(screen_width, history, column => match column {
     :pid | :own | :descendants => ""
-    :total => share(ledger, tally => tally.total)
+    :total => share(ledger, at => ledger.total_in(at))
     :ticks => figures.compact(ledger.lifetime.total)
   })
 }
 
 // Current use isn't known until there have been two snapshots.
-fn share(ledger: Ledger, ticks: fn(Tally) -> i128) -> Text {
+fn share(ledger: Ledger, ticks: fn(Position) -> i128) -> Text {
   latest = ledger.history.last() else return "-"
-  figures.percent(ticks(latest.tally), latest.length)
+  figures.percent(ticks(ledger.history.size - 1), latest.length)
 }
 
-fn chart(ledger: Ledger, screen_width: Size, ticks: fn(Tally) -> i128) -> Text {
-  intervals = ledger.history.last_items(history_width(screen_width))
-  figures.sparkline(intervals.map(interval => (ticks(interval.tally), interval.length)))
+fn chart(ledger: Ledger, screen_width: Size, ticks: fn(Position) -> i128) -> Text {
+  uses = List.filled_by(ledger.history.size, at => (ticks(at), ledger.history[at].length))
+  figures.sparkline(uses.last_items(history_width(screen_width)))
 }
 
 table shape_mark(shape: Shape) -> Str {

@@ -1,5 +1,5 @@
 // Numbers and charts, in the few columns that a row has for them.
-import ./ledger { Length }
+import ./history { Length }
 
 const bars = ["▁", "▂", "▃", "▄", "▅", "▆", "▇", "█"]
 const suffixes = ["", "k", "M", "G", "T", "P", "E", "Z", "Y"]

@@ -1,13 +1,10 @@
 // Turns cumulative readings into the ticks that were used between one snapshot and the next.
-import bytes { Bytes }
+import ./descendants { Descendants }
+import ./history { Gains, Interval, Length, Position, copy_is_as_good, has_same_use, history_size }
 import ./packed { Packed, pack }
 import ./parents { PackedParents, Parents }
 import ./record { Id, Ticks }
-import ./tally { Tally }
-
-pub const history_size = 20
-
-pub type Length = Int where it > 0
+import ./tally { Tally, Use }
 
 // When the ticks that a reading adds were used, as far as the file can tell.
 pub type Timing =
@@ -42,53 +39,45 @@ fn Timing.part_of(self, gain: Ticks) -> Ticks {
   }
 }
 
-// The time between two snapshots, and what was used in it.
-pub data Interval { length: Length, tally: Tally }
-
-Interval is Bytes
-
-// It's as long as `earlier`, and each process used the same ticks in it. Only parents may differ.
-pub spec fn Interval.has_same_use(self, earlier: Interval) -> Bool {
-  @length == earlier.length
-    and every id: Id { @tally.use_of(id).own == earlier.tally.use_of(id).own }
-}
-
-pub spec fn has_same_use(history: [Interval], earlier: [Interval]) -> Bool {
-  history.size == earlier.size
-    and every at, interval in history { interval.has_same_use(earlier[at]) }
-}
-
 pub type Ledger {
   pub readonly parents: Parents = Parents.new(),
   // Everything that each process has used. A process that has exited stays here, so that a late or
   // repeated record of it can't be counted again.
   pub readonly lifetime: Tally = Tally.new(),
   // What has been charged since the last interval was closed.
-  pub readonly open: Tally = Tally.new(),
+  pub readonly open: Gains = Gains.new(),
   // The latest intervals, oldest first.
   pub readonly history: List<Interval> = [],
+  // This is worked out afresh from the history by `settle`.
+  pub readonly descendants: Descendants = Descendants.none_yet(),
 }
   claim @lifetime.will_add_up(@parents)
-  claim @open.will_add_up(@parents)
-  claim every interval in @history { interval.tally.will_add_up(@parents) }
+  claim @open.goes_by(@parents)
+  claim every interval in @history { interval.gains.goes_by(@parents) }
   claim @history.size <= history_size
 
 // Each tick is counted once in a branch's total, in all and in each interval.
 pub spec fn Ledger.adds_up(self) -> Bool {
-  @lifetime.adds_up(@parents)
-    and @open.adds_up(@parents)
-    and every interval in @history { interval.tally.adds_up(@parents) }
+  @lifetime.adds_up(@parents) and @descendants.adds_up(@history, @parents)
 }
 
 // Each process has used the same ticks, in all and in each interval. Only parents may differ.
 pub spec fn Ledger.has_same_use(self, earlier: Ledger) -> Bool {
   has_same_use(@history, earlier.history) and every id: Id {
     @lifetime.use_of(id).own == earlier.lifetime.use_of(id).own
-      and @open.use_of(id).own == earlier.open.use_of(id).own
+      and @open.of(id) == earlier.open.of(id)
   }
 }
 
 pub fn Ledger.new() -> Ledger { Ledger {} }
+
+// What a process and its descendants used in one interval of the history.
+pub fn Ledger.use_in(self, at: Position, id: Id) -> Use {
+  Use { own: @history[at].gains.of(id), below: @descendants.of(id, at) }
+}
+
+// What all the processes used in one interval of the history.
+pub fn Ledger.total_in(self, at: Position) -> i128 { @descendants.of(none, at) }
 
 // Records that a process has used `ticks` in all. Any that haven't been counted yet go in its
 // lifetime's total, and the open interval gets its part of them.
@@ -96,7 +85,7 @@ pub fn Ledger.count(edit self, id: Id, ticks: Ticks, timing: Timing) {
   // A reading that's repeated or out of date adds nothing, and takes nothing away.
   claim @lifetime.use_of(id).own == max((old @lifetime).use_of(id).own, i128(ticks))
   spec gain = max(ticks - (old @lifetime).use_of(id).own, 0)
-  claim @open.use_of(id).own - (old @open).use_of(id).own == match timing {
+  claim @open.of(id) - (old @open).of(id) == match timing {
     :unknown => 0
     :current => gain
     :spread(length, span) => due(gain, length, span)
@@ -106,7 +95,7 @@ pub fn Ledger.count(edit self, id: Id, ticks: Ticks, timing: Timing) {
   claim every other: Id {
     if other.pid != id.pid or other.started != id.started {
       @lifetime.use_of(other).own == (old @lifetime).use_of(other).own
-        and @open.use_of(other).own == (old @open).use_of(other).own
+        and @open.of(other) == (old @open).of(other)
     }
   }
 
@@ -134,9 +123,9 @@ pub fn Ledger.set_parent(edit self, child: Id, parent: Id?) {
   if parent == former { return }
   @parents.set(child, parent)
   @lifetime.move_branch(proof_only(before), @parents, child, former)
-  @open.move_branch(proof_only(before), @parents, child, former)
+  @open.move_child(proof_only(before), @parents, child, former)
   for edit interval in @history {
-    interval.tally.move_branch(proof_only(before), @parents, child, former)
+    interval.gains.move_child(proof_only(before), @parents, child, former)
   }
 }
 
@@ -145,15 +134,14 @@ pub fn Ledger.settle(edit self) {
   claim @adds_up() and @has_same_use(old self) and identical(@parents, old @parents)
 
   @lifetime.settle(@parents)
-  @open.settle(@parents)
-  for edit interval in @history { interval.tally.settle(@parents) }
+  @descendants = Descendants.new(@history, @parents)
 }
 
 pub fn Ledger.close_interval(edit self, length: Length) {
   // No tick is carried over into the next interval.
-  claim @history.last() is some(closed) and identical(closed.tally, old @open)
+  claim @history.last() is some(closed) and identical(closed.gains, old @open)
   claim @history.last() is some(closed) and closed.length == length
-  claim @open.uses.is_empty()
+  claim @open.own.is_empty()
 
   // The earlier intervals stay as they were, and only the oldest of a full history is dropped.
   claim @history.size == min(old @history.size + 1, history_size)
@@ -161,13 +149,13 @@ pub fn Ledger.close_interval(edit self, length: Length) {
   claim identical(@lifetime, old @lifetime) and identical(@parents, old @parents)
 
   if @history.size == history_size { @history.remove(0) }
-  @history.push(Interval { length, tally: replace(edit @open, Tally.new()) })
+  @history.push(Interval { length, gains: replace(edit @open, Gains.new()) })
 }
 
 pub type PackedLedger {
   parents: PackedParents,
   lifetime: Packed<Tally>,
-  open: Tally,
+  open: Gains,
   history: Packed<List<Interval>>,
   pub readonly original: ProofOnly<Ledger>,
 }
@@ -195,9 +183,9 @@ pub fn PackedLedger.unpack(self) -> Ledger {
   history = @history.unpack()
   prove history.size == @original.history.size
   prove every at, interval in history {
-    interval.tally.will_add_up(parents) and interval.has_same_use(@original.history[at])
+    interval.gains.goes_by(parents) and interval.has_same_use(@original.history[at])
   } by {
-    tally.copy_is_as_good(interval.tally, parents, @original.history[at].tally, @original.parents)
+    copy_is_as_good(interval.gains, parents, @original.history[at].gains, @original.parents)
   }
 
   Ledger { parents, lifetime: @lifetime.unpack(), open: @open, history }

@@ -2,7 +2,7 @@ const make = Id { pid: 10, started: 1 }
 const compiler = Id { pid: 12, started: 3 }
 
 fn Ledger.branch_history(self, id: Id) -> List<i128> {
-  @history.map(interval => interval.tally.use_of(id).branch())
+  List.filled_by(@history.size, at => @use_in(at, id).branch())
 }
 
 fn after_readings(readings: [Ticks]) -> Ledger {
@@ -36,6 +36,20 @@ test "a parent that's found late is charged in the right intervals" {
   ledger.set_parent(compiler, make)
   ledger.settle()
   expect ledger.branch_history(make) == [10, 20] and ledger.lifetime.use_of(make).below == 30
+}
+
+test "ancestors that share a descendant's ticks don't get what joins the line above them" {
+  (shell, editor) = (Id { pid: 11, started: 2 }, Id { pid: 13, started: 4 })
+  var ledger = after_readings([10, 30])
+  ledger.count(editor, 5, :current)
+  ledger.close_interval(100)
+  for (child, parent) in [(compiler, shell), (shell, make), (editor, make)] {
+    ledger.set_parent(child, parent)
+  }
+
+  ledger.settle()
+  expect ledger.branch_history(shell) == [10, 20, 0] and ledger.branch_history(make) == [10, 20, 5]
+  expect ledger.total_in(1) == 20 and ledger.total_in(2) == 5
 }
 
 test "only the latest intervals are kept" {

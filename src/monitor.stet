@@ -2,10 +2,11 @@
 part packing, placement, reports
 
 import ./census { Census, PackedCensus, Process, Status }
-import ./ledger { Ledger, PackedLedger, Timing, due, has_same_use, history_size }
+import ./history { Gains, has_same_use, history_size }
+import ./ledger { Ledger, PackedLedger, Timing, due }
 import ./parents
 import ./record { Exit, Id, Pid, Reading, Record, Snapshot, Ticks }
-import ./tally { Tally, Use }
+import ./tally { Use }
 import ./waitlist { Waitlist }
 
 // The times of the first snapshot and of the latest.
@@ -42,8 +43,8 @@ pub type Monitor {
   claim every id: Id {
     @census.processes.has(id)
       or @ledger.lifetime.use_of(id).own == 0
-        and @ledger.open.use_of(id).own == 0
-        and every interval in @ledger.history { interval.tally.use_of(id).own == 0 }
+        and @ledger.open.of(id) == 0
+        and every interval in @ledger.history { interval.gains.of(id) == 0 }
   }
 
   // No parent that might be wrong is forgotten.
@@ -53,7 +54,7 @@ pub type Monitor {
 pub spec fn Monitor.is_settled(self) -> Bool {
   @has_right_parents()
     and (@span is not none or @ledger.history.is_empty())
-    and every id: Id { @ledger.open.use_of(id).own == 0 }
+    and every id: Id { @ledger.open.of(id) == 0 }
     and every id: Id { @running.has(id) == @is_running(id) }
 }
 
@@ -76,7 +77,7 @@ pub fn Monitor.parent(self, id: Id) -> Id? { @ledger.parents.get(id) }
 // What a process and its descendants used in the latest interval, which is nothing before the
 // first.
 pub fn Monitor.current_use(self, id: Id) -> Use {
-  if @ledger.history.last() is some(latest) { latest.tally.use_of(id) } else { Use {} }
+  if @ledger.history.is_empty() { Use {} } else { @ledger.use_in(@ledger.history.size - 1, id) }
 }
 
 // Fails unless this snapshot is later than all that have been counted.
@@ -121,7 +122,7 @@ fn Monitor.advance(edit self, snapshot: Snapshot) {
   claim @pending_exits.is_empty() and @has_added_interval(old self, snapshot.at)
   claim every id: Id {
     told = report(old @pending_exits, snapshot.processes, id)
-    @has_counted(old self, id, told, snapshot.at, @latest_tally())
+    @has_counted(old self, id, told, snapshot.at, @latest_gains())
       and @has_noted(old self, id, told, snapshot.at, :missing(snapshot.at))
   }
 
@@ -139,7 +140,7 @@ fn Monitor.advance(edit self, snapshot: Snapshot) {
 }
 
 fn Monitor.take_readings(edit self, snapshot: Snapshot) {
-  proved require every id: Id { @ledger.open.use_of(id).own == 0 }
+  proved require every id: Id { @ledger.open.of(id) == 0 }
   claim @pending_exits.is_empty() and identical(@ledger.history, old @ledger.history)
   claim every id: Id {
     told = report(old @pending_exits, snapshot.processes, id)

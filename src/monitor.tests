@@ -15,7 +15,7 @@ fn Monitor.read(edit self, records: [Record]) {
 }
 
 fn Monitor.history(self, process: Sample) -> List<i128> {
-  @ledger.history.map(interval => interval.tally.use_of(process.id).branch())
+  List.filled_by(@ledger.history.size, at => @ledger.use_in(at, process.id).branch())
 }
 
 fn Monitor.total(self, process: Sample) -> i128 { @ledger.lifetime.use_of(process.id).branch() }

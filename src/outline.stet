@@ -175,7 +175,7 @@ fn never_hidden(monitor: Monitor, kept: [Id]) -> Set<Id> {
   }
 
   latest = monitor.ledger.history.last() else panic("there's an interval")
-  busy = latest.tally.uses.keys().filter(id => monitor.current_use(id).own != 0)
+  busy = latest.gains.own.keys().filter(id => monitor.current_use(id).own != 0)
   active = busy + monitor.just_ended.keys()
   prove every id: Id {
     active.has(id) == (monitor.current_use(id).own != 0 or monitor.just_ended.has(id))

@@ -62,7 +62,7 @@ spec fn Monitor.has_counted(
   id: Id,
   told: Report?,
   at: Ticks,
-  interval: Tally,
+  interval: Gains,
 ) -> Bool {
   known = before.census.processes.get(id)
   counted = before.ledger.lifetime.use_of(id).own
@@ -77,7 +77,7 @@ spec fn Monitor.has_counted(
     else => 0
   }
 
-  @ledger.lifetime.use_of(id).own == total and interval.use_of(id).own == share
+  @ledger.lifetime.use_of(id).own == total and interval.of(id) == share
 }
 
 // What's known of a process comes from its own records. It keeps its first `ppid`, and an exit is
@@ -132,14 +132,14 @@ pub spec fn Monitor.has_taken(self, before: Monitor, entry: Record) -> Bool {
       and @has_added_interval(before, snapshot.at)
       and every id: Id {
         told = report(before.pending_exits, snapshot.processes, id)
-        @has_counted(before, id, told, snapshot.at, @latest_tally())
+        @has_counted(before, id, told, snapshot.at, @latest_gains())
           and @has_noted(before, id, told, snapshot.at, :missing(snapshot.at))
       }
   }
 }
 
-// The latest interval's ticks. Before there's an interval, this is an empty tally.
-spec fn Monitor.latest_tally(self) -> Tally { @ledger.history.last()?.tally else @ledger.open }
+// The latest interval's ticks. Before there's an interval, there are none.
+spec fn Monitor.latest_gains(self) -> Gains { @ledger.history.last()?.gains else @ledger.open }
 
 // Both have the same processes, running or ended alike, and the same ticks for each, in all and in
 // each interval. This says nothing of names, parents or exits that are still waiting.

@@ -104,9 +104,9 @@ fn expect_ticks_in_place(monitor: Monitor, account: Account) {
     branch = account.processes.entry_list().filter(other => is_in_branch(monitor, other.key, id))
     expect monitor.ledger.lifetime.use_of(id).own == process.ticks
     expect monitor.ledger.lifetime.use_of(id).branch() == branch.sum(member => member.value.ticks)
-    for age, interval in history {
+    for age in 0..history.size {
       number = first_kept + age
-      use = interval.tally.use_of(id)
+      use = monitor.ledger.use_in(age, id)
       expect use.own == (process.gains.get(number) else 0)
       expect use.branch() == branch.sum(member => member.value.gains.get(number) else 0)
     }
@@ -177,7 +177,8 @@ fn expect_true_totals(steps: [Step]) {
     expect monitor.ledger.lifetime.use_of(id).branch() == used
     expect monitor.running.has(id) == life.is_alive
     if steps.count(step => step is :look) < 20 {
-      expect monitor.ledger.history.sum(interval => interval.tally.use_of(id).branch()) == used
+      ledger = monitor.ledger
+      expect List.filled_by(ledger.history.size, at => ledger.use_in(at, id).branch()).sum() == used
     }
   }
 }

@@ -1,4 +1,4 @@
-// The ticks that were used in some stretch of time, added up along the family tree.
+// All the ticks that have been used, added up along the family tree.
 import bytes { Bytes }
 import ./parents { Parents }
 import ./record { Id, Ticks }
@@ -22,9 +22,6 @@ pub fn Tally.new() -> Tally { Tally {} }
 
 pub fn Tally.use_of(self, id: Id) -> Use { @uses.get(id) else Use {} }
 
-// What `total` will be once the tally is settled.
-pub fn Tally.settled_total(self) -> i128 { @total + @owed.values().sum() }
-
 // The sum of the branches directly below `parent`. For none, those are the roots' branches.
 spec fn Tally.children_total(self, parents: Parents, parent: Id?) -> Int {
   @uses.entry_list().sum(entry => {
@@ -38,7 +35,7 @@ spec fn Tally.shortfall(self, parents: Parents, parent: Id?) -> Int {
   @children_total(parents, parent) - charged
 }
 
-pub spec fn Tally.own_total(self) -> Int { @uses.entry_list().sum(entry => entry.value.own) }
+spec fn Tally.own_total(self) -> Int { @uses.entry_list().sum(entry => entry.value.own) }
 
 // Each tick is counted once: a process is charged exactly the sum of its children's branches, and
 // the roots' branches add up to exactly what all the processes used themselves.
@@ -51,15 +48,6 @@ pub spec fn Tally.will_add_up(self, parents: Parents) -> Bool {
   @total + @owed.values().sum() == @own_total() and every parent: Id? {
     @shortfall(parents, parent) == if parent is some(id) { @owed.get(id) else 0 } else { 0 }
   }
-}
-
-// An unpacked tally has the same entries as the original, though it isn't identical to it.
-pub proof fn copy_is_as_good(tally: Tally, parents: Parents, original: Tally, before: Parents) {
-  require tally.uses.entry_list() == original.uses.entry_list()
-  require tally.owed.entry_list() == original.owed.entry_list()
-  require tally.total == original.total, parents.links == before.links, original.will_add_up(before)
-  claim tally.will_add_up(parents)
-  claim every id: Id { tally.use_of(id) == original.use_of(id) }
 }
 
 // A child's ticks are owed to its parent, and a root's go straight to the total.

@@ -48,7 +48,7 @@ pub type Timeline {
   claim every at, load in @loads {
     @pages[at + 1].after.ledger.history.last() is some(interval)
       and load.length == interval.length
-      and load.ticks == interval.tally.own_total()
+      and load.ticks == interval.gains.total()
   }
 
   claim every checkpoint in @checkpoints {
@@ -124,7 +124,7 @@ pub fn Timeline.apply(edit self, edit live: Monitor, take entry: Record) {
   })
 
   if live.ledger.history.last() is some(latest) {
-    @loads.push(Load { ticks: latest.tally.settled_total(), length: latest.length })
+    @loads.push(Load { ticks: latest.gains.by_parent.values().sum(), length: latest.length })
   }
 
   @until_checkpoint -= readings

@@ -11,13 +11,15 @@ fn expect_same(got: Monitor, wanted: Monitor) {
   expect got.census.processes == wanted.census.processes
   expect got.running == wanted.running and got.just_ended.keys() == wanted.just_ended.keys()
   expect got.ledger.lifetime.total == wanted.ledger.lifetime.total
-  expect got.ledger.history.map(interval => (interval.length, interval.tally.total))
-    == wanted.ledger.history.map(interval => (interval.length, interval.tally.total))
+  expect got.ledger.history.map(one => one.length) == wanted.ledger.history.map(one => one.length)
+  intervals = wanted.ledger.history.size
+  for at in 0..intervals { expect got.ledger.total_in(at) == wanted.ledger.total_in(at) }
   for id, _ in wanted.census.processes {
     expect got.parent(id) == wanted.parent(id)
     expect got.ledger.lifetime.use_of(id) == wanted.ledger.lifetime.use_of(id)
-    expect got.ledger.history.map(interval => interval.tally.use_of(id))
-      == wanted.ledger.history.map(interval => interval.tally.use_of(id))
+    for at in 0..intervals {
+      expect got.ledger.use_in(at, id) == wanted.ledger.use_in(at, id)
+    }
   }
 }
 
@@ -36,7 +38,7 @@ fn expect_every_snapshot_back(records: [Record], budget: Budget, seed: u32) {
   expect timeline.count() == seen.size
   expect timeline.loads == seen.filter_map(((_, monitor)) => {
     latest = try monitor.ledger.history.last()
-    Load { ticks: latest.tally.total, length: latest.length }
+    Load { ticks: monitor.ledger.total_in(monitor.ledger.history.size - 1), length: latest.length }
   })
 
   rng.shuffle(edit seen)
