@@ -35,7 +35,10 @@ Rules 1 and 2 hold within the limits that README.md gives for the file.
   there.
 - An orphan stays in the family where it was first seen. One that's handed over before its first record
   in the file is known only by its new `ppid`, even if an earlier snapshot that's written after its exit
-  has the old one. A job that keeps starting its own successor gains a row for each generation.
+  has the old one.
+- A job that keeps starting its own successor gains a row for each generation. Six or twelve hours of one,
+  among 300 processes, load within three times the time that they take without the chain, and in less
+  memory than the file's size.
 - A process that would be its own ancestor, by the `ppid`s in the file, is a root. Which one of a circle
   that is depends on the order in which they're placed.
 - A process that a snapshot leaves out is noted as exited then, and once more if its exit record comes later.

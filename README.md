@@ -69,7 +69,7 @@ are all busy, with a snapshot each second and 100,000 exits.
 | The slowest of 250 | 0.17 s | 0.22 s | |
 
 A key takes longer the more there is to know about each process: up to 0.4 s if the exits all have
-200-byte names, or parents with no record, and 0.6 s if they form one chain 100,000 deep. With four
+200-byte names, or parents with no record, and 0.5 s if they form one chain 86,000 deep. With four
 million exits it takes 1.4 s, and a held view nearly doubles the memory. Hiding idle rows adds at most
 about 0.1 s for 100,000 processes that were busy or exited in one interval.
 
@@ -109,8 +109,10 @@ The format has three limits:
 
 Every process is remembered, so that no record is too late to be counted right. That takes about
 300 MB for each million. An 840 MB file with four million exits loads in about 7 seconds. A family's
-depth costs little: a chain 20,000 deep loads in under a second. Processes that name each other as
-parents in a circle are tried again at every snapshot, so a file of 100,000 circles takes 20 seconds.
+depth costs little: a chain 20,000 deep loads in under a second. With a job that starts its own successor
+four times a second, six or twelve hours take about twice as long to load, and still less memory than
+the file's size. Processes that name each other as parents in a circle are tried again at every snapshot,
+so a file of 100,000 circles takes 20 seconds.
 
 ## What's proved
 These hold for any file and any keys, until the file is replaced and everything starts again. Unless one

@@ -130,6 +130,11 @@ pub fn App.read_lines(edit self, lines: [List<u8>]) {
   if @held is none { @arrange() }
 }
 
+// About how many processes `read_lines` goes through, however few lines it's given.
+pub fn App.upkeep(self) -> Size {
+  max(@outline.family_size, @monitor.ledger.descendants.count())
+}
+
 // A record, unless it's a snapshot that isn't later than the monitor's latest.
 spec fn is_valid(monitor: Monitor, line: [u8]) -> Bool {
   not line.trim().is_empty()
@@ -193,7 +198,11 @@ fn App.arrange(edit self) {
       == is_due_a_row(@shown(), @folded, (old self).kept(), @hides_idle, id)
   }
 
-  @outline = outline.build(@shown(), @order, @folded, @kept(), @hides_idle)
+  // The old rows are freed before the new are made, so no method can be called in between.
+  kept = @kept()
+  @outline = Outline {}
+  shown = if @held is some(held) { held.monitor } else { @monitor }
+  @outline = outline.build(shown, @order, @folded, kept, @hides_idle)
   if @selected is none { @selected = @outline.rows.first()?.id }
   @scroll()
 }

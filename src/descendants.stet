@@ -20,6 +20,9 @@ pub fn Descendants.none_yet() -> Descendants { Descendants {} }
 
 pub fn Descendants.of(self, parent: Id?, at: Position) -> i128 { ticks_in(@series, parent, at) }
 
+// How many processes have a busy descendant.
+pub fn Descendants.count(self) -> Size { @series.size }
+
 // What the descendants of a parent's children used.
 spec fn children_total(
   series: Map<Id?, Series>,

@@ -2,7 +2,7 @@
 import io
 
 // Reading this much at a time keeps the keys working while a long file is loaded.
-const chunk_size = 4 << 20
+pub const chunk_size = 4 << 20
 const sample_size = 1024
 
 // After `replaced`, lines come from the start of the new file.

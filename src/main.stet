@@ -7,7 +7,7 @@ import screen_io { ScreenIo }
 import terminal
 import extra/term_ui as ui
 import ./app { App }
-import ./follower { Follower }
+import ./follower { Follower, chunk_size }
 import ./view { Progress }
 
 // Follows the process snapshots and exit records in FILE, and charges processor use to families.
@@ -20,8 +20,13 @@ const poll_interval = 200ms
 // How long the program has to finish after a signal such as SIGTERM.
 const time_to_stop = 5s
 
+// Reading this many bytes takes about as long as adding up and laying out one process.
+const bytes_per_process = 200
+
 fn read_more(edit file: Follower, edit app: App) -> Progress {
-  match file.poll() {
+  // A family may grow all through the file. If the batches didn't grow with it, loading would take
+  // time in the square of the file's length.
+  match file.poll(max(chunk_size, app.upkeep() * bytes_per_process)) {
     :lines(lines) => app.read_lines(lines)
     // The new file may be from another machine or another boot, where ids mean other processes.
     :replaced => app = App.new()

@@ -28,6 +28,8 @@ pub data Outline {
   stray_exits: Exits = Exits {},
   // How many more rows there would be, if idle ones weren't hidden.
   hidden_count: Int = 0,
+  // How many processes it took to lay it out, with or without rows.
+  family_size: Size = 0,
 }
 
 pub spec fn has_row(rows: [Row], id: Id) -> Bool {
@@ -154,6 +156,7 @@ fn families(
   var outline = Outline {
     rows: rows_of(monitor, order, shown),
     hidden_count: full_count - shown.size,
+    family_size: members.size,
   }
 
   for edit row in outline.rows {
@@ -209,6 +212,7 @@ fn rows_of(monitor: Monitor, order: Order, shown: Set<Id>) -> List<Row> {
 
   // A family can be any depth, so this keeps its own stack.
   var rows = List<Row>(), stack = List<Row>()
+  rows.reserve(shown.size)
   if children.get(none) is some(roots) { push_siblings(edit stack, roots, none, depth: 0) }
   while stack.pop() is some(row) {
     invariant every one in stack { one.shape is :leaf }

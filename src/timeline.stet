@@ -32,6 +32,10 @@ pub data Budget { min_spacing: Size = 200_000, bytes_per_reading: Allowance = 20
 
 type Allowance = Int where it > 0
 
+// A deep family takes memory to add up and lay out. Each checkpoint is charged this much for every
+// ancestor of a busy process, so that there are fewer of them, and they leave room for that.
+const bytes_per_ancestor = 64
+
 pub type Timeline {
   budget: Budget,
   pages: List<Page> = [],
@@ -139,7 +143,8 @@ fn Timeline.add_checkpoint(edit self, live: Monitor) {
   monitor = live.pack()
   size = bytes.memory_size(monitor) else panic("a monitor is plain data")
   @checkpoints.push(Checkpoint { number: @count(), monitor })
-  @until_checkpoint = max(@budget.min_spacing, size / @budget.bytes_per_reading)
+  cost = size + live.ledger.descendants.count() * bytes_per_ancestor
+  @until_checkpoint = max(@budget.min_spacing, cost / @budget.bytes_per_reading)
 }
 
 // Whether the monitor at this snapshot has seen a process, without the cost of making it.
