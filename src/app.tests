@@ -2,7 +2,8 @@ import random
 import extra/term_ui as ui
 import ./machine
 import ./outline { Row }
-import ./samples { exit, init, lines, linker, make, snapshot }
+import ./record { Ticks }
+import ./samples { Sample, exit, init, lines, linker, make, sample, snapshot }
 import ./screens { press }
 import ./timeline { Budget }
 
@@ -184,5 +185,65 @@ test "after any keys, the rows are those that i would show, without the idle one
     expect app.outline.rows == app.rows_left_of(twin.outline.rows)
     expect app.outline.hidden_count == twin.outline.rows.size - app.outline.rows.size
     expect app.outline.stray_exits == twin.outline.stray_exits
+  }
+}
+
+// Long lines of descent, in which a process may be busy, idle or gone by the second snapshot.
+fn app_with_long_lines(edit rng: random.Rng) -> App {
+  var first = List<(Sample, Ticks)>(), second = List<(Sample, Ticks)>()
+  var ticks: Ticks? = none
+  for pid in 1..=40 {
+    starts_line = rng.below(7) == 0
+    if starts_line { ticks = [some(1), some(0), none][rng.below(3)] }
+    one = sample(
+      "<{pid}>",
+      pid,
+      started: pid,
+      ppid: if starts_line { rng.below(min(pid, 3)) } else { pid - 1 },
+    )
+    first.push((one, 0))
+    if ticks is some(used) { second.push((one, used)) }
+  }
+
+  var app = App.new()
+  app.read_lines(lines([snapshot(100, first), snapshot(200, second)]))
+  app
+}
+
+fn App.on_screen(self) -> List<Id> {
+  @lines().filter_map(line => line.map(at => @outline.rows[at].id))
+}
+
+fn App.expect_page_to_show_all(edit self, direction: Int) {
+  (before, ids, from) = (@on_screen(), @outline.rows.map(row => row.id), @cursor() else 0)
+  @move_by(direction * @page_size())
+  to = ids.find_where(id => id == @selected) else panic("it went to a row")
+  for id in ids[min(from, to)..max(from, to)] {
+    is_gone = not @outline.rows.any(row => row.id == id)
+    expect before.has(id) or @on_screen().has(id) or is_gone
+  }
+}
+
+test "a page shows each row that it passes, whichever rows go when the selection moves" (
+  seed: u32,
+) {
+  var rng = random.new(seed), start = app_with_long_lines(edit rng)
+  start.resize(2 + rng.below(4))
+  start.travel_by(-1)
+  start.arrive()
+  start.move_by(rng.below(40))
+  if rng.below(3) == 0 { start.toggle_pin() }
+  if rng.below(2) == 0 { start.toggle_hiding() }
+  if rng.below(3) == 0 { start.folded.add(start.outline.rows[rng.below(40)].id) }
+
+  // Each row is selected in turn, and then its branch may exit, be hidden or be folded away.
+  for row in 0..40 {
+    var app = copy start
+    app.move_by(row - (app.cursor() else 0))
+    app.go_live()
+    app.arrive()
+    for _ in 0..3 {
+      app.expect_page_to_show_all(if rng.below(2) == 0 { 1 } else { -1 })
+    }
   }
 }
