@@ -49,6 +49,7 @@ Rules 1 and 2 hold within the limits that README.md gives for the file.
   that process's children. The rows on the way keep their own marks of being open or folded.
 - There's one pin, and p on another process moves it there. If the selection is too far away for
   both to fit, the other rows slide past the pin. On a screen that's too short, it takes the last line.
+- Paging either way passes no row without showing it, whichever rows go when the selection moves.
 - Shares and ticks sort busiest first, names ignore ASCII case, and ties go by number. s undoes r.
 - A history's full bar is one processor, or that row's highest share if that's more.
 - A narrow screen leaves out TICKS, then PID, then HISTORY, and then OWN% and DESC%.

@@ -282,7 +282,14 @@ pub fn App.page_size(self) -> Size {
 
 pub fn App.move_by(edit self, rows: Int) {
   cursor = @cursor() else return
+  next_below = @outline.rows.get(@top + @height)?.id
   @select((cursor + rows).clamp(0, @outline.rows.size - 1))
+
+  // If rows went with the old selection, the first that was below the screen may now be above it.
+  if @outline.rows.find_where(row => row.id == next_below) is some(at) {
+    @top = min(@top, at)
+    @scroll()
+  }
 }
 
 pub fn App.sort_by_next_key(edit self) {
