@@ -9,9 +9,8 @@ import ./tally { Tally, Use }
 // When the ticks that a reading adds were used, as far as the file can tell.
 pub type Timing =
   | unknown
-  | current  // in the open interval
-  // over a span that ends with that interval, of that length
-  | spread(length: Length, span: Length)
+  | current                               // in the open interval
+  | spread(length: Length, span: Length)  // over a span that ends with it
 
 // What an interval of this length gets of the ticks that were gained over `span`.
 pub spec fn due(gain: Int, length: Int, span: Int) -> Int {
