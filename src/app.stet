@@ -29,6 +29,7 @@ pub type App {
   // The snapshots that keys have gone to since the last `arrive`, with none for the live view.
   // Making a monitor takes longer than a key takes to repeat, so the keys only note where they go.
   route: List<Size?> = [],
+  pub readonly arrivals: Int = 0,
   // The busiest snapshots that have been gone to in a row. A step empties it.
   run: List<Size> = [],
   lines_read: Int = 0,
@@ -387,6 +388,7 @@ pub fn App.arrive(edit self) {
 
   route = replace(edit @route, [])
   if route.is_empty() { return }
+  @arrivals += 1
   for at, stop in route[..route.size - 1] {
     invariant identical(@monitor, old @monitor) and identical(@timeline, old @timeline)
     invariant old @selected is none or @selected == old @selected

@@ -42,7 +42,8 @@ fn end_journey(edit app: App) {
   })
 
   // A timer waits for all the keys that have been read, unless it has no delay at all.
-  if app.is_on_the_way() and ui.every("arrive", 1ms) { app.arrive() }
+  // Each journey has its own, since the last one's would be overdue at the first key.
+  if app.is_on_the_way() and ui.after("arrive {app.arrivals}", 1ms) { app.arrive() }
 }
 
 fn handle_keys(edit app: App) {
