@@ -1,7 +1,9 @@
 # Notes
 
 ## Open questions
-None.
+- **May travelling scroll from where the rows were before it began?** It used to scroll on from each
+  snapshot on the way. Rule 12 would then need every one of them laid out, which can't keep up with a held
+  key. The two differ only after a stop on the way has had to scroll.
 
 ## Rules that must always hold
 1. A process that gets a used number starts with nothing of the earlier process's: no time,

@@ -51,7 +51,8 @@ the whole file. The selection, pin, order and folds stay with their processes. I
 one had no record yet, it's on a last row that says `(not yet seen)`.
 
 You can hold one of these keys down. Every press counts, and the screen shows as many of the stops as it
-has time for.
+has time for. Until there has been a row to select, as when all are idle and hidden from the start, each
+stop takes its full time.
 
 The busiest snapshot has the highest share on the top line. Each further b goes to the busiest that's
 more than 60 snapshots from all that it has visited, and begins again if there's none, or after one of
@@ -63,8 +64,8 @@ are all busy, with a snapshot each second and 100,000 exits.
 | | Exits spread evenly | All in the first 100 seconds | Before there was a past |
 |-|-|-|-|
 | Loading | 3.4 s | 3.5 s | 3.0 s |
-| Memory once it's loaded | 325 MB | 350 MB | 40 to 45 MB |
-| Most memory while travelling | 350 MB | 380 MB | |
+| Memory once it's loaded | 340 MB | 355 MB | 40 to 45 MB |
+| Most memory while travelling | 375 MB | 400 MB | |
 | A key that travels, usually | 0.07 s | 0.10 s | |
 | The slowest of 250 | 0.17 s | 0.22 s | |
 
