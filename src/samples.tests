@@ -78,6 +78,16 @@ pub const quiet_server: List<Record> = [
   server_at(400, bash_ticks: 30, db_ticks: 70),
 ]
 
+pub const zed = sample("Zed", 2, started: 1, ppid: 1)
+pub const alpha = sample("alpha", 3, started: 1, ppid: 1)
+pub const beta = sample("Beta", 4, started: 1, ppid: 1)
+
+// Init's children are in one order by number, another by name and a third by use.
+pub const siblings: List<Record> = [
+  snapshot(100, [(init, 0), (zed, 0), (alpha, 0), (beta, 0)]),
+  snapshot(200, [(init, 0), (zed, 20), (alpha, 10), (beta, 30)]),
+]
+
 pub fn lines(records: [Record]) -> List<List<u8>> {
   records.map(entry => json.encode(entry).into_bytes())
 }

@@ -1,7 +1,9 @@
 import random
 import ./record { Ticks }
-import ./samples { Sample, editor, exit, init, lines, linker, make, sample, snapshot }
-import ./screens { pinned_line, press }
+import ./samples {
+  Sample, alpha, beta, editor, exit, init, lines, linker, make, sample, siblings, snapshot, zed,
+}
+import ./screens { app_after, pinned_line, press }
 
 const first_snapshot = snapshot(100, [(init, 0), (editor, 900), (make, 0), (linker, 0)])
 
@@ -100,6 +102,27 @@ test "each row shows how deep it is, in any family and at any width" (seed: u32,
   }
 }
 
+table headings_at(width: Int) -> Str {
+  76       => "PROCESS PID OWN% DESC% TOTAL% TICKS HISTORY"
+  75 or 62 => "PROCESS PID OWN% DESC% TOTAL% HISTORY"
+  61 or 52 => "PROCESS OWN% DESC% TOTAL% HISTORY"
+  51 or 40 => "PROCESS OWN% DESC% TOTAL%"
+  else     => "PROCESS TOTAL%"
+}
+
+test "a narrow screen leaves out TICKS, then PID, then HISTORY, and then OWN% and DESC%" {
+  var app = app_after(siblings)
+  width = each(76, 75, 62, 61, 52, 51, 40, 39)
+  headings = press(edit app, "", (width, 12)).text().lines()[1]
+  expect headings.words().list().join(" ") == headings_at(width)
+}
+
+test "a history has 10 bars, or 20 on a screen of 100 columns" {
+  var app = app_after(List.filled_by(26, i => snapshot(100 * (i + 1), [(init, 100 * (i + 1))])))
+  expect press(edit app, "", (99, 12)).text().lines()[2].ends_with(" " + "█".repeat(10))
+  expect press(edit app, "", (100, 12)).text().lines()[2].ends_with(" " + "█".repeat(20))
+}
+
 test "a screen of any size can be drawn" (width: u8, height: u8) {
   var app = busy_app()
   _ = press(edit app, "", (width, height))
@@ -117,6 +140,21 @@ test "the highlight stays on its process through every order" {
   }
 
   expect rows.size == 2 and press(edit app, "").text().contains("by total, reversed")
+}
+
+// The names of init's children, and the order that the last line gives.
+fn order_after(edit app: App, keys: Str) -> Text {
+  text = screens.screen(edit app, keys)
+  names = text[3..6].map(row => row.words().list()[1])
+  "{names.join(" ")} by {text[11].cut_text("by ").1 else ""}"
+}
+
+test "names sort without regard to case, and s undoes r" {
+  var app = app_after(siblings)
+  expect order_after(edit app, "") == "Beta Zed alpha by total"
+  expect order_after(edit app, "ssss") == "alpha Beta Zed by name"
+  expect order_after(edit app, "r") == "Zed Beta alpha by name, reversed"
+  expect order_after(edit app, "s") == "Beta Zed alpha by total"
 }
 
 test "a folded branch hides its rows and keeps its figures" {
@@ -150,6 +188,24 @@ test "the details say what exited helpers used" {
   expect press(edit app, "j").text().contains("make (10): started at 5; 80.0% went to 2 that just")
 }
 
+test "the details say when a process was gone by, until its exit record says when it exited" {
+  var app = app_after(siblings)
+  expect selected_after(edit app, "\x1b[F").contains("alpha")
+  others: List<(Sample, Ticks)> = [(init, 0), (zed, 20), (beta, 30)]
+  app.read_lines(lines([snapshot(300, others)]))
+  expect screens.screen(edit app, "")[10] == "alpha (3): started at 1, gone by 300"
+  app.read_lines(lines([exit(250, alpha, 15), snapshot(400, others)]))
+  expect screens.screen(edit app, "")[10] == "alpha (3): started at 1, exited at 250"
+  expect screens.screen(edit app, "")[3].starts_with("├── alpha (exited) 3 5.0 0.0 5.0 15 ")
+}
+
+test "the details say if a held view has no record of the process yet" {
+  late = sample("late", 5, started: 250, ppid: 1)
+  third = snapshot(300, [(init, 0), (zed, 20), (alpha, 10), (beta, 30), (late, 40)])
+  var app = app_after(siblings + [third])
+  expect screens.screen(edit app, "j[")[10] == "late (5): started at 250, no record yet"
+}
+
 test "a reused number takes neither the selection nor the fold" {
   var app = busy_app()
   _ = press(edit app, "j ")
@@ -175,6 +231,18 @@ test "a pinned process keeps its line while the rows move around it" {
   expect screen.lines()[4].contains("init") and screen.lines()[5].contains("├── ◆ editor")
   expect screen.lines()[6].contains("make")
   expect press(edit app, "p").text().lines()[3].contains("├── editor")
+}
+
+test "a pin takes the last line of a short screen, gets its own back, and moves with p" {
+  var app = app_after(siblings)
+  expect pinned_line(press(edit app, "\x1b[Fp\x1b[H")) is some((5, text)) and text.contains("alpha")
+  short = press(edit app, "", (80, 7))
+  expect pinned_line(short) is some((3, text)) and text.contains("alpha")
+  expect ui.highlighted_text(short).contains("init") and short.text().lines()[2].contains("init")
+  expect pinned_line(press(edit app, "")) is some((5, text)) and text.contains("alpha")
+  moved = press(edit app, "jp")
+  expect pinned_line(moved) is some((3, text)) and text.contains("Beta")
+  expect moved.text().count("◆") == 1
 }
 
 test "the selection can leave a pin behind" {
