@@ -49,13 +49,13 @@ pub type App {
   // before.
   resting_top: Size = 0,
 }
-  claim @monitor.is_settled() and @timeline.recalls(@timeline.count(), @monitor)
+  claim @monitor.is_consistent() and @timeline.recalls(@timeline.count(), @monitor)
 
   // A held view has the numbers that the file up to its snapshot gave, and its branches add up.
   claim if @held is some(held) {
     held.number >= 1
       and @timeline.recalls(held.number, held.monitor)
-      and held.monitor.is_settled()
+      and held.monitor.is_consistent()
       and held.monitor.ledger.adds_up()
       and held.monitor.pending_exits.is_empty()
   }
@@ -116,17 +116,17 @@ pub fn App.read_lines(edit self, lines: [List<u8>]) {
   claim App.read_line.calls.size == lines.size
   claim before App.read_line(_, line) { lines.get(App.read_line.calls.size) == line }
 
-  latest = @monitor.span
+  latest = @monitor.times
   for line in lines {
-    invariant @monitor.span == latest and identical(@monitor.ledger, old @monitor.ledger)
-      or @monitor.span is some(span) and span.latest > (latest?.latest else -1)
+    invariant @monitor.times == latest and identical(@monitor.ledger, old @monitor.ledger)
+      or @monitor.times is some(times) and times.latest > (latest?.latest else -1)
     invariant @timeline.continues(old @timeline)
 
     @read_line(line)
   }
 
   // Only a snapshot changes the numbers or the rows.
-  if @monitor.span == latest { return }
+  if @monitor.times == latest { return }
   @monitor.add_up()
   if @held is none { @arrange() }
 }
@@ -141,8 +141,8 @@ spec fn is_valid(monitor: Monitor, line: [u8]) -> Bool {
   not line.trim().is_empty()
     and record.parse(line) returns entry
     and not (entry is :snapshot(snapshot)
-      and monitor.span is some(span)
-      and snapshot.at <= span.latest)
+      and monitor.times is some(times)
+      and snapshot.at <= times.latest)
 }
 
 spec fn App.has_only_skipped(self, before: App) -> Bool {

@@ -47,7 +47,7 @@ pub type Ledger {
   pub readonly open: Gains = Gains.new(),
   // The latest intervals, oldest first.
   pub readonly history: List<Interval> = [],
-  // This is worked out afresh from the history by `settle`.
+  // This is worked out afresh from the history by `add_up`.
   pub readonly descendants: Descendants = Descendants.none_yet(),
 }
   claim @lifetime.will_add_up(@parents)
@@ -80,7 +80,7 @@ pub fn Ledger.total_in(self, at: Position) -> i128 { @descendants.of(none, at) }
 
 // Records that a process has used `ticks` in all. Any that haven't been counted yet go in its
 // lifetime's total, and the open interval gets its part of them.
-pub fn Ledger.count(edit self, id: Id, ticks: Ticks, timing: Timing) {
+pub fn Ledger.record_reading(edit self, id: Id, ticks: Ticks, timing: Timing) {
   // A reading that's repeated or out of date adds nothing, and takes nothing away.
   claim @lifetime.use_of(id).own == max((old @lifetime).use_of(id).own, i128(ticks))
   spec gain = max(ticks - (old @lifetime).use_of(id).own, 0)
@@ -129,10 +129,10 @@ pub fn Ledger.set_parent(edit self, child: Id, parent: Id?) {
 }
 
 // Brings the ancestors' ticks up to date, after any number of readings and new parents.
-pub fn Ledger.settle(edit self) {
+pub fn Ledger.add_up(edit self) {
   claim @adds_up() and @has_same_use(old self) and identical(@parents, old @parents)
 
-  @lifetime.settle(@parents)
+  @lifetime.add_up(@parents)
   @descendants = Descendants.new(@history, @parents)
 }
 

@@ -8,7 +8,7 @@ fn Ledger.branch_history(self, id: Id) -> List<i128> {
 fn after_readings(readings: [Ticks]) -> Ledger {
   var ledger = Ledger.new()
   for ticks in readings {
-    ledger.count(compiler, ticks, :current)
+    ledger.record_reading(compiler, ticks, :current)
     ledger.close_interval(100)
   }
 
@@ -25,8 +25,8 @@ test "a reading that dips doesn't get the same ticks counted twice" {
 
 test "old ticks are in the lifetime's total, but aren't current use" {
   var ledger = Ledger.new()
-  ledger.count(make, 9000, :unknown)
-  ledger.count(make, 9004, :current)
+  ledger.record_reading(make, 9000, :unknown)
+  ledger.record_reading(make, 9004, :current)
   ledger.close_interval(100)
   expect ledger.lifetime.total == 9004 and ledger.branch_history(make) == [4]
 }
@@ -34,20 +34,20 @@ test "old ticks are in the lifetime's total, but aren't current use" {
 test "a parent that's found late is charged in the right intervals" {
   var ledger = after_readings([10, 30])
   ledger.set_parent(compiler, make)
-  ledger.settle()
+  ledger.add_up()
   expect ledger.branch_history(make) == [10, 20] and ledger.lifetime.use_of(make).below == 30
 }
 
 test "ancestors that share a descendant's ticks don't get what joins the line above them" {
   (shell, editor) = (Id { pid: 11, started: 2 }, Id { pid: 13, started: 4 })
   var ledger = after_readings([10, 30])
-  ledger.count(editor, 5, :current)
+  ledger.record_reading(editor, 5, :current)
   ledger.close_interval(100)
   for (child, parent) in [(compiler, shell), (shell, make), (editor, make)] {
     ledger.set_parent(child, parent)
   }
 
-  ledger.settle()
+  ledger.add_up()
   expect ledger.branch_history(shell) == [10, 20, 0] and ledger.branch_history(make) == [10, 20, 5]
   expect ledger.total_in(1) == 20 and ledger.total_in(2) == 5
 }

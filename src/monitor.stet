@@ -1,5 +1,5 @@
 // Rebuilds the family tree from records, and charges each reading to the ledger.
-part packing, placement, reports
+part packed_monitor, placement, reports
 
 import ./census { Census, PackedCensus, Process, Status }
 import ./history { Gains, has_same_use, history_size }
@@ -10,14 +10,14 @@ import ./tally { Use }
 import ./waitlist { Waitlist }
 
 // The times of the first snapshot and of the latest.
-pub data Span { first: Ticks, latest: Ticks }
+pub data SnapshotTimes { first: Ticks, latest: Ticks }
 
 pub data StaleSnapshot { latest: Ticks }
 
 pub type Monitor {
   pub readonly census: Census = Census.new(),
   pub readonly ledger: Ledger = Ledger.new(),
-  pub readonly span: Span? = none,
+  pub readonly times: SnapshotTimes? = none,
   pub readonly running: Set<Id> = Set(),
   // The processes whose end was reported in the latest interval.
   pub readonly just_ended: Set<Id> = Set(),
@@ -50,10 +50,10 @@ pub type Monitor {
   // No parent that might be wrong is forgotten.
   claim every child, _ in @census.processes { @is_placed(child) or @unplaced.has(child) }
 
-// This holds between one record and the next.
-pub spec fn Monitor.is_settled(self) -> Bool {
+// This holds between one record and the next, whether or not the ticks have been added up.
+pub spec fn Monitor.is_consistent(self) -> Bool {
   @has_right_parents()
-    and (@span is not none or @ledger.history.is_empty())
+    and (@times is not none or @ledger.history.is_empty())
     and every id: Id { @ledger.open.of(id) == 0 }
     and every id: Id { @running.has(id) == @is_running(id) }
 }
@@ -61,8 +61,8 @@ pub spec fn Monitor.is_settled(self) -> Bool {
 spec fn Monitor.is_running(self, id: Id) -> Bool { @census.processes.get(id)?.status == :running }
 
 pub fn Monitor.new() -> Monitor {
-  claim result.is_settled() and result.ledger.adds_up() and result.census.processes.is_empty()
-  claim result.span is none and result.pending_exits.is_empty()
+  claim result.is_consistent() and result.ledger.adds_up() and result.census.processes.is_empty()
+  claim result.times is none and result.pending_exits.is_empty()
 
   Monitor {}
 }
@@ -82,16 +82,16 @@ pub fn Monitor.current_use(self, id: Id) -> Use {
 
 // Fails unless this snapshot is later than all that have been counted.
 pub fn Monitor.check_order(self, snapshot: Snapshot) {
-  if @span is some(span) and snapshot.at <= span.latest {
-    fail StaleSnapshot { latest: span.latest }
+  if @times is some(times) and snapshot.at <= times.latest {
+    fail StaleSnapshot { latest: times.latest }
   }
 }
 
 pub fn Monitor.apply(edit self, take entry: Record) {
-  proved require @is_settled()
-  claim @is_settled()
+  proved require @is_consistent()
+  claim @is_consistent()
   claim fails
-    == (entry is :snapshot(snapshot) and old @span is some(span) and snapshot.at <= span.latest)
+    == (entry is :snapshot(snapshot) and old @times is some(times) and snapshot.at <= times.latest)
   claim if fails { identical(self, old self) }
   claim if succeeds { @has_taken(old self, old entry) }
   claim terminates
@@ -108,17 +108,17 @@ pub fn Monitor.apply(edit self, take entry: Record) {
 // Brings the descendants' ticks and the totals up to date. It takes a step for each ancestor of
 // those that were charged, so call it before the numbers are read, and not after every record.
 pub fn Monitor.add_up(edit self) {
-  proved require @is_settled()
-  claim @is_settled() and @ledger.adds_up()
+  proved require @is_consistent()
+  claim @is_consistent() and @ledger.adds_up()
   claim @ledger.has_same_use(old @ledger) and identical(@ledger.parents, old @ledger.parents)
   claim identical(self, Monitor { ..old self, ledger: @ledger })
 
-  @ledger.settle()
+  @ledger.add_up()
 }
 
 fn Monitor.advance(edit self, snapshot: Snapshot) {
-  proved require @is_settled()
-  claim @is_settled()
+  proved require @is_consistent()
+  claim @is_consistent()
   claim @pending_exits.is_empty() and @has_added_interval(old self, snapshot.at)
   claim every id: Id {
     told = report(old @pending_exits, snapshot.processes, id)
@@ -135,8 +135,8 @@ fn Monitor.advance(edit self, snapshot: Snapshot) {
   @place_all()
   @retry_refused()
 
-  if @span is some(span) { @ledger.close_interval(snapshot.at - span.latest) }
-  @span = Span { first: @span?.first else snapshot.at, latest: snapshot.at }
+  if @times is some(times) { @ledger.close_interval(snapshot.at - times.latest) }
+  @times = SnapshotTimes { first: @times?.first else snapshot.at, latest: snapshot.at }
 }
 
 fn Monitor.take_readings(edit self, snapshot: Snapshot) {
@@ -187,24 +187,30 @@ fn Monitor.take_reading(edit self, reading: Reading, status: Status, at: Ticks) 
   newcomer = Id { pid: id.pid, started: at }
   if id.started < at and @ledger.parents.ever_parents.has(newcomer) { @contested.add(newcomer) }
 
-  // The reading has only unsettled the parents that are now due to be looked for.
+  // The reading has only put in doubt the parents that are now due to be looked for.
   prove every child: Id {
     if (old self).is_placed(child) { @is_placed(child) or @unplaced.has(child) }
   }
 
-  @ledger.count(id, reading.ticks, timing_of(@span, id, last_listed, status, at))
+  @ledger.record_reading(id, reading.ticks, timing_of(@times, id, last_listed, status, at))
 }
 
 // When the ticks that a reading adds were used. `last_listed` is none for a process's first.
-fn timing_of(file: Span?, id: Id, last_listed: Ticks?, status: Status, at: Ticks) -> Timing {
-  span = file else return :unknown
+fn timing_of(
+  file: SnapshotTimes?,
+  id: Id,
+  last_listed: Ticks?,
+  status: Status,
+  at: Ticks,
+) -> Timing {
+  times = file else return :unknown
 
   // There's no telling when a process that's older than the file used its first reading's ticks.
-  if last_listed is none and id.started < span.first { return :unknown }
+  if last_listed is none and id.started < times.first { return :unknown }
 
   since = last_listed else id.started
-  if status is :exited(_) or since >= span.latest { return :current }
-  :spread(at - span.latest, at - since)
+  if status is :exited(_) or since >= times.latest { return :current }
+  :spread(length: at - times.latest, span: at - since)
 }
 
 fn Monitor.update_running(edit self, snapshot: Snapshot) {

@@ -67,12 +67,17 @@ spec fn Monitor.has_counted(
   known = before.census.processes.get(id)
   counted = before.ledger.lifetime.use_of(id).own
   total = if told is some(found) { max(counted, found.highest_ticks) } else { counted }
-  share = match (before.span, told) {
-    (some(span), some(found)) => {
-      baseline = if id.started < span.first and known is none { found.first_ticks } else { counted }
+  share = match (before.times, told) {
+    (some(times), some(found)) => {
+      baseline = if id.started < times.first and known is none {
+        found.first_ticks
+      } else {
+        counted
+      }
+
       after_exit = if found.exited is none { baseline } else { max(baseline, found.exit_ticks) }
       since = known?.last_listed else id.started
-      after_exit - baseline + due(total - after_exit, at - span.latest, at - since)
+      after_exit - baseline + due(total - after_exit, at - times.latest, at - since)
     }
     else => 0
   }
@@ -115,10 +120,11 @@ spec fn unmentioned(known: Process?, unlisted: Status) -> Process? {
 spec fn Monitor.has_added_interval(self, before: Monitor, at: Ticks) -> Bool {
   history = @ledger.history
   earlier = before.ledger.history
-  span = before.span else return @span == Span { first: at, latest: at } and history.is_empty()
-  @span == Span { first: span.first, latest: at }
+  times = before.times
+    else return @times == SnapshotTimes { first: at, latest: at } and history.is_empty()
+  @times == SnapshotTimes { first: times.first, latest: at }
     and history.last() is some(latest)
-    and latest.length == at - span.latest
+    and latest.length == at - times.latest
     and has_same_use(history[..history.size - 1], earlier.last_items(history_size - 1))
 }
 
@@ -144,7 +150,7 @@ spec fn Monitor.latest_gains(self) -> Gains { @ledger.history.last()?.gains else
 // Both have the same processes, running or ended alike, and the same ticks for each, in all and in
 // each interval. This says nothing of names, parents or exits that are still waiting.
 pub spec fn Monitor.agrees_with(self, other: Monitor) -> Bool {
-  @span == other.span and has_same_use(@ledger.history, other.ledger.history) and every id: Id {
+  @times == other.times and has_same_use(@ledger.history, other.ledger.history) and every id: Id {
     @ledger.lifetime.use_of(id).own == other.ledger.lifetime.use_of(id).own
       and is_same_story(@census.processes.get(id), other.census.processes.get(id))
   }

@@ -12,7 +12,7 @@ pub type Tally {
   // Most processes are idle, so this leaves out the branches that used nothing.
   pub readonly uses: Map<Id, Use> = Map(),
   pub readonly total: i128 = 0,
-  // Children's ticks that won't reach their parent's `below`, or anything above, until `settle`.
+  // Children's ticks that won't reach their parent's `below`, or anything above, until `add_up`.
   pub readonly owed: Map<Id, i128> = Map(),
 }
 
@@ -90,7 +90,7 @@ pub fn Tally.move_branch(
 
 // Passes all that's owed up the tree. Children go first, so each process takes one step, however
 // many of its descendants were charged.
-pub fn Tally.settle(edit self, parents: Parents) {
+pub fn Tally.add_up(edit self, parents: Parents) {
   proved require @will_add_up(parents)
   claim @adds_up(parents) and @owed.is_empty()
   claim every id: Id { @use_of(id).own == (old self).use_of(id).own }

@@ -13,7 +13,7 @@ test "a charge reaches each ancestor once" {
   var tally = Tally.new()
   tally.charge(parents, compiler, 40)
   tally.charge(parents, shell, 2)
-  tally.settle(parents)
+  tally.add_up(parents)
   expect tally.use_of(compiler) == Use { own: 40 }
   expect tally.use_of(shell) == Use { own: 2, below: 40 }
   expect tally.use_of(make) == Use { below: 42 }
@@ -25,12 +25,12 @@ test "a branch brings its ticks to a parent that's found later, and takes them w
   joined = linked([(compiler, shell), (shell, make)])
   var tally = Tally.new()
   tally.charge(apart, compiler, 40)
-  if each(false, true) { tally.settle(apart) }
+  if each(false, true) { tally.add_up(apart) }
   tally.move_branch(proof_only(apart), joined, shell, none)
-  tally.settle(joined)
+  tally.add_up(joined)
   expect tally.use_of(make) == Use { below: 40 } and tally.total == 40
   tally.move_branch(proof_only(joined), apart, shell, make)
-  tally.settle(apart)
+  tally.add_up(apart)
   expect tally.use_of(make) == Use {} and tally.total == 40
 }
 
@@ -38,6 +38,6 @@ test "the largest readings add up" {
   parents = linked([(shell, make), (compiler, make)])
   var tally = Tally.new()
   for id in [make, shell, compiler] { tally.charge(parents, id, Int.max_value()) }
-  tally.settle(parents)
+  tally.add_up(parents)
   expect tally.use_of(make).branch() == i128(Int.max_value()) * 3
 }

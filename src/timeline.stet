@@ -57,14 +57,14 @@ pub type Timeline {
 
   claim every checkpoint in @checkpoints {
     saved = checkpoint.monitor.original
-    saved.is_settled()
+    saved.is_consistent()
       and saved.pending_exits.is_empty()
       and is_as_after(saved, @pages, checkpoint.number)
   }
 
 spec fn is_as_after(monitor: Monitor, pages: [Page], count: Int) -> Bool {
   if count == 0 {
-    return monitor.span is none
+    return monitor.times is none
       and monitor.ledger.history.is_empty()
       and monitor.census.processes.is_empty()
   }
@@ -96,15 +96,17 @@ pub fn Timeline.count(self) -> Size { @pages.size }
 
 // Gives a record to the live monitor, and keeps it unless the monitor refuses it.
 pub fn Timeline.apply(edit self, edit live: Monitor, take entry: Record) {
-  proved require live.is_settled() and @recalls(@count(), live)
-  claim live.is_settled() and @recalls(@count(), live)
+  proved require live.is_consistent() and @recalls(@count(), live)
+  claim live.is_consistent() and @recalls(@count(), live)
   claim @continues(old self)
   claim if succeeds {
     @count() == old @count() + if old entry is :snapshot(_) { 1 } else { 0 }
   }
 
   claim fails
-    == (entry is :snapshot(snapshot) and old live.span is some(span) and snapshot.at <= span.latest)
+    == (entry is :snapshot(snapshot)
+      and old live.times is some(times)
+      and snapshot.at <= times.latest)
   claim if fails { identical(self, old self) and identical(live, old live) }
   claim if succeeds { live.has_taken(old live, old entry) }
 
@@ -137,7 +139,7 @@ pub fn Timeline.apply(edit self, edit live: Monitor, take entry: Record) {
 
 // The larger a checkpoint is, the longer it is until the next.
 fn Timeline.add_checkpoint(edit self, live: Monitor) {
-  proved require live.is_settled() and live.pending_exits.is_empty() and @recalls(@count(), live)
+  proved require live.is_consistent() and live.pending_exits.is_empty() and @recalls(@count(), live)
   claim identical(@pages, old @pages)
 
   monitor = live.pack()
@@ -158,7 +160,7 @@ pub fn Timeline.has_seen_by(self, number: Size, live: Monitor, id: Id) -> Bool {
 // The monitor that a file ending with this snapshot's line would give.
 pub fn Timeline.monitor_at(self, number: Size) -> Monitor {
   require number <= @count()
-  claim result.is_settled() and result.ledger.adds_up()
+  claim result.is_consistent() and result.ledger.adds_up()
   claim @recalls(number, result) and result.pending_exits.is_empty()
 
   checkpoint = @checkpoints.last_where(one => one.number <= number) else panic("there's one at 0")
@@ -168,7 +170,7 @@ pub fn Timeline.monitor_at(self, number: Size) -> Monitor {
   }
 
   for at in checkpoint.number..number {
-    invariant monitor.is_settled() and monitor.pending_exits.is_empty() and @recalls(at, monitor)
+    invariant monitor.is_consistent() and monitor.pending_exits.is_empty() and @recalls(at, monitor)
 
     replay(edit monitor, @pages[at])
   }
@@ -178,9 +180,9 @@ pub fn Timeline.monitor_at(self, number: Size) -> Monitor {
 }
 
 fn replay(edit monitor: Monitor, page: Page) {
-  proved require monitor.is_settled() and monitor.pending_exits.is_empty()
+  proved require monitor.is_consistent() and monitor.pending_exits.is_empty()
   proved require monitor.agrees_with(page.before)
-  claim monitor.is_settled() and monitor.pending_exits.is_empty()
+  claim monitor.is_consistent() and monitor.pending_exits.is_empty()
   claim monitor.agrees_with(page.after)
 
   exits = page.exits.unpack()

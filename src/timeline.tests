@@ -7,7 +7,7 @@ import ./samples { exit, init, linker, make, snapshot }
 fn generous(min_spacing: Size) -> Budget { Budget { min_spacing, bytes_per_reading: 1_000_000 } }
 
 fn expect_same(got: Monitor, wanted: Monitor) {
-  expect got.span == wanted.span and got.pending_exits.is_empty()
+  expect got.times == wanted.times and got.pending_exits.is_empty()
   expect got.census.processes == wanted.census.processes
   expect got.running == wanted.running and got.just_ended.keys() == wanted.just_ended.keys()
   expect got.ledger.lifetime.total == wanted.ledger.lifetime.total

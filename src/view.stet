@@ -77,7 +77,7 @@ fn process_table(app: App, width: Size) {
     columns.headings(width),
     Style { color: :cyan },
   )
-  if app.shown().span is none { ui.label("Waiting for the first snapshot.") }
+  if app.shown().times is none { ui.label("Waiting for the first snapshot.") }
   for line, row in lines {
     if row is some(at) {
       process_line(app, at, is_adrift(app, lines, line, at), width)
@@ -211,8 +211,8 @@ fn story(monitor: Monitor, row: Row) -> Text {
 fn footer(app: App) {
   order = "by {app.order.key.name}{if app.order.is_reversed { ", reversed" } else { "" }}"
   ui.row(() => {
-    if app.held is some(held) and held.monitor.span is some(span) {
-      place = "Snapshot {held.number} of {app.timeline.count()}, at {span.latest}  "
+    if app.held is some(held) and held.monitor.times is some(times) {
+      place = "Snapshot {held.number} of {app.timeline.count()}, at {times.latest}  "
       ui.label(place, style: Style { color: :yellow, bold: true }, width: :fixed(place.size))
     }
 

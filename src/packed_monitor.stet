@@ -4,7 +4,7 @@ part of monitor
 pub type PackedMonitor {
   census: PackedCensus,
   ledger: PackedLedger,
-  span: Span?,
+  times: SnapshotTimes?,
   running: Set<Id>,
   just_ended: Set<Id>,
   pending_exits: List<Exit>,
@@ -15,7 +15,7 @@ pub type PackedMonitor {
 }
   claim identical(@census.original, @original.census)
   claim identical(@ledger.original, @original.ledger)
-  claim identical(@span, @original.span)
+  claim identical(@times, @original.times)
   claim identical(@running, @original.running)
   claim identical(@just_ended, @original.just_ended)
   claim identical(@pending_exits, @original.pending_exits)
@@ -29,7 +29,7 @@ pub fn Monitor.pack(self) -> PackedMonitor {
   PackedMonitor {
     census: @census.pack(),
     ledger: @ledger.pack(),
-    span: @span,
+    times: @times,
     running: @running,
     just_ended: @just_ended,
     pending_exits: @pending_exits,
@@ -41,8 +41,8 @@ pub fn Monitor.pack(self) -> PackedMonitor {
 }
 
 pub fn PackedMonitor.unpack(self) -> Monitor {
-  proved require @original.is_settled()
-  claim result.is_settled() and result.agrees_with(@original)
+  proved require @original.is_consistent()
+  claim result.is_consistent() and result.agrees_with(@original)
   claim result.census.processes == @original.census.processes
   claim result.pending_exits == @original.pending_exits
 
@@ -51,7 +51,7 @@ pub fn PackedMonitor.unpack(self) -> Monitor {
   Monitor {
     census: @census.unpack(),
     ledger,
-    span: @span,
+    times: @times,
     running: @running,
     just_ended: @just_ended,
     pending_exits: @pending_exits,
