@@ -2,9 +2,9 @@ import random
 import extra/term_ui as ui
 import ./machine
 import ./outline { Row }
-import ./record { Ticks }
+import ./record { Record, Ticks }
 import ./samples { Sample, exit, init, lines, linker, make, sample, snapshot }
-import ./screens { press }
+import ./screens { app_after, press }
 import ./timeline { Budget }
 
 const good_lines = lines([
@@ -189,7 +189,7 @@ test "after any keys, the rows are those that i would show, without the idle one
 }
 
 // Long lines of descent, in which a process may be busy, idle or gone by the second snapshot.
-fn app_with_long_lines(edit rng: random.Rng) -> App {
+fn long_lines_of_descent(edit rng: random.Rng) -> List<Record> {
   var first = List<(Sample, Ticks)>(), second = List<(Sample, Ticks)>()
   var ticks: Ticks? = none
   for pid in 1..=40 {
@@ -205,9 +205,7 @@ fn app_with_long_lines(edit rng: random.Rng) -> App {
     if ticks is some(used) { second.push((one, used)) }
   }
 
-  var app = App.new()
-  app.read_lines(lines([snapshot(100, first), snapshot(200, second)]))
-  app
+  [snapshot(100, first), snapshot(200, second)]
 }
 
 fn App.on_screen(self) -> List<Id> {
@@ -227,7 +225,7 @@ fn App.expect_page_to_show_all(edit self, direction: Int) {
 test "a page shows each row that it passes, whichever rows go when the selection moves" (
   seed: u32,
 ) {
-  var rng = random.new(seed), start = app_with_long_lines(edit rng)
+  var rng = random.new(seed), start = app_after(long_lines_of_descent(edit rng))
   start.resize(2 + rng.below(4))
   start.travel_by(-1)
   start.arrive()

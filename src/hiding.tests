@@ -3,10 +3,9 @@ import extra/term_ui as ui
 import ./app { App }
 import ./record { Ticks }
 import ./samples { Sample, exit, init, lines, quiet_server, sample, server_at, snapshot }
-import ./screens { app_after, pinned_line, place, press, screen }
-
-const home = "\x1b[H"
-const end = "\x1b[F"
+import ./screens {
+  app_after, end_key, home_key, page_down_key, pinned_line, place, press, screen, selected,
+}
 
 // The table's rows after these keys, on a screen of the usual size.
 fn rows(edit app: App, keys: Str) -> List<Text> {
@@ -20,8 +19,6 @@ fn summary(edit app: App, keys: Str) -> Text {
   counts = screen(edit app, "")[0].cut_text(" hidden").0
   names.join(" ") + if counts.cut(',').1 is some(count) { ",{count} hidden" } else { "" }
 }
-
-fn selected(edit app: App, keys: Str) -> Text { ui.highlighted_text(press(edit app, keys)) }
 
 test "i hides the idle rows, and a second i brings them back" {
   var app = app_after(quiet_server)
@@ -57,7 +54,7 @@ test "a row comes back when it uses a tick" {
 
 test "a fold stays, and what it hides isn't counted" {
   var app = app_after(quiet_server)
-  expect summary(edit app, "jjjj {home}i") == "init db, 3 hidden"
+  expect summary(edit app, "jjjj {home_key}i") == "init db, 3 hidden"
   expect summary(edit app, "[") == "init sshd cron, 2 hidden"
   expect rows(edit app, "")[1].starts_with("├─▸ sshd")
   expect summary(edit app, "i") == "init sshd cron db logger"
@@ -74,20 +71,20 @@ test "i works before there's a snapshot" {
   var app = App.new()
   expect screen(edit app, "i")[0].starts_with("All 0 running, 0 hidden")
   app.read_lines(lines(quiet_server))
-  expect summary(edit app, "") == "init db, 4 hidden" and selected(edit app, end).contains("db")
+  expect summary(edit app, "") == "init db, 4 hidden" and selected(edit app, end_key).contains("db")
 }
 
 test "if every row is idle from the start, nothing is selected until one appears" {
   var app = App.new()
   _ = press(edit app, "i")
   app.read_lines(lines([server_at(100), server_at(200)]))
-  expect summary(edit app, "jkhl srp{end}") == ", 6 hidden" and app.selected is none
+  expect summary(edit app, "jkhl srp{end_key}") == ", 6 hidden" and app.selected is none
   expect selected(edit app, each("i", "[")).contains("init")
 }
 
 test "an idle process keeps its row and the way down to it, until the selection leaves" {
   var app = app_after(quiet_server)
-  expect selected(edit app, "{end}i").contains("bash")
+  expect selected(edit app, "{end_key}i").contains("bash")
   expect summary(edit app, "") == "init db sshd bash, 2 hidden"
   expect summary(edit app, "k") == "init db sshd, 3 hidden"
   expect summary(edit app, "k") == "init db, 4 hidden"
@@ -102,7 +99,7 @@ test "a selected process that goes idle stays selected, live or held" {
 
 test "an idle process that's pinned keeps its line" {
   var app = app_after(quiet_server)
-  expect pinned_line(press(edit app, "{end}p{home}")) is some((7, _))
+  expect pinned_line(press(edit app, "{end_key}p{home_key}")) is some((7, _))
   expect pinned_line(press(edit app, "i")) is some((7, text)) and text.contains("◆ bash")
   expect summary(edit app, "") == "init db sshd bash, 2 hidden"
 }
@@ -110,8 +107,8 @@ test "an idle process that's pinned keeps its line" {
 test "the keys that move, and the counts off the screen, go by the rows that are left" {
   var app = app_after(quiet_server)
   expect selected(edit app, "ill").contains("▾ db") and selected(edit app, "h").contains("▸ db")
-  expect press(edit app, "{home}[", (80, 7)).text().contains("PROCESS ↓2 more  ")
-  paged = press(edit app, "\x1b[6~", (80, 7))
+  expect press(edit app, "{home_key}[", (80, 7)).text().contains("PROCESS ↓2 more  ")
+  paged = press(edit app, page_down_key, (80, 7))
   expect ui.highlighted_text(paged).contains("bash")
   expect paged.text().contains("PROCESS ↑1 more ↓1 more  ")
 }
@@ -146,9 +143,9 @@ test "Page Down from the end of an idle chain shows every busy row" {
   }))
 
   size = (80, 16)
-  expect ui.highlighted_text(press(edit app, "sss" + "j".repeat(14) + "i", size)).contains("idle13")
-  var seen = press(edit app, "\x1b[6~", size).text()
+  expect selected(edit app, "sss" + "j".repeat(14) + "i", size).contains("idle13")
+  var seen = press(edit app, page_down_key, size).text()
   expect seen.contains("busy0 ")
-  for _ in 0..3 { seen += press(edit app, "\x1b[6~", size).text() }
+  for _ in 0..3 { seen += press(edit app, page_down_key, size).text() }
   expect app.selected == busy[39].id and busy.all(one => seen.contains("{one.name} "))
 }

@@ -6,6 +6,7 @@ import unix { FakeTerminal }
 import extra/tui
 import ./record { Record }
 import ./samples { editor, lines, make, quiet_server, slowdown, snapshot }
+import ./screens { ctrl_c_key, end_key }
 
 const log = "ps.jsonl"
 
@@ -105,7 +106,7 @@ test "hiding can start on an empty file, and ends when the file is replaced" {
   run_as_written()  // If the q were lost, the program would rightly keep running.
   Fs.files[log] = []
   Stdin.after(1s, "i")
-  Stdin.after(4s, "\x1b[F")
+  Stdin.after(4s, end_key)
   Stdin.after(10s, "q")
   (code, _) = tasks.all(() => main(), () => fill_and_replace_the_file())
   expect code == 0
@@ -118,7 +119,7 @@ test "it says so if the file isn't there at the start" {
 
 test "Ctrl-C isn't a success" {
   run_as_written()
-  Stdin.after(1s, "\x03")
+  Stdin.after(1s, ctrl_c_key)
   expect main() == 130
 }
 

@@ -33,6 +33,20 @@ pub fn exit(at: Ticks, one: Sample, ticks: Ticks) -> Record {
   })
 }
 
+// A build, with helpers that no snapshot lists.
+pub const busy_build: List<Record> = [
+  snapshot(100, [(init, 0), (editor, 900), (make, 0), (linker, 0)]),
+  exit(250, sample("cc", 30, started: 110, ppid: 10), 140),
+  exit(260, sample("as", 31, started: 240, ppid: 10), 20),
+  snapshot(300, [(init, 0), (editor, 921), (make, 2), (linker, 100)]),
+]
+
+// One snapshot, in which process n is named <n>, and is the child of `ppids[n - 1]`.
+pub fn numbered_family(ppids: [Pid]) -> List<Record> {
+  family = List.filled_by(ppids.size, i => sample("<{i + 1}>", i + 1, started: i, ppid: ppids[i]))
+  [snapshot(1000, family.map(one => (one, 0)))]
+}
+
 pub const cron = sample("cron", 5, started: 1, ppid: 1)
 pub const job = sample("job", 9, started: 150, ppid: 5)
 pub const later_editor = sample("editor", 9, started: 500, ppid: 1)

@@ -6,6 +6,16 @@ import ./record { Record }
 import ./samples { lines }
 import ./view { show }
 
+// What a terminal sends for these keys.
+pub const left_key = "\x1b[D"
+pub const right_key = "\x1b[C"
+pub const home_key = "\x1b[H"
+pub const end_key = "\x1b[F"
+pub const page_up_key = "\x1b[5~"
+pub const page_down_key = "\x1b[6~"
+pub const enter_key = "\r"
+pub const ctrl_c_key = "\x03"
+
 pub fn app_after(records: [Record]) -> App {
   var app = App.new()
   app.read_lines(lines(records))
@@ -24,6 +34,11 @@ pub fn press(edit app: App, keys: Str, size: (Int, Int) = (80, 12)) -> tui.Frame
 // The screen's lines after these keys, with one space between words.
 pub fn screen(edit app: App, keys: Str) -> List<Text> {
   press(edit app, keys).text().lines().map(line => line.words().list().join(" "))
+}
+
+// The highlighted row, after these keys.
+pub fn selected(edit app: App, keys: Str, size: (Int, Int) = (80, 12)) -> Text {
+  ui.highlighted_text(press(edit app, keys, size))
 }
 
 // What the screen says about the snapshot that it's held on.

@@ -3,7 +3,7 @@ import extra/term_ui as ui
 import ./app { App }
 import ./record { Record, Ticks }
 import ./samples { Sample, cron, exit, init, later_editor, lines, sample, slowdown, snapshot }
-import ./screens { app_after, pinned_line, place, press, screen }
+import ./screens { app_after, pinned_line, place, press, screen, selected }
 
 fn editor_at(at: Ticks, ticks: Ticks) -> Record {
   snapshot(at, [(init, 0), (cron, 0), (later_editor, ticks)])
@@ -94,7 +94,7 @@ test "a long step is 60 snapshots" {
 test "a selected process stays selected in the present, though another has its number" {
   var app = app_after(slowdown)
   _ = press(edit app, "bjj")
-  expect ui.highlighted_text(press(edit app, "n")).contains("job (exited)")
+  expect selected(edit app, "n").contains("job (exited)")
   rows = screen(edit app, "")[3..6]
   expect rows[0].starts_with("├── editor 9 200.0 0.0 200.0 400")
   expect rows[1].starts_with("└─▾ cron")
@@ -105,7 +105,7 @@ test "a process that hasn't been seen yet is last, and keeps the selection and t
   var app = app_after(slowdown)
   unseen = "─ editor (not yet seen) 9 - - - -"
   expect screen(edit app, "jb")[5] == unseen and screen(edit app, "r")[5] == unseen
-  expect ui.highlighted_text(press(edit app, "")).contains("editor (not yet seen)")
+  expect selected(edit app, "").contains("editor (not yet seen)")
   expect pinned_line(press(edit app, "rnp")) is some((3, text)) and text.contains("editor")
   frame = press(edit app, "b")
   expect pinned_line(frame) is some((3, held)) and held.contains("editor (not yet seen)")
@@ -136,8 +136,8 @@ test "such a row keeps its name, and a held row has the name that it had then" {
   _ = press(edit app, "j[")
   app.read_lines(lines([snapshot(700, [(init, 0), (renamed, 400)])]))
   expect unseen_rows(edit app, each("", "[")) == ["─ editor (not yet seen) 9 - - - -"]
-  expect ui.highlighted_text(press(edit app, "n")).contains("vim")
-  expect ui.highlighted_text(press(edit app, "[")).contains("editor")
+  expect selected(edit app, "n").contains("vim")
+  expect selected(edit app, "[").contains("editor")
 }
 
 test "such a row has the name from the last stop that had seen it, however fast the keys come" {
@@ -152,7 +152,7 @@ test "a stop on the way can give the first selection" {
   _ = press(edit app, "i")
   app.read_lines(lines([editor_at(600, 0), editor_at(700, 0)]))
   expect app.selected is none
-  expect ui.highlighted_text(press(edit app, "[n")).contains("init")
+  expect selected(edit app, "[n").contains("init")
 }
 
 test "each stop scrolls from where the rows were before travelling" {

@@ -1,25 +1,16 @@
 import random
-import ./record { Ticks }
+import ./record { Pid, Ticks }
 import ./samples {
-  Sample, alpha, beta, editor, exit, init, lines, linker, make, sample, siblings, snapshot, zed,
+  Sample, busy_build, numbered_family, alpha, beta, editor, exit, init, lines, linker, make, sample,
+  siblings, snapshot, zed,
 }
-import ./screens { app_after, pinned_line, press }
-
-const first_snapshot = snapshot(100, [(init, 0), (editor, 900), (make, 0), (linker, 0)])
-
-fn busy_app() -> App {
-  var app = App.new()
-  app.read_lines(lines([
-    first_snapshot,
-    exit(250, sample("cc", 30, started: 110, ppid: 10), 140),
-    exit(260, sample("as", 31, started: 240, ppid: 10), 20),
-    snapshot(300, [(init, 0), (editor, 921), (make, 2), (linker, 100)]),
-  ]))
-  app
+import ./screens {
+  app_after, end_key, enter_key, home_key, left_key, page_down_key, page_up_key, pinned_line, press,
+  right_key, screen, selected,
 }
 
 test "each branch shows its own share, its descendants' and its history" {
-  var app = busy_app()
+  var app = app_after(busy_build)
   expect press(edit app, "").text().lines()[..6].join("\n") == """
     All 4 running                                            141.5   1183          █
     PROCESS                               PID   OWN%  DESC% TOTAL%  TICKS    HISTORY
@@ -33,23 +24,23 @@ test "each branch shows its own share, its descendants' and its history" {
 test "shares aren't known until the second snapshot" {
   var app = App.new()
   expect press(edit app, "").text().contains("Waiting for the first snapshot.")
-  app.read_lines(lines([first_snapshot]))
+  app.read_lines(lines(busy_build[..1]))
   expect press(edit app, "").text().contains("20      -      -      -    900")
 }
 
 test "an exit is announced, and counted at the next snapshot" {
-  var app = busy_app()
+  var app = app_after(busy_build)
   app.read_lines(lines([exit(350, linker, 110)]))
   expect press(edit app, "").text().contains("1 exit will be counted at the next snapshot.")
   app.read_lines(lines([snapshot(400, [(init, 0), (make, 2)])]))
-  screen = press(edit app, "").text()
-  expect screen.contains("10    0.0   10.0   10.0    272") and not screen.contains("will be")
+  shown = press(edit app, "").text()
+  expect shown.contains("10    0.0   10.0   10.0    272") and not shown.contains("will be")
 }
 
 test "a bad line is reported, and changes no row" {
-  var app = busy_app()
+  var app = app_after(busy_build)
   before = press(edit app, "").text()
-  app.read_lines([copy "nonsense".bytes, ['\r']] + lines([first_snapshot]))
+  app.read_lines([copy "nonsense".bytes, ['\r']] + lines(busy_build[..1]))
   after = press(edit app, "").text()
   expect after.lines()[..6] == before.lines()[..6]
   expect after.contains(
@@ -58,35 +49,30 @@ test "a bad line is reported, and changes no row" {
 }
 
 test "a long or hostile name can't disturb the figures" {
-  var app = App.new()
   name = "\x1b[2J\n\t" + "界".repeat(99)
-  app.read_lines(lines([snapshot(1, [(sample(name, 7, started: 0, ppid: 0), 42)])]))
+  var app = app_after([snapshot(1, [(sample(name, 7, started: 0, ppid: 0), 42)])])
   text = press(edit app, "").text()
   expect text.lines()[2].contains("7      -      -      -     42") and not text.contains("\x1b")
 }
 
-// Process n is named <n>, and is the child of `ppids[n - 1]`.
-fn family_screen(ppids: [Int], width: Int) -> Text {
-  var app = App.new()
-  listed: List<(Sample, Ticks)> =
-    List.filled_by(ppids.size, i => (sample("<{i + 1}>", i + 1, started: i, ppid: ppids[i]), 0))
-  app.read_lines(lines([snapshot(1000, listed)]))
+fn family_screen(ppids: [Pid], width: Int) -> Text {
+  var app = app_after(numbered_family(ppids))
   press(edit app, "", (width, ppids.size + 5)).text()
 }
 
-fn left_of_name(screen: Str, pid: Int) -> Text {
-  line = screen.lines().first_where(text => text.contains("<{pid}>")) else panic("it has a row")
+fn left_of_name(shown: Str, pid: Int) -> Text {
+  line = shown.lines().first_where(text => text.contains("<{pid}>")) else panic("it has a row")
   line.cut('<').0
 }
 
 test "a deep child doesn't look like its parent's sibling" {
-  screen = family_screen([0, 1, 2, 3, 4, 5, 6, 7, 8, 9, 10, 11], 80)
-  expect left_of_name(screen, 11) != left_of_name(screen, 10)
+  shown = family_screen([0, 1, 2, 3, 4, 5, 6, 7, 8, 9, 10, 11], 80)
+  expect left_of_name(shown, 11) != left_of_name(shown, 10)
 }
 
 // A reader goes by a number if the row has one, and otherwise by how far it's indented.
-fn depth_as_drawn(screen: Str, pid: Int) -> Int {
-  left = left_of_name(screen, pid)
+fn depth_as_drawn(shown: Str, pid: Int) -> Int {
+  left = left_of_name(shown, pid)
   left.words().filter_map(word => word.to_int()).first() else left.char_count() / 2 - 1
 }
 
@@ -94,11 +80,11 @@ type Width = Int where 30 <= it <= 200
 
 test "each row shows how deep it is, in any family and at any width" (seed: u32, width: Width) {
   var rng = random.new(seed)
-  ppids = List.filled_by(40, i => max(i - rng.below(3), 0))
-  screen = family_screen(ppids, width)
+  ppids: List<Pid> = List.filled_by(40, i => max(i - rng.below(3), 0))
+  shown = family_screen(ppids, width)
   for i, ppid in ppids {
-    expect depth_as_drawn(screen, i + 1)
-      == if ppid == 0 { 0 } else { depth_as_drawn(screen, ppid) + 1 }
+    expect depth_as_drawn(shown, i + 1)
+      == if ppid == 0 { 0 } else { depth_as_drawn(shown, ppid) + 1 }
   }
 }
 
@@ -124,18 +110,14 @@ test "a history has 10 bars, or 20 on a screen of 100 columns" {
 }
 
 test "a screen of any size can be drawn" (width: u8, height: u8) {
-  var app = busy_app()
+  var app = app_after(busy_build)
   _ = press(edit app, "", (width, height))
 }
 
-fn selected_after(edit app: App, keys: Str, size: (Int, Int) = (80, 12)) -> Text {
-  ui.highlighted_text(press(edit app, keys, size))
-}
-
 test "the highlight stays on its process through every order" {
-  var app = busy_app(), rows = Set<Size?>()
+  var app = app_after(busy_build), rows = Set<Size?>()
   for keys in ["j", "s", "r", "s", "r", "s", "r", "s", "r", "s", "r"] {
-    expect selected_after(edit app, keys).contains("make")
+    expect selected(edit app, keys).contains("make")
     rows.add(app.cursor())
   }
 
@@ -144,7 +126,7 @@ test "the highlight stays on its process through every order" {
 
 // The names of init's children, and the order that the last line gives.
 fn order_after(edit app: App, keys: Str) -> Text {
-  text = screens.screen(edit app, keys)
+  text = screen(edit app, keys)
   names = text[3..6].map(row => row.words().list()[1])
   "{names.join(" ")} by {text[11].cut_text("by ").1 else ""}"
 }
@@ -158,84 +140,85 @@ test "names sort without regard to case, and s undoes r" {
 }
 
 test "a folded branch hides its rows and keeps its figures" {
-  var app = busy_app()
-  open = selected_after(edit app, "j")
-  expect selected_after(edit app, " ") == open.replace("▾", "▸")
+  var app = app_after(busy_build)
+  open = selected(edit app, "j")
+  expect selected(edit app, " ") == open.replace("▾", "▸")
   expect not press(edit app, "").text().contains("── ld")
-  expect press(edit app, "\r").text().contains("── ld")
+  expect press(edit app, enter_key).text().contains("── ld")
 }
 
 test "Left and Right walk out of and into a branch" {
-  var app = busy_app()
-  expect selected_after(edit app, "\x1b[C\x1b[C\x1b[C").contains("ld")
-  expect selected_after(edit app, "\x1b[D").contains("▾ make")
-  expect selected_after(edit app, "h").contains("▸ make")
-  expect selected_after(edit app, "hhh").contains("▸ init")
-  expect selected_after(edit app, "ll").contains("▸ make")
+  var app = app_after(busy_build)
+  expect selected(edit app, right_key.repeat(3)).contains("ld")
+  expect selected(edit app, left_key).contains("▾ make")
+  expect selected(edit app, "h").contains("▸ make")
+  expect selected(edit app, "hhh").contains("▸ init")
+  expect selected(edit app, "ll").contains("▸ make")
 }
 
 test "a short screen scrolls to the selection" {
-  var app = busy_app()
-  expect selected_after(edit app, "\x1b[6~", (80, 7)).contains("ld")
+  var app = app_after(busy_build)
+  expect selected(edit app, page_down_key, (80, 7)).contains("ld")
   expect press(edit app, "", (80, 7)).text().contains("PROCESS ↑1 more ↓1 more")
-  expect selected_after(edit app, "\x1b[Fj", (80, 7)).contains("editor")
-  expect selected_after(edit app, "r", (80, 7)).contains("editor")
-  expect selected_after(edit app, "\x1b[Hk", (80, 7)).contains("init")
+  expect selected(edit app, "{end_key}j", (80, 7)).contains("editor")
+  expect selected(edit app, "r", (80, 7)).contains("editor")
+  expect selected(edit app, "{home_key}k", (80, 7)).contains("init")
 }
 
 test "the details say what exited helpers used" {
-  var app = busy_app()
+  var app = app_after(busy_build)
   expect press(edit app, "j").text().contains("make (10): started at 5; 80.0% went to 2 that just")
 }
 
 test "the details say when a process was gone by, until its exit record says when it exited" {
   var app = app_after(siblings)
-  expect selected_after(edit app, "\x1b[F").contains("alpha")
+  expect selected(edit app, end_key).contains("alpha")
   others: List<(Sample, Ticks)> = [(init, 0), (zed, 20), (beta, 30)]
   app.read_lines(lines([snapshot(300, others)]))
-  expect screens.screen(edit app, "")[10] == "alpha (3): started at 1, gone by 300"
+  expect screen(edit app, "")[10] == "alpha (3): started at 1, gone by 300"
   app.read_lines(lines([exit(250, alpha, 15), snapshot(400, others)]))
-  expect screens.screen(edit app, "")[10] == "alpha (3): started at 1, exited at 250"
-  expect screens.screen(edit app, "")[3].starts_with("├── alpha (exited) 3 5.0 0.0 5.0 15 ")
+  expect screen(edit app, "")[10] == "alpha (3): started at 1, exited at 250"
+  expect screen(edit app, "")[3].starts_with("├── alpha (exited) 3 5.0 0.0 5.0 15 ")
 }
 
 test "the details say if a held view has no record of the process yet" {
   late = sample("late", 5, started: 250, ppid: 1)
   third = snapshot(300, [(init, 0), (zed, 20), (alpha, 10), (beta, 30), (late, 40)])
   var app = app_after(siblings + [third])
-  expect screens.screen(edit app, "j[")[10] == "late (5): started at 250, no record yet"
+  expect screen(edit app, "j[")[10] == "late (5): started at 250, no record yet"
 }
 
 test "a reused number takes neither the selection nor the fold" {
-  var app = busy_app()
+  var app = app_after(busy_build)
   _ = press(edit app, "j ")
   reuser = sample("backup", 10, started: 350, ppid: 1)
   child = sample("gzip", 11, started: 351, ppid: 10)
   app.read_lines(lines([snapshot(400, [(init, 0), (reuser, 1), (child, 30)])]))
-  expect selected_after(edit app, "").contains("make (exited)")
+  expect selected(edit app, "").contains("make (exited)")
   moved_on = press(edit app, "k").text()
   expect moved_on.contains("▾ backup") and not moved_on.contains("make")
 }
 
 test "keys do no harm before there are any rows" {
   var app = App.new()
-  expect press(edit app, "jkhl srp\x1b[F").text().contains("Waiting")
+  expect press(edit app, "jkhl srp{end_key}").text().contains("Waiting")
 }
 
 test "a pinned process keeps its line while the rows move around it" {
-  var app = busy_app()
+  var app = app_after(busy_build)
   pinned = pinned_line(press(edit app, "jjjp"))
   expect pinned is some((5, text)) and text.contains("◆ editor")
   app.read_lines(lines([snapshot(400, [(init, 0), (editor, 999), (make, 2), (linker, 100)])]))
-  screen = press(edit app, "").text()
-  expect screen.lines()[4].contains("init") and screen.lines()[5].contains("├── ◆ editor")
-  expect screen.lines()[6].contains("make")
+  shown = press(edit app, "").text()
+  expect shown.lines()[4].contains("init") and shown.lines()[5].contains("├── ◆ editor")
+  expect shown.lines()[6].contains("make")
   expect press(edit app, "p").text().lines()[3].contains("├── editor")
 }
 
 test "a pin takes the last line of a short screen, gets its own back, and moves with p" {
   var app = app_after(siblings)
-  expect pinned_line(press(edit app, "\x1b[Fp\x1b[H")) is some((5, text)) and text.contains("alpha")
+  expect pinned_line(press(edit app, "{end_key}p{home_key}")) is some((5, text))
+    and text.contains("alpha")
   short = press(edit app, "", (80, 7))
   expect pinned_line(short) is some((3, text)) and text.contains("alpha")
   expect ui.highlighted_text(short).contains("init") and short.text().lines()[2].contains("init")
@@ -246,37 +229,26 @@ test "a pin takes the last line of a short screen, gets its own back, and moves 
 }
 
 test "the selection can leave a pin behind" {
-  var app = busy_app()
+  var app = app_after(busy_build)
   frame = press(edit app, "jpjj", (80, 7))
   expect ui.highlighted_text(frame).contains("editor")
   expect pinned_line(frame) is some((3, text)) and text.starts_with("╌╌╌╌ ◆ make")
   expect frame.text().contains("PROCESS ↑2 more  ")
 }
 
-const page_down = "\x1b[6~"
-const page_up = "\x1b[5~"
-
-fn app_with_roots(count: Size) -> App {
-  var app = App.new()
-  listed: List<(Sample, Ticks)> =
-    List.filled_by(count, i => (sample("<{i + 1}>", i + 1, started: 0, ppid: 0), 0))
-  app.read_lines(lines([snapshot(100, listed)]))
-  app
-}
-
 test "Page Down doesn't skip a row while there's a pin" {
-  var app = app_with_roots(20)
-  first = press(edit app, "p{page_down}", (80, 9)).text()
-  second = press(edit app, page_down, (80, 9)).text()
+  var app = app_after(numbered_family(List.filled(20, 0)))
+  first = press(edit app, "p{page_down_key}", (80, 9)).text()
+  second = press(edit app, page_down_key, (80, 9)).text()
   expect first.contains("<6>") or second.contains("<6>")
 }
 
 test "paging from end to end shows every process, wherever the pin is" {
   count = 12
-  var app = app_with_roots(count)
+  var app = app_after(numbered_family(List.filled(count, 0)))
   size = (80, each(7, 8, 10))
   if each(false, true) { _ = press(edit app, "j".repeat(each(0..count)) + "p", size) }
-  for (start, page) in [("\x1b[H", page_down), ("\x1b[F", page_up)] {
+  for (start, page) in [(home_key, page_down_key), (end_key, page_up_key)] {
     var seen = press(edit app, start, size).text()
     for _ in 0..count { seen += press(edit app, page, size).text() }
     for pid in 1..=count { expect seen.contains("<{pid}>") }
@@ -284,14 +256,14 @@ test "paging from end to end shows every process, wherever the pin is" {
 }
 
 test "a warning doesn't push a pin off the last line" {
-  var app = busy_app()
+  var app = app_after(busy_build)
   pinned = pinned_line(press(edit app, "jp", (80, 7)))
   app.read_lines([copy "nonsense".bytes])
   expect pinned is not none and pinned_line(press(edit app, "", (80, 7))) == pinned
 }
 
 test "a pin outlasts a fold above it, an exit and the reuse of its number" {
-  var app = busy_app()
+  var app = app_after(busy_build)
   _ = press(edit app, "jjpkk ")
   app.read_lines(lines([
     snapshot(400, [(init, 0), (sample("gzip", 11, started: 351, ppid: 1), 3)]),
@@ -300,7 +272,7 @@ test "a pin outlasts a fold above it, an exit and the reuse of its number" {
 }
 
 test "a fold far above a pin hides all but the way down to it" {
-  var app = busy_app()
+  var app = app_after(busy_build)
   compiler = sample("cc", 12, started: 350, ppid: 10)
   app.read_lines(lines([snapshot(400, [(init, 0), (make, 2), (linker, 200), (compiler, 1)])]))
   expect press(edit app, "jjpkk").text().contains("── cc")
@@ -309,11 +281,11 @@ test "a fold far above a pin hides all but the way down to it" {
 }
 
 test "Right stays put on a pinned branch whose children are folded away" {
-  var app = busy_app()
+  var app = app_after(busy_build)
   backup = sample("backup", 30, started: 350, ppid: 0)
   app.read_lines(lines([snapshot(400, [(init, 0), (make, 2), (linker, 200), (backup, 0)])]))
-  expect selected_after(edit app, "jpk jl").contains("◆ make")
-  expect selected_after(edit app, "k jl").contains("── ld")
+  expect selected(edit app, "jpk jl").contains("◆ make")
+  expect selected(edit app, "k jl").contains("── ld")
 }
 
 type Number = Int where 1 <= it <= 6
@@ -355,10 +327,10 @@ test "on the screen, only a move changes the selection, and only p the pin" (
   actions: List<Action>,
   height: Height,
 ) {
-  var app = App.new(), now = 10
+  var now = 10
   var listed: List<(Sample, Ticks)> =
     List.filled_by(6, i => (sample("<{i}>", i + 1, started: i, ppid: (i + 1) / 2), 0))
-  app.read_lines(lines([snapshot(now, listed)]))
+  var app = app_after([snapshot(now, listed)])
   var before = press(edit app, "", (120, height))
   for action in actions {
     if action is :start(pid, _, _) | :stop(pid) {
@@ -372,16 +344,16 @@ test "on the screen, only a move changes the selection, and only p the pin" (
     }
 
     after = press(edit app, keys_for(action), (120, height))
-    selected = name_on(ui.highlighted_text(after))
-    expect not selected.is_empty()
-    if action is not :up | :down | :left { expect selected == name_on(ui.highlighted_text(before)) }
+    chosen = name_on(ui.highlighted_text(after))
+    expect not chosen.is_empty()
+    if action is not :up | :down | :left { expect chosen == name_on(ui.highlighted_text(before)) }
     if action is not :pin {
       expect pinned_name(after) == pinned_name(before)
-    } else if pinned_name(before) is some((_, name)) and name == selected {
+    } else if pinned_name(before) is some((_, name)) and name == chosen {
       expect pinned_name(after) is none
     } else {
-      line = before.text().lines().find_where(text => name_on(text) == selected)
-      expect pinned_name(after) is some((at, name)) and at == line and name == selected
+      line = before.text().lines().find_where(text => name_on(text) == chosen)
+      expect pinned_name(after) is some((at, name)) and at == line and name == chosen
     }
 
     before = after
