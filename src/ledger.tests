@@ -1,8 +1,9 @@
 const make = Id { pid: 10, started: 1 }
 const compiler = Id { pid: 12, started: 3 }
 
-fn Ledger.branch_history(self, id: Id) -> List<i128> {
-  List.filled_by(@history.size, at => @use_in(at, id).branch())
+// What a branch used in each interval, oldest first.
+pub fn branch_history(ledger: Ledger, id: Id) -> List<i128> {
+  List.filled_by(ledger.history.size, at => ledger.use_in(at, id).branch())
 }
 
 fn after_readings(readings: [Ticks]) -> Ledger {
@@ -16,11 +17,11 @@ fn after_readings(readings: [Ticks]) -> Ledger {
 }
 
 test "an interval has what was used since the reading before" {
-  expect after_readings([10, 30, 30, 35]).branch_history(compiler) == [10, 20, 0, 5]
+  expect branch_history(after_readings([10, 30, 30, 35]), compiler) == [10, 20, 0, 5]
 }
 
 test "a reading that dips doesn't get the same ticks counted twice" {
-  expect after_readings([30, 10, 35]).branch_history(compiler) == [30, 0, 5]
+  expect branch_history(after_readings([30, 10, 35]), compiler) == [30, 0, 5]
 }
 
 test "old ticks are in the lifetime's total, but aren't current use" {
@@ -28,14 +29,14 @@ test "old ticks are in the lifetime's total, but aren't current use" {
   ledger.record_reading(make, 9000, :unknown)
   ledger.record_reading(make, 9004, :current)
   ledger.close_interval(100)
-  expect ledger.lifetime.total == 9004 and ledger.branch_history(make) == [4]
+  expect ledger.lifetime.total == 9004 and branch_history(ledger, make) == [4]
 }
 
 test "a parent that's found late is charged in the right intervals" {
   var ledger = after_readings([10, 30])
   ledger.set_parent(compiler, make)
   ledger.add_up()
-  expect ledger.branch_history(make) == [10, 20] and ledger.lifetime.use_of(make).below == 30
+  expect branch_history(ledger, make) == [10, 20] and ledger.lifetime.use_of(make).below == 30
 }
 
 test "ancestors that share a descendant's ticks don't get what joins the line above them" {
@@ -48,12 +49,13 @@ test "ancestors that share a descendant's ticks don't get what joins the line ab
   }
 
   ledger.add_up()
-  expect ledger.branch_history(shell) == [10, 20, 0] and ledger.branch_history(make) == [10, 20, 5]
+  expect branch_history(ledger, shell) == [10, 20, 0]
+    and branch_history(ledger, make) == [10, 20, 5]
   expect ledger.total_in(1) == 20 and ledger.total_in(2) == 5
 }
 
 test "only the latest intervals are kept" {
   ledger = after_readings(List.filled_by(25, i => (i + 1) * (i + 1)))
-  expect ledger.branch_history(compiler) == List.filled_by(20, i => i128(11 + 2 * i))
+  expect branch_history(ledger, compiler) == List.filled_by(20, i => i128(11 + 2 * i))
   expect ledger.lifetime.total == 625
 }

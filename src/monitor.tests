@@ -1,9 +1,10 @@
+import ./ledger { branch_history }
 import ./samples { Sample, editor, exit, init, linker, make, sample, snapshot }
 
 const shell = sample("sh", 30, started: 110, ppid: 10)
 const compiler = sample("cc", 31, started: 110, ppid: 30)
 
-fn after(records: [Record]) -> Monitor {
+pub fn monitor_after(records: [Record]) -> Monitor {
   var monitor = Monitor.new()
   monitor.read(records)
   monitor
@@ -14,26 +15,23 @@ fn Monitor.read(edit self, records: [Record]) {
   @add_up()
 }
 
-fn Monitor.history(self, process: Sample) -> List<i128> {
-  List.filled_by(@ledger.history.size, at => @ledger.use_in(at, process.id).branch())
-}
-
 fn Monitor.total(self, process: Sample) -> i128 { @ledger.lifetime.use_of(process.id).branch() }
 
 test "helpers that no snapshot saw are charged to their family" {
-  monitor = after([
+  monitor = monitor_after([
     snapshot(100, [(make, 7), (init, 50)]),
     exit(150, compiler, 38),
     exit(151, shell, 2),
     snapshot(200, [(init, 50), (make, 8)]),
   ])
-  expect monitor.history(make) == [41] and monitor.history(init) == [41]
+  expect branch_history(monitor.ledger, make.id) == [41]
+    and branch_history(monitor.ledger, init.id) == [41]
   expect monitor.total(make) == 48 and monitor.total(init) == 98
   expect monitor.just_ended == Set.of([shell.id, compiler.id])
 }
 
 test "an exit adds only what snapshots haven't, however often it's repeated" {
-  monitor = after([
+  monitor = monitor_after([
     snapshot(100, [(make, 0), (linker, 10)]),
     exit(150, linker, 30),
     exit(150, linker, 30),
@@ -41,13 +39,14 @@ test "an exit adds only what snapshots haven't, however often it's repeated" {
     exit(150, linker, 30),
     snapshot(300, [(make, 0), (linker, 30)]),
   ])
-  expect monitor.history(make) == [20, 0] and monitor.total(make) == 30
+  expect branch_history(monitor.ledger, make.id) == [20, 0] and monitor.total(make) == 30
   expect monitor.running == Set.of([make.id]) and monitor.just_ended.is_empty()
 }
 
 test "a process that vanishes keeps its ticks, and a late exit or a return adds the rest" {
   comes_back = each(false, true)
-  var monitor = after([snapshot(100, [(make, 0), (linker, 10)]), snapshot(200, [(make, 0)])])
+  var monitor =
+    monitor_after([snapshot(100, [(make, 0), (linker, 10)]), snapshot(200, [(make, 0)])])
   expect monitor.total(make) == 10 and monitor.just_ended == Set.of([linker.id])
   if comes_back {
     monitor.read([snapshot(300, [(make, 0), (linker, 14)])])
@@ -55,24 +54,25 @@ test "a process that vanishes keeps its ticks, and a late exit or a return adds 
     monitor.read([exit(199, linker, 14), snapshot(300, [(make, 0)])])
   }
 
-  expect monitor.history(make) == [0, if comes_back { 2 } else { 4 }] and monitor.total(make) == 14
+  expect branch_history(monitor.ledger, make.id) == [0, if comes_back { 2 } else { 4 }]
+    and monitor.total(make) == 14
   expect monitor.running.has(linker.id) == comes_back
 }
 
 test "a parent whose record misses a snapshot still brings its child into the family" {
-  monitor = after([
+  monitor = monitor_after([
     snapshot(100, [(make, 0)]),
     exit(198, compiler, 80),
     snapshot(200, [(make, 0)]),
     exit(199, shell, 1),
     snapshot(300, [(make, 0)]),
   ])
-  expect monitor.history(make) == [80, 1] and monitor.total(make) == 81
+  expect branch_history(monitor.ledger, make.id) == [80, 1] and monitor.total(make) == 81
 }
 
 test "a reused number gets none of the earlier process's time or children" {
   reuser = sample("backup", make.id.pid, started: 250, ppid: editor.id.pid)
-  monitor = after([
+  monitor = monitor_after([
     snapshot(100, [(init, 0), (editor, 0), (make, 5), (linker, 0)]),
     snapshot(200, [(init, 0), (editor, 0), (make, 15), (linker, 60)]),
     snapshot(300, [(init, 0), (editor, 0), (reuser, 20), (linker, 90)]),
@@ -80,13 +80,13 @@ test "a reused number gets none of the earlier process's time or children" {
     exit(230, shell, 3),
     snapshot(400, [(init, 0), (editor, 0), (reuser, 21), (linker, 90)]),
   ])
-  expect monitor.history(reuser) == [0, 20, 1] and monitor.total(editor) == 21
-  expect monitor.history(make) == [70, 30, 5]
+  expect branch_history(monitor.ledger, reuser.id) == [0, 20, 1] and monitor.total(editor) == 21
+  expect branch_history(monitor.ledger, make.id) == [70, 30, 5]
 }
 
 test "a child isn't given to an earlier holder of its parent's number" {
   earlier = sample("grep", shell.id.pid, started: 101, ppid: editor.id.pid)
-  var monitor = after([
+  var monitor = monitor_after([
     snapshot(100, [(make, 0), (editor, 0)]),
     exit(105, earlier, 0),
     snapshot(200, [(make, 0), (editor, 0), (compiler, 9)]),
@@ -98,7 +98,7 @@ test "a child isn't given to an earlier holder of its parent's number" {
 
 test "late exits can show that a child belongs to a later holder of the number" {
   earlier = sample("grep", shell.id.pid, started: 90, ppid: editor.id.pid)
-  var monitor = after([
+  var monitor = monitor_after([
     snapshot(100, [(make, 0), (editor, 0), (earlier, 0)]),
     exit(120, compiler, 9),
     snapshot(200, [(make, 0), (editor, 0)]),
@@ -110,23 +110,25 @@ test "late exits can show that a child belongs to a later holder of the number" 
     snapshot(300, [(make, 0), (editor, 0)]),
   ])
 
-  expect monitor.history(make) == [9, 0] and monitor.history(editor) == [0, 0]
+  expect branch_history(monitor.ledger, make.id) == [9, 0]
+    and branch_history(monitor.ledger, editor.id) == [0, 0]
 }
 
 test "an exit that's ahead of a snapshot isn't left with the holder that the snapshot lists" {
   earlier = sample("grep", shell.id.pid, started: 90, ppid: editor.id.pid)
-  monitor = after([
+  monitor = monitor_after([
     snapshot(100, [(make, 0), (editor, 0), (earlier, 0)]),
     exit(120, compiler, 9),
     snapshot(105, [(make, 0), (editor, 0), (earlier, 0)]),
     snapshot(200, [(make, 0), (editor, 0), (shell, 0)]),
   ])
-  expect monitor.history(make) == [9, 0] and monitor.history(editor) == [0, 0]
+  expect branch_history(monitor.ledger, make.id) == [9, 0]
+    and branch_history(monitor.ledger, editor.id) == [0, 0]
 }
 
 test "nor with one that turns out to be gone before it started" {
   earlier = sample("grep", shell.id.pid, started: 90, ppid: editor.id.pid)
-  monitor = after([
+  monitor = monitor_after([
     exit(120, compiler, 9),
     snapshot(100, [(editor, 0), (earlier, 0)]),
     snapshot(105, [(editor, 0)]),
@@ -145,9 +147,10 @@ test "a number that's reused in the tick when a child starts doesn't take that c
     snapshot(300, order),
   ]
   records.insert(each(1, 2), exit(shell.id.started, make, 0))
-  monitor = after(records)
+  monitor = monitor_after(records)
   expect monitor.parent(shell.id) == make.id and monitor.parent(reuser.id)?.pid == reuser.ppid
-  expect monitor.history(reuser) == [1, 0] and monitor.history(init) == [10, 0]
+  expect branch_history(monitor.ledger, reuser.id) == [1, 0]
+    and branch_history(monitor.ledger, init.id) == [10, 0]
 }
 
 test "a snapshot in that tick shows the earlier holder as well as an exit does" {
@@ -161,33 +164,35 @@ test "a snapshot in that tick shows the earlier holder as well as an exit does" 
   at = each(0..3)
   records.insert(at, exit(120, shell, 9))
   records.insert(at, exit(120, reuser, 1))
-  monitor = after(records)
+  monitor = monitor_after(records)
   expect monitor.total(make) == 9 and monitor.total(reuser) == 1
 }
 
 test "an orphan stays in its family" {
-  monitor = after([
+  monitor = monitor_after([
     snapshot(100, [(init, 0), (make, 0), (linker, 0)]),
     exit(150, make, 1),
     snapshot(200, [(init, 0), (Sample { ..linker, ppid: 1 }, 70)]),
   ])
-  expect monitor.history(make) == [71] and monitor.history(init) == [71]
+  expect branch_history(monitor.ledger, make.id) == [71]
+    and branch_history(monitor.ledger, init.id) == [71]
 }
 
 test "an old process that the first snapshot missed isn't a burst of use" {
-  monitor = after([snapshot(100, []), snapshot(200, [(make, 90)]), snapshot(300, [(make, 95)])])
-  expect monitor.history(make) == [0, 5] and monitor.total(make) == 95
+  monitor =
+    monitor_after([snapshot(100, []), snapshot(200, [(make, 90)]), snapshot(300, [(make, 95)])])
+  expect branch_history(monitor.ledger, make.id) == [0, 5] and monitor.total(make) == 95
 }
 
 test "no process becomes its own ancestor" {
   circular = Sample { ..shell, ppid: compiler.id.pid }
   kernel = sample("kernel", 0, started: 0, ppid: 0)
-  monitor = after([snapshot(200, [(kernel, 1), (circular, 2), (compiler, 4)])])
+  monitor = monitor_after([snapshot(200, [(kernel, 1), (circular, 2), (compiler, 4)])])
   expect monitor.parent(kernel.id) is none and monitor.parent(compiler.id) is none
   expect monitor.total(compiler) == 6 and monitor.ledger.lifetime.total == 7
 }
 
 test "a snapshot has to be later than the one before" {
-  var monitor = after([snapshot(100, [])])
+  var monitor = monitor_after([snapshot(100, [])])
   expect monitor.apply(snapshot(each(99, 100), [])) fails StaleSnapshot { latest: 100 }
 }

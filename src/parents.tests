@@ -1,4 +1,4 @@
-fn born(pid: Int, started: Int) -> Id { Id { pid, started } }
+import ./samples { born }
 
 test "a branch is found through processes that started in one tick" {
   var parents = Parents.new()

@@ -2,6 +2,8 @@
 import json
 import ./record { Exit, Id, Pid, Reading, Record, Snapshot, Ticks }
 
+pub fn born(pid: Pid, started: Ticks) -> Id { Id { pid, started } }
+
 // What stays the same from one reading of a process to the next.
 pub data Sample { id: Id, ppid: Pid, name: Text }
 

@@ -1,5 +1,6 @@
 // Compares the monitor with the simulated machine, and with a plain account of the file it wrote.
 import random
+import ./ledger { branch_history }
 import ./machine { Event, Life, Machine, Step }
 import ./monitor { Monitor, StaleSnapshot }
 import ./record { Id, Pid, Record, Ticks }
@@ -177,8 +178,7 @@ fn expect_true_totals(steps: [Step]) {
     expect monitor.ledger.lifetime.use_of(id).branch() == used
     expect monitor.running.has(id) == life.is_alive
     if steps.count(step => step is :look) < 20 {
-      ledger = monitor.ledger
-      expect List.filled_by(ledger.history.size, at => ledger.use_in(at, id).branch()).sum() == used
+      expect branch_history(monitor.ledger, id).sum() == used
     }
   }
 }

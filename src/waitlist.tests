@@ -1,4 +1,4 @@
-fn born(pid: Int, started: Int) -> Id { Id { pid, started } }
+import ./samples { born }
 
 fn Waitlist.released_by(edit self, holder: Id) -> List<Id> {
   var released = List<Id>()
