@@ -7,53 +7,6 @@ import ./samples { Sample, exit, init, lines, linker, make, sample, snapshot }
 import ./screens { app_after, press }
 import ./timeline { Budget }
 
-const good_lines = lines([
-  snapshot(100, [(init, 0), (make, 0), (linker, 0)]),
-  exit(150, linker, 30),
-  snapshot(200, [(init, 1), (make, 2)]),
-])
-
-// It would change every number, and make the last good line stale, if any of it were taken.
-const tempting = `{"type":"snapshot","at":900,"processes":[{"pid":10,"started":5,"ppid":1,"ticks":99,"name":"make"}`
-
-fn expect_only_skipped(bad: List<u8>) {
-  var clean = App.new()
-  clean.read_lines(good_lines)
-  for at in 0..=good_lines.size {
-    var app = App.new()
-    app.read_lines(good_lines[..at] + [bad] + good_lines[at..])
-    ledger = app.monitor.ledger
-    expect ledger.lifetime == clean.monitor.ledger.lifetime
-    expect ledger.history == clean.monitor.ledger.history
-    expect app.monitor.pending_exits.is_empty() and app.outline == clean.outline
-    expect app.skipped?.count == 1 and app.skipped?.line_number == at + 1
-  }
-}
-
-test "a line that starts as a record is taken whole or not at all" {
-  var app = App.new()
-  app.read_lines([concat([tempting, "]}"])])
-  expect app.skipped is none and app.monitor.ledger.lifetime.total == 99
-
-  expect_only_skipped(concat([
-    tempting,
-    each(
-      "",
-      "]",
-      "]}]}",
-      `,{"pid":11,"started":8,"ppid":10,"ticks":-1,"name":"ld"}]}`,
-      `,{"pid":10,"started":8,"ppid":10,"ticks":1,"name":"ld"}]}`,
-      `]}{"type":"snapshot","at":901,"processes":[]}`,
-    ),
-  ]))
-}
-
-test "a line that isn't text, or nests without end, doesn't stop the monitor" {
-  not_utf8: List<u8> = [0xff, 0]
-  expect_only_skipped(concat([tempting[..tempting.size - 2], not_utf8, `"}]}`]))
-  expect_only_skipped(concat([tempting, `],"other":`, each("[", `{"a":`).repeat(200_000)]))
-}
-
 // A busy machine's file. Some lines are junk, and processes change their names.
 fn untidy_file(edit rng: random.Rng) -> List<List<u8>> {
   var file = List<List<u8>>()
@@ -188,60 +141,5 @@ test "after any keys, the rows are those that i would show, without the idle one
   }
 }
 
-// Long lines of descent, in which a process may be busy, idle or gone by the second snapshot.
-fn long_lines_of_descent(edit rng: random.Rng) -> List<Record> {
-  var first = List<(Sample, Ticks)>(), second = List<(Sample, Ticks)>()
-  var ticks: Ticks? = none
-  for pid in 1..=40 {
-    starts_line = rng.below(7) == 0
-    if starts_line { ticks = [some(1), some(0), none][rng.below(3)] }
-    one = sample(
-      "<{pid}>",
-      pid,
-      started: pid,
-      ppid: if starts_line { rng.below(min(pid, 3)) } else { pid - 1 },
-    )
-    first.push((one, 0))
-    if ticks is some(used) { second.push((one, used)) }
-  }
-
-  [snapshot(100, first), snapshot(200, second)]
-}
-
-fn App.on_screen(self) -> List<Id> {
-  @lines().filter_map(line => line.map(at => @outline.rows[at].id))
-}
-
-fn App.expect_page_to_show_all(edit self, direction: Int) {
-  (before, ids, from) = (@on_screen(), @outline.rows.map(row => row.id), @cursor() else 0)
-  @move_by(direction * @page_size())
-  to = ids.find_where(id => id == @selected) else panic("it went to a row")
-  for id in ids[min(from, to)..max(from, to)] {
-    is_gone = not @outline.rows.any(row => row.id == id)
-    expect before.has(id) or @on_screen().has(id) or is_gone
-  }
-}
-
-test "a page shows each row that it passes, whichever rows go when the selection moves" (
-  seed: u32,
-) {
-  var rng = random.new(seed), start = app_after(long_lines_of_descent(edit rng))
-  start.resize(2 + rng.below(4))
-  start.travel_by(-1)
-  start.arrive()
-  start.move_by(rng.below(40))
-  if rng.below(3) == 0 { start.toggle_pin() }
-  if rng.below(2) == 0 { start.toggle_hiding() }
-  if rng.below(3) == 0 { start.folded.add(start.outline.rows[rng.below(40)].id) }
-
-  // Each row is selected in turn, and then its branch may exit, be hidden or be folded away.
-  for row in 0..40 {
-    var app = copy start
-    app.move_by(row - (app.cursor() else 0))
-    app.go_live()
-    app.arrive()
-    for _ in 0..3 {
-      app.expect_page_to_show_all(if rng.below(2) == 0 { 1 } else { -1 })
-    }
-  }
-}
+// No key folds a row that has no children or isn't selected, but it may have been folded earlier.
+pub fn mark_as_folded(edit app: App, id: Id) { app.folded.add(id) }

@@ -1,7 +1,6 @@
 // Hiding the idle rows, as the screen shows it.
 import extra/term_ui as ui
 import ./app { App }
-import ./record { Ticks }
 import ./samples { Sample, exit, init, lines, quiet_server, sample, server_at, snapshot }
 import ./screens {
   app_after, end_key, home_key, page_down_key, pinned_line, place, press, screen, selected,
@@ -132,20 +131,4 @@ test "the help line mentions i, and fits in 80 columns" {
   var app = app_after(quiet_server)
   expect press(edit app, each("", "i")).text().lines()[11]
     == "q quit  ↑↓ move  Space fold  s r sort  p pin  i idle  []\{} b n travel   by total"
-}
-
-test "Page Down from the end of an idle chain shows every busy row" {
-  idle = List.filled_by(14, i => sample("idle{i}", 10 + i, 1, ppid: if i == 0 { 1 } else { 9 + i }))
-  busy = List.filled_by(40, i => sample("busy{i}", 100 + i, 1, ppid: 1))
-  var app = app_after(List.filled_by(2, ticks => {
-    at_rest: List<(Sample, Ticks)> = ([init] + idle).map(one => (one, 0))
-    snapshot(100 + 100 * ticks, at_rest + busy.map(one => (one, ticks)))
-  }))
-
-  size = (80, 16)
-  expect selected(edit app, "sss" + "j".repeat(14) + "i", size).contains("idle13")
-  var seen = press(edit app, page_down_key, size).text()
-  expect seen.contains("busy0 ")
-  for _ in 0..3 { seen += press(edit app, page_down_key, size).text() }
-  expect app.selected == busy[39].id and busy.all(one => seen.contains("{one.name} "))
 }

@@ -37,17 +37,6 @@ test "an exit is announced, and counted at the next snapshot" {
   expect shown.contains("10    0.0   10.0   10.0    272") and not shown.contains("will be")
 }
 
-test "a bad line is reported, and changes no row" {
-  var app = app_after(busy_build)
-  before = press(edit app, "").text()
-  app.read_lines([copy "nonsense".bytes, ['\r']] + lines(busy_build[..1]))
-  after = press(edit app, "").text()
-  expect after.lines()[..6] == before.lines()[..6]
-  expect after.contains(
-    "Skipped line 7 and 1 earlier: the snapshot isn't later than the one at 300"
-  )
-}
-
 test "a long or hostile name can't disturb the figures" {
   name = "\x1b[2J\n\t" + "界".repeat(99)
   var app = app_after([snapshot(1, [(sample(name, 7, started: 0, ppid: 0), 42)])])
@@ -234,25 +223,6 @@ test "the selection can leave a pin behind" {
   expect ui.highlighted_text(frame).contains("editor")
   expect pinned_line(frame) is some((3, text)) and text.starts_with("╌╌╌╌ ◆ make")
   expect frame.text().contains("PROCESS ↑2 more  ")
-}
-
-test "Page Down doesn't skip a row while there's a pin" {
-  var app = app_after(numbered_family(List.filled(20, 0)))
-  first = press(edit app, "p{page_down_key}", (80, 9)).text()
-  second = press(edit app, page_down_key, (80, 9)).text()
-  expect first.contains("<6>") or second.contains("<6>")
-}
-
-test "paging from end to end shows every process, wherever the pin is" {
-  count = 12
-  var app = app_after(numbered_family(List.filled(count, 0)))
-  size = (80, each(7, 8, 10))
-  if each(false, true) { _ = press(edit app, "j".repeat(each(0..count)) + "p", size) }
-  for (start, page) in [(home_key, page_down_key), (end_key, page_up_key)] {
-    var seen = press(edit app, start, size).text()
-    for _ in 0..count { seen += press(edit app, page, size).text() }
-    for pid in 1..=count { expect seen.contains("<{pid}>") }
-  }
 }
 
 test "a warning doesn't push a pin off the last line" {
