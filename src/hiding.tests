@@ -1,7 +1,11 @@
 // Hiding the idle rows, as the screen shows it.
+import random
 import extra/term_ui as ui
 import ./app { App }
-import ./samples { Sample, exit, init, lines, quiet_server, sample, server_at, snapshot }
+import ./machine { untidy_file }
+import ./outline { Row }
+import ./record { Id }
+import ./samples { exit, init, lines, quiet_server, sample, server_at, snapshot }
 import ./screens {
   app_after, end_key, home_key, page_down_key, pinned_line, place, press, screen, selected,
 }
@@ -131,4 +135,50 @@ test "the help line mentions i, and fits in 80 columns" {
   var app = app_after(quiet_server)
   expect press(edit app, each("", "i")).text().lines()[11]
     == "q quit  ↑↓ move  Space fold  s r sort  p pin  i idle  []\{} b n travel   by total"
+}
+
+// This is written from README.md. It goes by the figure on the row, which hiding doesn't look at.
+fn App.should_stay(self, top: Id) -> Bool {
+  monitor = @shown()
+  reasons = monitor.just_ended.keys() + [@selected, @pin?.id].filter_map(id => id)
+  monitor.ledger.history.is_empty()
+    or monitor.current_use(top).branch() > 0
+    or reasons.any(id => monitor.ledger.parents.is_in_branch(id, top))
+}
+
+// Takes the idle rows out of a layout that has them all, and joins up the rest.
+fn App.rows_left_of(self, all: [Row]) -> List<Row> {
+  left = all.filter(row => @should_stay(row.id))
+  List.filled_by(left.size, at => {
+    row = left[at]
+    parent = row.parent_row.map(above => all[above].id)
+    has_later_sibling = left[at + 1..].any(other => {
+      other.parent_row == row.parent_row and @shown().has_seen(other.id)
+    })
+
+    Row {
+      ..row,
+      parent_row: left.find_where(other => other.id == parent),
+      is_last_sibling: not has_later_sibling,
+    }
+  })
+}
+
+test "after any keys, the rows are those that i would show, without the idle ones" (seed: u32) {
+  var rng = random.new(seed)
+  file = untidy_file(edit rng)
+  var app = App.new()
+  app.toggle_hiding()
+  for batch in file.chunks(1 + rng.below(6)) {
+    app.read_lines(batch)
+    keys = "[[]\{bnnjjkhl srp"
+    at = rng.below(keys.size)
+    _ = press(edit app, keys[at..at + 1])
+
+    var twin = copy app
+    twin.toggle_hiding()
+    expect app.outline.rows == app.rows_left_of(twin.outline.rows)
+    expect app.outline.hidden_count == twin.outline.rows.size - app.outline.rows.size
+    expect app.outline.stray_exits == twin.outline.stray_exits
+  }
 }

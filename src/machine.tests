@@ -2,7 +2,7 @@
 // they're reused all the time, and its exit records may come late, out of order or twice.
 import random
 import ./record { Id, Record, Ticks }
-import ./samples { Sample, exit, init, sample, snapshot }
+import ./samples { Sample, exit, init, lines, sample, snapshot }
 
 pub type Slot = Int where 0 <= it <= 3
 pub type Delivery = prompt | late | twice
@@ -68,6 +68,17 @@ pub fn busy_events(edit rng: random.Rng, count: Size) -> List<Event> {
   ]
 
   List.filled_by(count, _ => choices[rng.below(choices.size)])
+}
+
+// A busy machine's file. Some lines are junk, and processes change their names.
+pub fn untidy_file(edit rng: random.Rng) -> List<List<u8>> {
+  var file = List<List<u8>>()
+  for line in lines(run(busy_events(edit rng, 100)).written) {
+    if rng.below(20) == 0 { file.push("junk".bytes) }
+    file.push(line.replace("helper", "helper{rng.below(3)}"))
+  }
+
+  file
 }
 
 fn Machine.living(self, slot: Slot) -> Size {

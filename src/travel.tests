@@ -1,9 +1,12 @@
 // Looking back, as the screen shows it.
+import random
 import extra/term_ui as ui
-import ./app { App }
+import ./app { App, with_budget, with_monitor }
+import ./machine { untidy_file }
 import ./record { Record, Ticks }
 import ./samples { Sample, cron, exit, init, later_editor, lines, sample, slowdown, snapshot }
 import ./screens { app_after, pinned_line, place, press, screen, selected }
+import ./timeline { Budget }
 
 fn editor_at(at: Ticks, ticks: Ticks) -> Record {
   snapshot(at, [(init, 0), (cron, 0), (later_editor, ticks)])
@@ -206,4 +209,79 @@ test "the help line has the keys, live or held" {
 test "a held view can be drawn at any size" (width: u8, height: u8) {
   var app = app_after(slowdown)
   _ = press(edit app, "jp[[", (width, height))
+}
+
+// For each snapshot that isn't skipped, how many lines it takes to reach its end.
+fn snapshot_ends(file: [List<u8>]) -> List<Size> {
+  var ends = List<Size>(), latest = -1
+  for at, line in file {
+    entry = record.parse(line) catch _ { continue }
+    if entry is :snapshot(taken) and taken.at > latest {
+      latest = taken.at
+      ends.push(at + 1)
+    }
+  }
+
+  ends
+}
+
+// The screen has to stay the same if all that's known of the file is forgotten, and taken from a
+// monitor that has read only `file`, and has never looked back.
+fn expect_screen_of(edit app: App, file: [List<u8>]) {
+  var fresh = App.new()
+  fresh.read_lines(file)
+  var twin = with_monitor(app, fresh.monitor)
+  expect press(edit app, "", (120, 16)).text() == press(edit twin, "", (120, 16)).text()
+}
+
+test "after any keys, the screen is what the file up to its snapshot gives" (seed: u32) {
+  var rng = random.new(seed)
+  file = untidy_file(edit rng)
+  var app = with_budget(Budget { min_spacing: 15, bytes_per_reading: 1000 })
+  var lines_given = 0
+  for _ in 0..30 {
+    more = file[lines_given..].first_items(rng.below(6))
+    number_before = app.held?.number
+    app.read_lines(more)
+    lines_given += more.size
+    expect app.held?.number == number_before
+
+    (selected, pin) = (app.selected, app.pin)
+    travels = rng.below(2) == 0
+    keys = if travels { "[[]]\{}bn" } else { "jjkhl srpi" }
+    at = rng.below(keys.size)
+    _ = press(edit app, keys[at..at + 1], (120, 16))
+    if travels {
+      // There's no selection until there's a row, which may be in the past.
+      expect app.selected == (selected else app.outline.rows.first()?.id) and app.pin == pin
+    }
+
+    ends = snapshot_ends(file[..lines_given])
+    expect app.timeline.count() == ends.size
+    end = if app.held is some(held) { ends[held.number - 1] } else { lines_given }
+    expect_screen_of(edit app, file[..end])
+  }
+}
+
+fn drawn(edit app: App, keys: Str, height: Int) -> (Text, Text) {
+  frame = press(edit app, keys, (120, height))
+  (frame.text(), ui.highlighted_text(frame))
+}
+
+// The table is short, so that it has to scroll.
+test "keys that arrive together do just what they do one at a time" (seed: u32) {
+  var rng = random.new(seed), hasty = App.new(), slow = App.new()
+  height = 7 + rng.below(2)
+  choices = "[[[[[[]]]]\{}bbnnjjjksri" + each("", " p")  // A pin would stop the scrolling.
+  if rng.below(2) == 0 {
+    _ = (drawn(edit hasty, "i", height), drawn(edit slow, "i", height))
+  }
+
+  for batch in untidy_file(edit rng).chunks(1 + rng.below(12)) {
+    hasty.read_lines(batch)
+    slow.read_lines(batch)
+    keys = List.filled_by(rng.below(12), _ => choices[rng.below(choices.size)..][..1])
+    for key in keys { _ = drawn(edit slow, key, height) }
+    expect drawn(edit hasty, keys.join(""), height) == drawn(edit slow, "", height)
+  }
 }
