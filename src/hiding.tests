@@ -5,7 +5,7 @@ import ./app { App }
 import ./machine { untidy_file }
 import ./outline { Row }
 import ./record { Id }
-import ./samples { exit, init, lines, quiet_server, sample, server_at, snapshot }
+import ./samples { exit, init, lines, quiet_server, sample, server_at }
 import ./screens {
   app_after, end_key, home_key, page_down_key, pinned_line, place, press, screen, selected,
 }
