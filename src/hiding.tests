@@ -55,7 +55,7 @@ test "a row comes back when it uses a tick" {
   expect rows(edit app, "")[1].starts_with("└─▾ db 8 0.0 5.0 5.0 115 ")
 }
 
-test "a fold stays, and what it hides isn't counted" {
+test "a fold stays while hiding is on, and its rows aren't counted as hidden" {
   var app = app_after(quiet_server)
   expect summary(edit app, "jjjj {home_key}i") == "init db, 3 hidden"
   expect summary(edit app, "[") == "init sshd cron, 2 hidden"
@@ -64,7 +64,7 @@ test "a fold stays, and what it hides isn't counted" {
   expect place(edit app, "") == "Snapshot 3 of 4, at 300"
 }
 
-test "one tick is enough, even if it shows as 0.0" {
+test "one tick keeps a row from being hidden, even if it shows as 0.0" {
   var app = app_after(quiet_server + [server_at(1_000_400, bash_ticks: 31, db_ticks: 70)])
   expect summary(edit app, "i") == "init sshd bash, 3 hidden"
   expect rows(edit app, "").all(row => row.contains(" 0.0 0.0 0.0 "))
@@ -116,7 +116,7 @@ test "the keys that move, and the counts off the screen, go by the rows that are
   expect paged.text().contains("PROCESS ↑1 more ↓1 more  ")
 }
 
-test "the count takes nothing else off the top line" {
+test "the count of hidden rows takes nothing else off the top line" {
   stray = exit(450, sample("stray", 40, started: 410, ppid: 99), 5)
   var app = app_after(quiet_server + [stray, server_at(500, bash_ticks: 30, db_ticks: 70)])
   size = (each(76, 80, 120), 12)
@@ -126,7 +126,7 @@ test "the count takes nothing else off the top line" {
   expect after.last_bytes(40).trim() == before.last_bytes(40).trim()
 }
 
-test "a narrow screen has the count too" {
+test "a narrow screen has the count of hidden rows" {
   var app = app_after(quiet_server)
   expect press(edit app, "i", (each(30..80), 12)).text().starts_with("All 6 running, 4 hidden ")
 }

@@ -38,7 +38,7 @@ test "a steady process that comes back isn't a slowdown" {
   expect figures(edit app) == "5.0 1510"
 }
 
-test "the interval gets its part of the gain, by its length" {
+test "an interval gets its part of what a process gained while it was left out" {
   expect figures_after([listing(100, w, 0), without(200), listing(250, w, 90)]) == "60.0 90"
 }
 
@@ -46,7 +46,7 @@ fn back_with(ticks: Ticks) -> App {
   app_after([listing(100, w, 0), without(200), without(300), listing(400, w, ticks)])
 }
 
-test "that part is rounded up, so one tick keeps a row" {
+test "an interval's part of a gain is rounded up, so one tick keeps a row" {
   var hundred = back_with(100), one = back_with(1), most = back_with(Int.max_value())
   expect figures(edit hundred) == "34.0 100"
   expect figures(edit one) == "1.0 1" and figures(edit one, "i") == "1.0 1"
@@ -58,18 +58,18 @@ fn first_listed_at_500(started: Ticks) -> Text {
   figures_after(earlier + [listing(500, sample("w", 5, started, ppid: 1), 350)])
 }
 
-test "if no snapshot has listed it, the span is since it started" {
+test "a process that no snapshot has listed has its gain spread since it started" {
   expect first_listed_at_500(started: 150) == "100.0 350"
   expect first_listed_at_500(started: 450) == "350.0 350"
   expect first_listed_at_500(started: 50) == "0.0 350"
 }
 
-test "the span is since the snapshot, even one that's dated before the process started" {
+test "a gain is spread since the last listing, even one dated before the process started" {
   early = sample("w", 5, started: 150, ppid: 1)
   expect figures_after([listing(100, early, 0), without(200), listing(300, early, 90)]) == "45.0 90"
 }
 
-test "an exit is charged in full" {
+test "the exit of a process that was left out is charged in full" {
   var app = app_after([listing(100, w, 0), without(200), exit(190, w, 90), without(300)])
   expect screen(edit app, "")[2].starts_with("─ init +1 exited: w 1 0.0 90.0 90.0 90 ")
 }
@@ -79,7 +79,7 @@ fn top_line_after(records: [Record]) -> Text {
   screen(edit app, "")[0]
 }
 
-test "if a snapshot lists it after its exit, only what that adds is spread" {
+test "if a snapshot lists a process after its exit, only what that adds is spread" {
   ended: List<Record> = [listing(100, w, 0), without(200), exit(190, w, 90)]
   expect top_line_after(ended + [listing(300, w, 90)]).starts_with("All 1 running 90.0 90 ")
   more = ended + [listing(300, w, 100)]

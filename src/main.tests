@@ -112,7 +112,7 @@ test "hiding can start on an empty file, and ends when the file is replaced" {
   expect code == 0
 }
 
-test "it says so if the file isn't there at the start" {
+test "a file that isn't there at the start gives a message and exit code 1" {
   Fs.files.clear()
   expect main() == 1 and Log.lines.any(line => line.contains("no such file"))
 }
@@ -130,7 +130,7 @@ test "the terminal is put back after SIGTERM" {
   expect Terminal.mode is :normal and Signals.exit_signal == :term
 }
 
-test "it says so if there's no terminal" {
+test "having no terminal gives a message and exit code 1" {
   Terminal.attached = false
   expect main() == 1 and Log.lines.any(line => line.contains("can't use the terminal"))
 }

@@ -126,7 +126,7 @@ test "an exit that's ahead of a snapshot isn't left with the holder that the sna
     and branch_history(monitor.ledger, editor.id) == [0, 0]
 }
 
-test "nor with one that turns out to be gone before it started" {
+test "an early exit isn't left with a holder that turns out to be gone before it started" {
   earlier = sample("grep", shell.id.pid, started: 90, ppid: editor.id.pid)
   monitor = monitor_after([
     exit(120, compiler, 9),
@@ -153,7 +153,7 @@ test "a number that's reused in the tick when a child starts doesn't take that c
     and branch_history(monitor.ledger, init.id) == [10, 0]
 }
 
-test "a snapshot in that tick shows the earlier holder as well as an exit does" {
+test "a snapshot in the tick when a number is reused shows who held it earlier" {
   reuser = sample("backup", make.id.pid, shell.id.started, ppid: 1)
   var records: List<Record> = [
     snapshot(100, [(make, 0)]),

@@ -74,12 +74,12 @@ test "a tick saves a row and its ancestors from being hidden, but not its childr
   expect unhidden(busy_file() + [one_tick]) == ("init make", 2)
 }
 
-test "so does an exit with no ticks, whether or not the process has a row" {
+test "an exit with no ticks saves a branch from being hidden, with or without a row of its own" {
   expect unhidden(busy_file() + [exit(250, linker, 50), at_rest]) == ("init make", 1)
   expect unhidden(busy_file() + [exit(250, make, 1), at_rest]) == ("init make", 2)
 }
 
-test "an exit counts whenever it's noted, and a repeated record doesn't" {
+test "an exit saves a branch from being hidden whenever it's noted, and a repeated record doesn't" {
   listed: List<(Sample, Ticks)> = [(init, 0), (editor, 910), (make, 1)]
   left_out = snapshot(300, listed)
   late = [left_out, exit(250, linker, 50), snapshot(400, listed)]

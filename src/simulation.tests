@@ -185,14 +185,14 @@ fn expect_true_totals(steps: [Step]) {
 
 test "each branch is charged what it really used" (steps: List<Step>) { expect_true_totals(steps) }
 
-test "so it is in every short run" {
+test "each branch is charged what it really used, in every short run" {
   choices: List<Step> = [:launch(0, 3), :end(0, :late), :end(1, :late), :end(0, :twice), :look]
   for run in 0..choices.size.pow(7) {
     expect_true_totals(List.filled_by(7, at => choices[run / choices.size.pow(at) % choices.size]))
   }
 }
 
-test "so it is in a run that outlasts the history" (seed: u32) {
+test "each branch is charged what it really used, in a run that outlasts the history" (seed: u32) {
   choices: List<Step> = [
     :launch(0, 3),
     :launch(1, 5),
@@ -213,12 +213,12 @@ test "after mishaps, each branch is charged what the file tells" (events: List<E
   expect_all_that_is_told(events)
 }
 
-test "so it is on a busy machine" (seed: u32) {
+test "on a busy machine with mishaps, each branch is charged what the file tells" (seed: u32) {
   var rng = random.new(seed)
   for _ in 0..10 { expect_all_that_is_told(machine.busy_events(edit rng, 40)) }
 }
 
-test "so it is for every few events in one tick, whenever the exits are written" {
+test "each branch is charged what the file tells, for every few events in one tick" {
   choices: List<Event> = [
     :usual(:launch(0, 3)),
     :usual(:launch(1, 4)),

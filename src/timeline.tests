@@ -55,7 +55,7 @@ test "each snapshot comes back as it was, whatever came later" (events: List<Eve
   expect_every_snapshot_back(machine.run(events).written, budget, seed)
 }
 
-test "so it does on a busy machine" (seed: u32) {
+test "each snapshot of a busy machine comes back as it was" (seed: u32) {
   budget = each(Budget { min_spacing: 5, bytes_per_reading: 200 }, generous(20))
   var rng = random.new(seed)
   expect_every_snapshot_back(machine.run(machine.busy_events(edit rng, 120)).written, budget, seed)

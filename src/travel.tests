@@ -55,12 +55,12 @@ test "b tours the separate slowdowns, and then begins again" {
   expect_stops(edit app, [("]", 251), ("b", 50)])
 }
 
-test "the other five keys end a run, and the old keys don't" {
+test "a step or n ends a run of b, and moving, folding, sorting and pinning don't" {
   var app = app_with_slowdowns()
   expect_stops(edit app, [("b", 50), ("jkhl srpb", 250), (each("[b", "]b", "\{b", "}b", "nb"), 50)])
 }
 
-test "nor does i end a run" {
+test "i doesn't end a run of b" {
   var app = app_with_slowdowns()
   expect_stops(edit app, [("b", 50), ("i", 50), ("b", 250), ("ib", 111)])
 }
@@ -120,20 +120,20 @@ fn unseen_rows(edit app: App, keys: Str) -> List<Text> {
   screen(edit app, keys).filter(line => line.contains("(not yet seen)"))
 }
 
-test "such a row goes once it's neither selected nor pinned" {
+test "a row that's not yet seen goes once it's neither selected nor pinned" {
   var app = app_after(slowdown)
   expect unseen_rows(edit app, "j[[").size == 1
   expect unseen_rows(edit app, "pk").size == 1 and unseen_rows(edit app, "j hl").size == 1
   expect unseen_rows(edit app, "p").size == 1 and unseen_rows(edit app, "k").is_empty()
 }
 
-test "two such rows with one number go by starting time" {
+test "two rows that are not yet seen, with one number, go by starting time" {
   var app = app_after(slowdown)
   expect unseen_rows(edit app, "[[jjpnkk\{" + each("", "r", "sss"))
     == ["─ ◆ job (not yet seen) 9 - - - -", "─ editor (not yet seen) 9 - - - -"]
 }
 
-test "such a row keeps its name, and a held row has the name that it had then" {
+test "a row that's not yet seen keeps its name, and a held row has the name that it had then" {
   renamed = Sample { ..later_editor, name: "vim" }
   var app = app_after(slowdown)
   _ = press(edit app, "j[")
@@ -143,7 +143,7 @@ test "such a row keeps its name, and a held row has the name that it had then" {
   expect selected(edit app, "[").contains("editor")
 }
 
-test "such a row has the name from the last stop that had seen it, however fast the keys come" {
+test "a row that's not yet seen is named by the last stop that saw it, however fast keys come" {
   renamed = Sample { ..later_editor, name: "vim" }
   var app = app_after(slowdown + [snapshot(700, [(init, 0), (renamed, 400)])])
   expect unseen_rows(edit app, "j[[") == ["─ editor (not yet seen) 9 - - - -"]
@@ -166,7 +166,7 @@ test "each stop scrolls from where the rows were before travelling" {
   expect press(edit app, "n", (80, 7)).text() == before
 }
 
-test "a fold stays with its process" {
+test "a fold stays with its process while travelling" {
   var app = app_after(slowdown)
   expect screen(edit app, "[[j ")[3].starts_with("└─▸ cron +1 exited: gzip")
   expect screen(edit app, "n\{]")[3].starts_with("└─▸ cron")
