@@ -5,7 +5,7 @@ import ./monitor { Monitor, StaleSnapshot }
 import ./outline { Order, Outline, SortKey, has_row, is_due_a_row, is_folded_away, is_idle }
 import ./record { Id }
 import ./timeline { Timeline }
-import ./viewport
+import ./viewport { Viewport }
 
 // How many lines have been skipped, and the latest of them.
 pub data Skipped { count: Int, line_number: Int, reason: Text }
@@ -42,12 +42,7 @@ pub type App {
   // row.
   pub readonly selected: Id? = none,
   pub readonly pin: Pin? = none,
-  // The first row that's on the screen while nothing is pinned, and how many fit.
-  top: Size = 0,
-  height: Size = 0,
-  // What `top` was before travelling. Each stop scrolls from here, so none depends on the one
-  // before.
-  resting_top: Size = 0,
+  viewport: Viewport = Viewport.new(),
 }
   claim @monitor.is_consistent() and @timeline.recalls(@timeline.count(), @monitor)
 
@@ -172,7 +167,13 @@ fn App.read_line(edit self, line: [u8]) {
 
 fn App.kept(self) -> List<Id> { [@selected, @pin?.id].filter_map(id => id) }
 
+// Brings the rows up to date, and scrolls to keep the selection on the screen.
 fn App.arrange(edit self) {
+  @lay_out()
+  @scroll_from(@viewport.top)
+}
+
+fn App.lay_out(edit self) {
   // A row is folded only if that very process was, and not another with its number.
   claim every row in @outline.rows {
     if row.shape is :folded { @folded.has(row.id) }
@@ -205,19 +206,17 @@ fn App.arrange(edit self) {
   shown = if @held is some(held) { held.monitor } else { @monitor }
   @outline = outline.build(shown, @order, @folded, kept, @hides_idle)
   if @selected is none { @selected = @outline.rows.first()?.id }
-  @scroll()
 }
 
-fn App.scroll(edit self) {
+fn App.scroll_from(edit self, top: Size) {
   cursor = @cursor() else return
-  @top = viewport.scrolled(@top, @outline.rows.size, @height, cursor)
-  @resting_top = @top
+  @viewport.scroll_from(top, @outline.rows.size, cursor)
 }
 
 pub fn App.resize(edit self, height: Size) {
-  if height == @height { return }
-  @height = height
-  @scroll()
+  if height == @viewport.height { return }
+  @viewport.resize(height)
+  @scroll_from(@viewport.top)
 }
 
 fn App.row_of(self, id: Id) -> Size {
@@ -239,21 +238,21 @@ pub fn App.lines(self) -> List<Size?> {
   claim never panics
 
   // A pinned process is on its line, unless the screen has become too short to have that line.
-  claim if @pin is some(pin) and pin.line < @height {
+  claim if @pin is some(pin) and pin.line < @viewport.height {
     result[pin.line] is some(row) and @outline.rows[row].id == pin.id
   }
 
   // The selected process is on the screen.
-  claim if @selected is some(id) and @height >= 2 {
+  claim if @selected is some(id) and @viewport.height >= 2 {
     any line in result { line is some(row) and @outline.rows[row].id == id }
   }
 
   cursor = @cursor() else return []
-  count = @outline.rows.size
-  if @pin is some(pin) and @height > 0 {
-    viewport.around_pin(count, @height, cursor, @row_of(pin.id), min(pin.line, @height - 1))
+  (count, height) = (@outline.rows.size, @viewport.height)
+  if @pin is some(pin) and height > 0 {
+    viewport.around_pin(count, height, cursor, @row_of(pin.id), min(pin.line, height - 1))
   } else {
-    viewport.in_order(count, @height, cursor, @top)
+    viewport.in_order(count, height, cursor, @viewport.top)
   }
 }
 
@@ -267,8 +266,8 @@ pub fn App.toggle_pin(edit self) {
   // On a table of one line, the selection may be hidden behind the old pin.
   line = @lines().find(cursor) else 0
   @pin = if @pin?.id == id { none } else { Pin { id, line } }
-  @top = max(cursor - line, 0)
-  @arrange()
+  @lay_out()
+  @scroll_from(max(cursor - line, 0))
 }
 
 fn App.select(edit self, row: Size) {
@@ -278,18 +277,17 @@ fn App.select(edit self, row: Size) {
 
 // How many rows scroll past in a screenful. A pinned row's line isn't one of them.
 pub fn App.page_size(self) -> Size {
-  if @pin is none { @height } else { max(@height - 1, 1) }
+  if @pin is none { @viewport.height } else { max(@viewport.height - 1, 1) }
 }
 
 pub fn App.move_by(edit self, rows: Int) {
   cursor = @cursor() else return
-  next_below = @outline.rows.get(@top + @height)?.id
+  next_below = @outline.rows.get(@viewport.top + @viewport.height)?.id
   @select((cursor + rows).clamp(0, @outline.rows.size - 1))
 
   // If rows went with the old selection, the first that was below the screen may now be above it.
   if @outline.rows.find_where(row => row.id == next_below) is some(at) {
-    @top = min(@top, at)
-    @scroll()
+    @scroll_from(min(@viewport.top, at))
   }
 }
 
@@ -421,8 +419,6 @@ fn App.visit(edit self, stop: Size?) {
     @held = Held { number, monitor: @timeline.monitor_at(number), kept_names }
   }
 
-  resting_top = @resting_top
-  @top = resting_top
-  @arrange()
-  @resting_top = resting_top
+  @lay_out()
+  if @cursor() is some(cursor) { @viewport.scroll_for_stop(@outline.rows.size, cursor) }
 }

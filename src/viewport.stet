@@ -1,7 +1,33 @@
 // Chooses which row goes on each line of the screen.
 
+// How far the table is scrolled.
+pub type Viewport {
+  // How many rows fit.
+  pub readonly height: Size = 0,
+  // The first row that's on the screen while nothing is pinned.
+  pub readonly top: Size = 0,
+  // What `top` was before travelling began.
+  resting_top: Size = 0,
+}
+
+pub fn Viewport.new() -> Viewport { Viewport {} }
+
+pub fn Viewport.resize(edit self, height: Size) { @height = height }
+
+// Starts at `top`, scrolls as far as it takes to show the cursor's row, and rests there.
+pub fn Viewport.scroll_from(edit self, top: Size, count: Size, cursor: Size) {
+  @top = scrolled(top, count, @height, cursor)
+  @resting_top = @top
+}
+
+// Shows the cursor's row at a snapshot that's been travelled to. Each stop scrolls from where the
+// rows last rested, so none depends on the one before, and the stops on the way can be skipped.
+pub fn Viewport.scroll_for_stop(edit self, count: Size, cursor: Size) {
+  @top = scrolled(@resting_top, count, @height, cursor)
+}
+
 // Scrolls no further from `top` than it takes to show the cursor's row.
-pub fn scrolled(top: Size, count: Size, height: Size, cursor: Size) -> Size {
+fn scrolled(top: Size, count: Size, height: Size, cursor: Size) -> Size {
   require cursor < count
   claim if height > 0 { result <= cursor < result + height }
   claim result == 0 or result + height <= count
