@@ -76,7 +76,7 @@ pub type App {
   claim every pub method except [arrive] { identical(@held, old @held) }
 
   // Only a move changes the selection, only p the pin, and only a fold key what's folded.
-  claim every pub method except [move_by, step_in, step_out] {
+  claim every pub method except [move_by, page_up, page_down, step_in, step_out] {
     old @selected is none or @selected == old @selected
   }
   claim every pub method except [toggle_pin] { @pin == old @pin }
@@ -275,18 +275,24 @@ fn App.select(edit self, row: Size) {
   @arrange()  // The row that was left may have been there only because it was selected.
 }
 
+pub fn App.move_by(edit self, rows: Int) {
+  cursor = @cursor() else return
+  @select((cursor + rows).clamp(0, @outline.rows.size - 1))
+}
+
 // How many rows scroll past in a screenful. A pinned row's line isn't one of them.
-pub fn App.page_size(self) -> Size {
+fn App.page_size(self) -> Size {
   if @pin is none { @viewport.height } else { max(@viewport.height - 1, 1) }
 }
 
-pub fn App.move_by(edit self, rows: Int) {
-  cursor = @cursor() else return
-  next_below = @outline.rows.get(@viewport.top + @viewport.height)?.id
-  @select((cursor + rows).clamp(0, @outline.rows.size - 1))
+pub fn App.page_up(edit self) { @move_by(-@page_size()) }
 
-  // If rows went with the old selection, the first that was below the screen may now be above it.
-  if @outline.rows.find_where(row => row.id == next_below) is some(at) {
+// Rows that were only there for the old selection go with it, and those below them move up. So this
+// scrolls back if the first row that was below the screen would otherwise be on neither page.
+pub fn App.page_down(edit self) {
+  first_below = @outline.rows.get(@viewport.top + @viewport.height)?.id
+  @move_by(@page_size())
+  if @outline.rows.find_where(row => row.id == first_below) is some(at) {
     @scroll_from(min(@viewport.top, at))
   }
 }

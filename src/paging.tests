@@ -64,9 +64,9 @@ fn App.on_screen(self) -> List<Id> {
   @lines().filter_map(line => line.map(at => @outline.rows[at].id))
 }
 
-fn App.expect_page_to_show_all(edit self, direction: Int) {
+fn App.expect_page_to_show_all(edit self, goes_down: Bool) {
   (before, ids, from) = (@on_screen(), @outline.rows.map(row => row.id), @cursor() else 0)
-  @move_by(direction * @page_size())
+  if goes_down { @page_down() } else { @page_up() }
   to = ids.find_where(id => id == @selected) else panic("it went to a row")
   for id in ids[min(from, to)..max(from, to)] {
     is_gone = not @outline.rows.any(row => row.id == id)
@@ -94,8 +94,6 @@ test "a page shows each row that it passes, whichever rows go when the selection
     app.move_by(row - (app.cursor() else 0))
     app.go_live()
     app.arrive()
-    for _ in 0..3 {
-      app.expect_page_to_show_all(if rng.below(2) == 0 { 1 } else { -1 })
-    }
+    for _ in 0..3 { app.expect_page_to_show_all(goes_down: rng.below(2) == 0) }
   }
 }

@@ -49,8 +49,8 @@ fn end_journey(edit app: App) {
 fn handle_keys(edit app: App) {
   if ui.is_pressed(:up) or ui.is_pressed(:char('k')) { app.move_by(-1) }
   if ui.is_pressed(:down) or ui.is_pressed(:char('j')) { app.move_by(1) }
-  if ui.is_pressed(:page_up) { app.move_by(-app.page_size()) }
-  if ui.is_pressed(:page_down) { app.move_by(app.page_size()) }
+  if ui.is_pressed(:page_up) { app.page_up() }
+  if ui.is_pressed(:page_down) { app.page_down() }
   if ui.is_pressed(:home) { app.move_by(-app.outline.rows.size) }
   if ui.is_pressed(:end) { app.move_by(app.outline.rows.size) }
   if ui.is_pressed(:left) or ui.is_pressed(:char('h')) { app.step_out() }
