@@ -1,14 +1,10 @@
 // The state of the interface, and what the user can do to it.
-import json
 import ./busiest
-import ./monitor { Monitor, StaleSnapshot }
+import ./monitor { Monitor }
 import ./outline { Order, Outline, SortKey, has_row, is_due_a_row, is_folded_away, is_idle }
 import ./record { Id }
-import ./timeline { Timeline }
+import ./recording { Recording }
 import ./viewport { Viewport }
-
-// How many lines have been skipped, and the latest of them.
-pub data Skipped { count: Int, line_number: Int, reason: Text }
 
 // A process, and the line of the table that it's held on.
 pub data Pin { id: Id, line: Size }
@@ -22,9 +18,7 @@ pub data Held {
 }
 
 pub type App {
-  // This has all of the file, even while the view is held.
-  pub readonly monitor: Monitor = Monitor.new(),
-  pub readonly timeline: Timeline = Timeline.new(),
+  pub readonly recording: Recording = Recording.new(),
   pub readonly held: Held? = none,
   // The snapshots that keys have gone to since the last `arrive`, with none for the live view.
   // Making a monitor takes longer than a key takes to repeat, so the keys only note where they go.
@@ -32,8 +26,6 @@ pub type App {
   pub readonly arrivals: Int = 0,
   // The busiest snapshots that have been gone to in a row. A step empties it.
   run: List<Size> = [],
-  lines_read: Int = 0,
-  pub readonly skipped: Skipped? = none,
   pub readonly outline: Outline = Outline {},
   pub readonly order: Order = Order {},
   folded: Set<Id> = Set(),
@@ -44,12 +36,10 @@ pub type App {
   pub readonly pin: Pin? = none,
   viewport: Viewport = Viewport.new(),
 }
-  claim @monitor.is_consistent() and @timeline.recalls(@timeline.count(), @monitor)
-
   // A held view has the numbers that the file up to its snapshot gave, and its branches add up.
   claim if @held is some(held) {
     held.number >= 1
-      and @timeline.recalls(held.number, held.monitor)
+      and @recording.timeline.recalls(held.number, held.monitor)
       and held.monitor.is_consistent()
       and held.monitor.ledger.adds_up()
       and held.monitor.pending_exits.is_empty()
@@ -59,15 +49,11 @@ pub type App {
   claim if @selected is some(id) { has_row(@outline.rows, id) }
   claim if @pin is some(pin) { @selected is not none and has_row(@outline.rows, pin.id) }
 
-  // Each tick is counted once in a branch's total, whenever the screen can look.
-  claim every pub method {
-    if (old @monitor).ledger.adds_up() { @monitor.ledger.adds_up() }
-  }
+  // The branches add up whenever the screen can look, and no line changes the past.
+  claim every pub method { @recording.continues(old @recording) }
 
-  // No key changes a number, past or present, and no line changes the past.
-  claim every pub method except [read_lines] { identical(@monitor, old @monitor) }
-  claim every pub method except [read_lines] { identical(@timeline, old @timeline) }
-  claim every pub method { @timeline.continues(old @timeline) }
+  // No key changes a number, past or present.
+  claim every pub method except [read_lines] { identical(@recording, old @recording) }
 
   // Only the keys that travel change a held view, or leave the live one, and they do so on arrival.
   claim every pub method except [travel_by, go_to_busiest, go_live] {
@@ -86,14 +72,14 @@ pub type App {
   claim every pub method except [toggle_hiding] { @hides_idle == old @hides_idle }
 
 pub fn App.new() -> App {
-  claim result.monitor.ledger.adds_up() and not result.hides_idle
+  claim result.recording.monitor.ledger.adds_up() and not result.hides_idle
 
   App {}
 }
 
 // The monitor that the screen shows.
 pub fn App.shown(self) -> read Monitor {
-  if @held is some(held) { held.monitor } else { @monitor }
+  if @held is some(held) { held.monitor } else { @recording.monitor }
 }
 
 // The name on a process's row.
@@ -103,66 +89,26 @@ pub fn App.name(self, id: Id) -> Str {
 }
 
 pub fn App.read_lines(edit self, lines: [List<u8>]) {
-  // Lines that aren't valid records change nothing but the count of lines and the warning.
-  claim if every line in lines { not is_valid(old @monitor, line) } { @has_only_skipped(old self) }
+  claim Recording.read_lines.calls.size == 1
+  claim before Recording.read_lines(_, given) { given == lines }
   claim never fails
 
-  // Every line is read, once and in order.
-  claim App.read_line.calls.size == lines.size
-  claim before App.read_line(_, line) { lines.get(App.read_line.calls.size) == line }
-
-  latest = @monitor.times
-  for line in lines {
-    invariant @monitor.times == latest and identical(@monitor.ledger, old @monitor.ledger)
-      or @monitor.times is some(times) and times.latest > (latest?.latest else -1)
-    invariant @timeline.continues(old @timeline)
-
-    @read_line(line)
+  // Lines that aren't valid records change nothing on the screen but the warning.
+  claim if not (old @recording).finds_record_in(lines) {
+    @recording.has_only_skipped(old @recording)
+      and identical(self, App { ..old self, recording: @recording })
   }
 
-  // Only a snapshot changes the numbers or the rows.
-  if @monitor.times == latest { return }
-  @monitor.add_up()
-  if @held is none { @arrange() }
+  times = @recording.monitor.times
+  @recording.read_lines(lines)
+
+  // Only a snapshot changes the rows.
+  if @held is none and @recording.monitor.times != times { @arrange() }
 }
 
 // About how many processes `read_lines` goes through, however few lines it's given.
 pub fn App.upkeep(self) -> Size {
-  max(@outline.family_size, @monitor.ledger.descendants.count())
-}
-
-// A record, unless it's a snapshot that isn't later than the monitor's latest.
-spec fn is_valid(monitor: Monitor, line: [u8]) -> Bool {
-  not line.trim().is_empty()
-    and record.parse(line) returns entry
-    and not (entry is :snapshot(snapshot)
-      and monitor.times is some(times)
-      and snapshot.at <= times.latest)
-}
-
-spec fn App.has_only_skipped(self, before: App) -> Bool {
-  identical(self, App { ..before, lines_read: @lines_read, skipped: @skipped })
-}
-
-fn App.read_line(edit self, line: [u8]) {
-  claim @timeline.continues(old @timeline)
-  claim if not is_valid(old @monitor, line) { @has_only_skipped(old self) }
-  claim if is_valid(old @monitor, line) {
-    @skipped == old @skipped
-      and record.parse(line) returns entry
-      and @monitor.has_taken(old @monitor, entry)
-  }
-
-  @lines_read += 1
-  if line.trim().is_empty() { return }
-  @timeline.apply(edit @monitor, record.parse(line)) catch e {
-    reason = match e {
-      json.Error(problem) => "{problem}"
-      StaleSnapshot(stale) => "the snapshot isn't later than the one at {stale.latest}"
-    }
-
-    @skipped = Skipped { count: (@skipped?.count else 0) + 1, line_number: @lines_read, reason }
-  }
+  max(@outline.family_size, @recording.monitor.ledger.descendants.count())
 }
 
 fn App.kept(self) -> List<Id> { [@selected, @pin?.id].filter_map(id => id) }
@@ -203,7 +149,7 @@ fn App.lay_out(edit self) {
   // The old rows are freed before the new are made, so no method can be called in between.
   kept = @kept()
   @outline = Outline {}
-  shown = if @held is some(held) { held.monitor } else { @monitor }
+  shown = if @held is some(held) { held.monitor } else { @recording.monitor }
   @outline = outline.build(shown, @order, @folded, kept, @hides_idle)
   if @selected is none { @selected = @outline.rows.first()?.id }
 }
@@ -352,27 +298,27 @@ pub fn App.is_on_the_way(self) -> Bool { not @route.is_empty() }
 
 // Sets out for this many snapshots later. From the live view, they count from the newest.
 pub fn App.travel_by(edit self, snapshots: Int) {
-  spec count = (old @timeline).count()
+  spec count = (old @recording).timeline.count()
   claim count > 0 or identical(self, old self)
   claim if count > 0 {
     @destination() == max(1, min(((old self).destination() else count) + snapshots, count))
       and @run.is_empty()
   }
 
-  newest = @timeline.count()
+  newest = @recording.timeline.count()
   if newest == 0 { return }
   @route.push(((@destination() else newest) + snapshots).clamp(1, newest))
   @run.clear()
 }
 
 pub fn App.go_to_busiest(edit self) {
-  claim if @timeline.count() < 2 {
+  claim if @recording.timeline.count() < 2 {
     identical(self, old self)
   } else {
-    @destination() == @run.last() and busiest.follows(@timeline.loads, old @run, @run)
+    @destination() == @run.last() and busiest.follows(@recording.timeline.loads, old @run, @run)
   }
 
-  run = busiest.next_in_run(@timeline.loads, @run)
+  run = busiest.next_in_run(@recording.timeline.loads, @run)
   number = run.last() else return
   @route.push(number)
   @run = run
@@ -394,7 +340,7 @@ pub fn App.arrive(edit self) {
   if route.is_empty() { return }
   @arrivals += 1
   for at, stop in route[..route.size - 1] {
-    invariant identical(@monitor, old @monitor) and identical(@timeline, old @timeline)
+    invariant identical(@recording, old @recording)
     invariant old @selected is none or @selected == old @selected
 
     if @leaves_a_trace(stop, route[at + 1..]) { @visit(stop) }
@@ -412,17 +358,17 @@ fn App.leaves_a_trace(self, stop: Size?, later: [Size?]) -> Bool {
 
 fn App.is_seen_at(self, stop: Size?, id: Id) -> Bool {
   number = stop else return true
-  @timeline.has_seen_by(number, @monitor, id)
+  @recording.timeline.has_seen_by(number, @recording.monitor, id)
 }
 
 fn App.visit(edit self, stop: Size?) {
-  require if stop is some(number) { 1 <= number <= @timeline.count() }
+  require if stop is some(number) { 1 <= number <= @recording.timeline.count() }
   claim @held?.number == stop
 
   kept_names: Map<Id, Text> = Map.of(@kept(), id => (id, @name(id)))
   @held = none  // This frees one monitor before the next is made.
   if stop is some(number) {
-    @held = Held { number, monitor: @timeline.monitor_at(number), kept_names }
+    @held = Held { number, monitor: @recording.timeline.monitor_at(number), kept_names }
   }
 
   @lay_out()

@@ -13,11 +13,16 @@ import ./screens {
 import ./timeline { Budget }
 
 // An app that spaces its checkpoints by this budget.
-pub fn with_budget(budget: Budget) -> App { App { timeline: Timeline.new(budget) } }
+pub fn with_budget(budget: Budget) -> App { App { recording: Recording.new(budget) } }
 
 // The same app, but that its rows and numbers come from `monitor`, live or held.
 pub fn with_monitor(app: App, monitor: Monitor) -> App {
-  var twin = App { ..app, monitor, held: app.held.map(one => Held { ..one, monitor }) }
+  var twin = App {
+    ..app,
+    recording: recording.with_live_monitor(app.recording, monitor),
+    held: app.held.map(one => Held { ..one, monitor }),
+  }
+
   twin.arrange()
   twin
 }

@@ -230,7 +230,7 @@ fn snapshot_ends(file: [List<u8>]) -> List<Size> {
 fn expect_screen_of(edit app: App, file: [List<u8>]) {
   var fresh = App.new()
   fresh.read_lines(file)
-  var twin = with_monitor(app, fresh.monitor)
+  var twin = with_monitor(app, fresh.recording.monitor)
   expect press(edit app, "", (120, 16)).text() == press(edit twin, "", (120, 16)).text()
 }
 
@@ -257,7 +257,7 @@ test "after any keys, the screen is what the file up to its snapshot gives" (see
     }
 
     ends = snapshot_ends(file[..lines_given])
-    expect app.timeline.count() == ends.size
+    expect app.recording.timeline.count() == ends.size
     end = if app.held is some(held) { ends[held.number - 1] } else { lines_given }
     expect_screen_of(edit app, file[..end])
   }

@@ -212,7 +212,7 @@ fn footer(app: App) {
   order = "by {app.order.key.name}{if app.order.is_reversed { ", reversed" } else { "" }}"
   ui.row(() => {
     if app.held is some(held) and held.monitor.times is some(times) {
-      place = "Snapshot {held.number} of {app.timeline.count()}, at {times.latest}  "
+      place = "Snapshot {held.number} of {app.recording.timeline.count()}, at {times.latest}  "
       ui.label(place, style: Style { color: :yellow, bold: true }, width: :fixed(place.size))
     }
 
@@ -228,7 +228,7 @@ fn status_line(app: App, progress: Progress) {
     :loading => ui.label("Still reading the file…", style: Style { color: :yellow })
     :unreadable(reason) => ui.label("Can't read {reason}", style: warning)
     :following => {
-      skipped = app.skipped else return pending_note(app.shown().pending_exits.size)
+      skipped = app.recording.skipped else return pending_note(app.shown().pending_exits.size)
       others = if skipped.count > 1 { " and {skipped.count - 1} earlier" } else { "" }
       ui.label("Skipped line {skipped.line_number}{others}: {skipped.reason}", style: warning)
     }

@@ -3,6 +3,11 @@ import ./app { App }
 import ./samples { busy_build, exit, init, lines, linker, make, snapshot }
 import ./screens { app_after, press }
 
+// The same recording, with another monitor. This is for other files' tests.
+pub fn with_live_monitor(recording: Recording, monitor: Monitor) -> Recording {
+  Recording { ..recording, monitor }
+}
+
 const good_lines = lines([
   snapshot(100, [(init, 0), (make, 0), (linker, 0)]),
   exit(150, linker, 30),
@@ -18,18 +23,18 @@ fn expect_only_skipped(bad: List<u8>) {
   for at in 0..=good_lines.size {
     var app = App.new()
     app.read_lines(good_lines[..at] + [bad] + good_lines[at..])
-    ledger = app.monitor.ledger
-    expect ledger.lifetime == clean.monitor.ledger.lifetime
-    expect ledger.history == clean.monitor.ledger.history
-    expect app.monitor.pending_exits.is_empty() and app.outline == clean.outline
-    expect app.skipped?.count == 1 and app.skipped?.line_number == at + 1
+    ledger = app.recording.monitor.ledger
+    expect ledger.lifetime == clean.recording.monitor.ledger.lifetime
+    expect ledger.history == clean.recording.monitor.ledger.history
+    expect app.recording.monitor.pending_exits.is_empty() and app.outline == clean.outline
+    expect app.recording.skipped?.count == 1 and app.recording.skipped?.line_number == at + 1
   }
 }
 
 test "a line that starts as a record is taken whole or not at all" {
   var app = App.new()
   app.read_lines([concat([tempting, "]}"])])
-  expect app.skipped is none and app.monitor.ledger.lifetime.total == 99
+  expect app.recording.skipped is none and app.recording.monitor.ledger.lifetime.total == 99
 
   expect_only_skipped(concat([
     tempting,
