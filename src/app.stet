@@ -1,31 +1,18 @@
-// The state of the interface, and what the user can do to it.
-import ./busiest
+// The rows of the live or the held view, and what the user has chosen of them: the selection, the
+// pin, the folds and the order.
 import ./monitor { Monitor }
 import ./outline { Order, Outline, SortKey, has_row, is_due_a_row, is_folded_away, is_idle }
 import ./record { Id }
 import ./recording { Recording }
+import ./travel { Stop, Travel, Trip }
 import ./viewport { Viewport }
 
 // A process, and the line of the table that it's held on.
 pub data Pin { id: Id, line: Size }
 
-// A snapshot that the view is held on, and the monitor as it was then.
-pub data Held {
-  number: Size,
-  monitor: Monitor,
-  // What the selected and the pinned process were last called, in case it hasn't seen them yet.
-  kept_names: Map<Id, Text>,
-}
-
 pub type App {
   pub readonly recording: Recording = Recording.new(),
-  pub readonly held: Held? = none,
-  // The snapshots that keys have gone to since the last `arrive`, with none for the live view.
-  // Making a monitor takes longer than a key takes to repeat, so the keys only note where they go.
-  route: List<Size?> = [],
-  pub readonly arrivals: Int = 0,
-  // The busiest snapshots that have been gone to in a row. A step empties it.
-  run: List<Size> = [],
+  pub readonly travel: Travel = Travel.new(),
   pub readonly outline: Outline = Outline {},
   pub readonly order: Order = Order {},
   folded: Set<Id> = Set(),
@@ -36,14 +23,7 @@ pub type App {
   pub readonly pin: Pin? = none,
   viewport: Viewport = Viewport.new(),
 }
-  // A held view has the numbers that the file up to its snapshot gave, and its branches add up.
-  claim if @held is some(held) {
-    held.number >= 1
-      and @recording.timeline.recalls(held.number, held.monitor)
-      and held.monitor.is_consistent()
-      and held.monitor.ledger.adds_up()
-      and held.monitor.pending_exits.is_empty()
-  }
+  claim @travel.is_true_to(@recording.timeline)
 
   // The selected and the pinned process have rows.
   claim if @selected is some(id) { has_row(@outline.rows, id) }
@@ -56,10 +36,8 @@ pub type App {
   claim every pub method except [read_lines] { identical(@recording, old @recording) }
 
   // Only the keys that travel change a held view, or leave the live one, and they do so on arrival.
-  claim every pub method except [travel_by, go_to_busiest, go_live] {
-    @destination() == (old self).destination() and @run == old @run
-  }
-  claim every pub method except [arrive] { identical(@held, old @held) }
+  claim every pub method except [set_out] { @travel.leads_where(old @travel) }
+  claim every pub method except [arrive] { identical(@travel.held, old @travel.held) }
 
   // Only a move changes the selection, only p the pin, and only a fold key what's folded.
   claim every pub method except [move_by, page_up, page_down, step_in, step_out] {
@@ -79,12 +57,12 @@ pub fn App.new() -> App {
 
 // The monitor that the screen shows.
 pub fn App.shown(self) -> read Monitor {
-  if @held is some(held) { held.monitor } else { @recording.monitor }
+  if @travel.held is some(held) { held.monitor } else { @recording.monitor }
 }
 
 // The name on a process's row.
 pub fn App.name(self, id: Id) -> Str {
-  if @held is some(held) and not held.monitor.has_seen(id) { return held.kept_names[id] }
+  if @travel.held is some(held) and not held.monitor.has_seen(id) { return held.kept_names[id] }
   @shown().name(id)
 }
 
@@ -103,7 +81,7 @@ pub fn App.read_lines(edit self, lines: [List<u8>]) {
   @recording.read_lines(lines)
 
   // Only a snapshot changes the rows.
-  if @held is none and @recording.monitor.times != times { @arrange() }
+  if @travel.held is none and @recording.monitor.times != times { @arrange() }
 }
 
 // About how many processes `read_lines` goes through, however few lines it's given.
@@ -149,7 +127,7 @@ fn App.lay_out(edit self) {
   // The old rows are freed before the new are made, so no method can be called in between.
   kept = @kept()
   @outline = Outline {}
-  shown = if @held is some(held) { held.monitor } else { @recording.monitor }
+  shown = if @travel.held is some(held) { held.monitor } else { @recording.monitor }
   @outline = outline.build(shown, @order, @folded, kept, @hides_idle)
   if @selected is none { @selected = @outline.rows.first()?.id }
 }
@@ -289,56 +267,20 @@ pub fn App.step_in(edit self) {
   }
 }
 
-// The snapshot that the keys so far lead to, or none for the live view.
-fn App.destination(self) -> Size? {
-  if @route.is_empty() { @held?.number } else { @route[@route.size - 1] }
-}
+// Notes where a key that travels leads. The screen doesn't change until `arrive`.
+pub fn App.set_out(edit self, trip: Trip) {
+  claim @travel.has_set_out(old @travel, trip, @recording.timeline)
 
-pub fn App.is_on_the_way(self) -> Bool { not @route.is_empty() }
-
-// Sets out for this many snapshots later. From the live view, they count from the newest.
-pub fn App.travel_by(edit self, snapshots: Int) {
-  spec count = (old @recording).timeline.count()
-  claim count > 0 or identical(self, old self)
-  claim if count > 0 {
-    @destination() == max(1, min(((old self).destination() else count) + snapshots, count))
-      and @run.is_empty()
-  }
-
-  newest = @recording.timeline.count()
-  if newest == 0 { return }
-  @route.push(((@destination() else newest) + snapshots).clamp(1, newest))
-  @run.clear()
-}
-
-pub fn App.go_to_busiest(edit self) {
-  claim if @recording.timeline.count() < 2 {
-    identical(self, old self)
-  } else {
-    @destination() == @run.last() and busiest.follows(@recording.timeline.loads, old @run, @run)
-  }
-
-  run = busiest.next_in_run(@recording.timeline.loads, @run)
-  number = run.last() else return
-  @route.push(number)
-  @run = run
-}
-
-pub fn App.go_live(edit self) {
-  claim @destination() is none and @run.is_empty()
-
-  @route.push(none)
-  @run.clear()
+  @travel.set_out(trip, @recording.timeline)
 }
 
 // Shows the end of the route, just as if each stop on it had been shown. Call this before anything
 // else that changes the rows.
 pub fn App.arrive(edit self) {
-  claim @held?.number == (old self).destination() and not @is_on_the_way()
+  claim @travel.held?.number == (old @travel).destination() and not @travel.is_on_the_way()
 
-  route = replace(edit @route, [])
+  route = @travel.take_route()
   if route.is_empty() { return }
-  @arrivals += 1
   for at, stop in route[..route.size - 1] {
     invariant identical(@recording, old @recording)
     invariant old @selected is none or @selected == old @selected
@@ -351,26 +293,15 @@ pub fn App.arrive(edit self) {
 
 // Whether showing `stop` could matter after the `later` ones. It may have the first row to select,
 // or be the last to have a name for a process that's kept.
-fn App.leaves_a_trace(self, stop: Size?, later: [Size?]) -> Bool {
-  @selected is none
-    or @kept().any(id => @is_seen_at(stop, id) and not later.any(next => @is_seen_at(next, id)))
+fn App.leaves_a_trace(self, stop: Stop, later: [Stop]) -> Bool {
+  @selected is none or @kept().any(id => travel.is_last_to_see(@recording, id, stop, later))
 }
 
-fn App.is_seen_at(self, stop: Size?, id: Id) -> Bool {
-  number = stop else return true
-  @recording.timeline.has_seen_by(number, @recording.monitor, id)
-}
-
-fn App.visit(edit self, stop: Size?) {
-  require if stop is some(number) { 1 <= number <= @recording.timeline.count() }
-  claim @held?.number == stop
+fn App.visit(edit self, stop: Stop) {
+  claim @travel.held?.number == stop
 
   kept_names: Map<Id, Text> = Map.of(@kept(), id => (id, @name(id)))
-  @held = none  // This frees one monitor before the next is made.
-  if stop is some(number) {
-    @held = Held { number, monitor: @recording.timeline.monitor_at(number), kept_names }
-  }
-
+  @travel.stop_at(stop, @recording.timeline, kept_names)
   @lay_out()
   if @cursor() is some(cursor) { @viewport.scroll_for_stop(@outline.rows.size, cursor) }
 }

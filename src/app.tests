@@ -20,7 +20,7 @@ pub fn with_monitor(app: App, monitor: Monitor) -> App {
   var twin = App {
     ..app,
     recording: recording.with_live_monitor(app.recording, monitor),
-    held: app.held.map(one => Held { ..one, monitor }),
+    travel: travel.with_held_monitor(app.travel, monitor),
   }
 
   twin.arrange()

@@ -79,7 +79,7 @@ test "a page shows each row that it passes, whichever rows go when the selection
 ) {
   var rng = random.new(seed), start = app_after(long_lines_of_descent(edit rng))
   start.resize(2 + rng.below(4))
-  start.travel_by(-1)
+  start.set_out(:steps(-1))
   start.arrive()
   start.move_by(rng.below(40))
   if rng.below(3) == 0 { start.toggle_pin() }
@@ -92,7 +92,7 @@ test "a page shows each row that it passes, whichever rows go when the selection
   for row in 0..40 {
     var app = copy start
     app.move_by(row - (app.cursor() else 0))
-    app.go_live()
+    app.set_out(:live)
     app.arrive()
     for _ in 0..3 { app.expect_page_to_show_all(goes_down: rng.below(2) == 0) }
   }

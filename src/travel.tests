@@ -8,6 +8,11 @@ import ./samples { Sample, cron, exit, init, later_editor, lines, sample, slowdo
 import ./screens { app_after, pinned_line, place, press, screen, selected }
 import ./timeline { Budget }
 
+// The same, but that a held view has this monitor. This is for other files' tests.
+pub fn with_held_monitor(travel: Travel, monitor: Monitor) -> Travel {
+  Travel { ..travel, held: travel.held.map(one => Held { ..one, monitor }) }
+}
+
 fn editor_at(at: Ticks, ticks: Ticks) -> Record {
   snapshot(at, [(init, 0), (cron, 0), (later_editor, ticks)])
 }
@@ -241,10 +246,10 @@ test "after any keys, the screen is what the file up to its snapshot gives" (see
   var lines_given = 0
   for _ in 0..30 {
     more = file[lines_given..].first_items(rng.below(6))
-    number_before = app.held?.number
+    number_before = app.travel.held?.number
     app.read_lines(more)
     lines_given += more.size
-    expect app.held?.number == number_before
+    expect app.travel.held?.number == number_before
 
     (selected, pin) = (app.selected, app.pin)
     travels = rng.below(2) == 0
@@ -258,7 +263,7 @@ test "after any keys, the screen is what the file up to its snapshot gives" (see
 
     ends = snapshot_ends(file[..lines_given])
     expect app.recording.timeline.count() == ends.size
-    end = if app.held is some(held) { ends[held.number - 1] } else { lines_given }
+    end = if app.travel.held is some(held) { ends[held.number - 1] } else { lines_given }
     expect_screen_of(edit app, file[..end])
   }
 }

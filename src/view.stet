@@ -1,4 +1,5 @@
 // What the screen shows, and what each key does.
+import bytes
 import extra/term_ui as ui
 import extra/tui { Run, Style }
 import ./app { App }
@@ -6,6 +7,7 @@ import ./columns
 import ./figures
 import ./monitor { Monitor }
 import ./outline { Exits, Row }
+import ./travel { Trip }
 
 const heading_lines = 2
 const warning = Style { color: :red, bold: true }
@@ -30,22 +32,47 @@ pub fn show(edit app: App, progress: Progress) {
   status_line(app, progress)
   details(app)
   footer(app)
-  end_journey(edit app)
+  handle_travel(edit app)
   handle_keys(edit app)
 }
 
-// Keys that travel and come together make one journey, which ends before any other key is handled.
-fn end_journey(edit app: App) {
-  ui.intercept_keys(event => {
-    if event is not :key(:char('[' | ']' | '{' | '}' | 'b' | 'n'), _) { app.arrive() }
-    false
-  })
-
-  // A timer waits for all the keys that have been read, unless it has no delay at all.
-  // Each journey has its own, since the last one's would be overdue at the first key.
-  if app.is_on_the_way() and ui.after("arrive {app.arrivals}", 1ms) { app.arrive() }
+// These are all the keys that travel.
+table trip_for(key: Char) -> Trip? {
+  '['  => :steps(-1)
+  ']'  => :steps(1)
+  '{'  => :steps(-long_step)
+  '}'  => :steps(long_step)
+  'b'  => :busiest
+  'n'  => :live
+  else => none
 }
 
+// Keys that travel and come together make one journey, which ends before any other key is handled.
+fn handle_travel(edit app: App) {
+  with_counter("journeys", (edit journeys) => {
+    ui.intercept_keys(event => {
+      if event is :key(:char(key), :plain) and trip_for(key) is some(trip) {
+        if not app.travel.is_on_the_way() { journeys += 1 }
+        app.set_out(trip)
+        return true
+      }
+
+      app.arrive()
+      false
+    })
+
+    // A timer waits for all the keys that have been read, unless it has no delay at all.
+    // Each journey has its own, since the last one's would be overdue at the first key.
+    if app.travel.is_on_the_way() and ui.after("arrive {journeys}", 1ms) { app.arrive() }
+  })
+}
+
+// Keeps a number from one run of the view to the next.
+fn with_counter(name: Str, children: fn(edit Int)) {
+  ui.with_state("counter", name, 0, bytes.try_decode<Int>, bytes.encode_to<Int>, children)
+}
+
+// The keys that don't travel.
 fn handle_keys(edit app: App) {
   if ui.is_pressed(:up) or ui.is_pressed(:char('k')) { app.move_by(-1) }
   if ui.is_pressed(:down) or ui.is_pressed(:char('j')) { app.move_by(1) }
@@ -60,12 +87,6 @@ fn handle_keys(edit app: App) {
   if ui.is_pressed(:char('r')) { app.reverse_order() }
   if ui.is_pressed(:char('p')) { app.toggle_pin() }
   if ui.is_pressed(:char('i')) { app.toggle_hiding() }
-  if ui.is_pressed(:char('[')) { app.travel_by(-1) }
-  if ui.is_pressed(:char(']')) { app.travel_by(1) }
-  if ui.is_pressed(:char('{')) { app.travel_by(-long_step) }
-  if ui.is_pressed(:char('}')) { app.travel_by(long_step) }
-  if ui.is_pressed(:char('b')) { app.go_to_busiest() }
-  if ui.is_pressed(:char('n')) { app.go_live() }
   if ui.is_pressed(:char('q')) { ui.quit() }
 }
 
@@ -211,12 +232,12 @@ fn story(monitor: Monitor, row: Row) -> Text {
 fn footer(app: App) {
   order = "by {app.order.key.name}{if app.order.is_reversed { ", reversed" } else { "" }}"
   ui.row(() => {
-    if app.held is some(held) and held.monitor.times is some(times) {
+    if app.travel.held is some(held) and held.monitor.times is some(times) {
       place = "Snapshot {held.number} of {app.recording.timeline.count()}, at {times.latest}  "
       ui.label(place, style: Style { color: :yellow, bold: true }, width: :fixed(place.size))
     }
 
-    help = if app.held is none { live_help } else { held_help }
+    help = if app.travel.held is none { live_help } else { held_help }
     ui.label(help, style: Style { dim: true }, width: :fill)
     ui.label(order, width: :fixed(order.size))
   })
