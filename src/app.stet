@@ -1,7 +1,7 @@
 // The rows of the live or the held view, and what the user has chosen of them: the selection, the
 // pin, the folds and the order.
 import ./monitor { Monitor }
-import ./outline { Order, Outline, SortKey, has_row, is_due_a_row, is_folded_away, is_idle }
+import ./outline { Order, Outline, SortKey, has_row }
 import ./record { Id }
 import ./recording { Recording }
 import ./travel { Stop, Travel, Trip }
@@ -89,7 +89,12 @@ pub fn App.upkeep(self) -> Size {
   max(@outline.family_size, @recording.monitor.ledger.descendants.count())
 }
 
-fn App.kept(self) -> List<Id> { [@selected, @pin?.id].filter_map(id => id) }
+// The processes that have rows whatever happens.
+fn App.kept(self) -> List<Id> {
+  claim every id: Id { result.has(id) == (id == @selected or id == @pin?.id) }
+
+  [@selected, @pin?.id].filter_map(id => id)
+}
 
 // Brings the rows up to date, and scrolls to keep the selection on the screen.
 fn App.arrange(edit self) {
@@ -98,31 +103,7 @@ fn App.arrange(edit self) {
 }
 
 fn App.lay_out(edit self) {
-  // A row is folded only if that very process was, and not another with its number.
-  claim every row in @outline.rows {
-    if row.shape is :folded { @folded.has(row.id) }
-  }
-
-  // A fold hides all that's below it, apart from the way down to the selection and the pin.
-  claim every row in @outline.rows {
-    parents = @shown().ledger.parents
-    not is_folded_away(parents, @folded, row.id)
-      or @selected is some(id) and parents.descends(id, row.id)
-      or @pin is some(pin) and parents.descends(pin.id, row.id)
-  }
-
-  // Nothing else hides a running process, unless it's idle and idle rows are hidden.
-  claim every id in @shown().running {
-    is_folded_away(@shown().ledger.parents, @folded, id)
-      or @hides_idle and is_idle(@shown(), id)
-      or has_row(@outline.rows, id)
-  }
-
-  // Hiding takes away just the idle rows, apart from the way down to the selection and the pin.
-  claim every id: Id {
-    has_row(@outline.rows, id)
-      == is_due_a_row(@shown(), @folded, (old self).kept(), @hides_idle, id)
-  }
+  claim outline.are_right(@outline.rows, @shown(), @folded, (old self).kept(), @hides_idle)
 
   // The old rows are freed before the new are made, so no method can be called in between.
   kept = @kept()

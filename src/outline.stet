@@ -1,4 +1,6 @@
 // Lays the family tree out as rows, with siblings sorted and branches folded.
+part row_rules
+
 import ./monitor { Monitor }
 import ./parents { Parents }
 import ./record { Id }
@@ -32,50 +34,8 @@ pub data Outline {
   family_size: Size = 0,
 }
 
-pub spec fn has_row(rows: [Row], id: Id) -> Bool {
-  any row in rows { row.id == id }
-}
-
-// One of its ancestors is folded.
-pub spec fn is_folded_away(parents: Parents, folded: Set<Id>, id: Id) -> Bool {
-  decreases parents.steps_left(id)
-
-  parents.get(id) is some(parent)
-    and (folded.has(parent) or is_folded_away(parents, folded, parent))
-}
-
-// It's one of `ids`, or an ancestor of one.
-spec fn leads_to(parents: Parents, top: Id, ids: [Id]) -> Bool {
-  any id in ids { parents.descends(id, top) }
-}
-
-// There's an interval, and nothing in this branch used a tick or exited in it.
-pub spec fn is_idle(monitor: Monitor, top: Id) -> Bool {
-  not monitor.ledger.history.is_empty() and every id: Id {
-    if monitor.ledger.parents.descends(id, top) {
-      monitor.current_use(id).own == 0 and not monitor.just_ended.has(id)
-    }
-  }
-}
-
-// The way down to what's kept always has rows. So does the way down to a running process, as far as
-// it isn't folded away, or idle while idle rows are hidden.
-pub spec fn is_due_a_row(
-  monitor: Monitor,
-  folded: Set<Id>,
-  kept: [Id],
-  hides_idle: Bool,
-  id: Id,
-) -> Bool {
-  parents = monitor.ledger.parents
-  leads_to(parents, id, kept)
-    or leads_to(parents, id, monitor.running.keys())
-      and not is_folded_away(parents, folded, id)
-      and not (hides_idle and is_idle(monitor, id))
-}
-
-// The running processes have rows, as do their ancestors. So does each of `kept`, even if it has
-// exited, is in a folded branch, is idle or hasn't been seen yet.
+// Each of `kept` has a row, even if it has exited, is in a folded branch, is idle or hasn't been
+// seen yet. row_rules.stet says just which rows there are.
 pub fn build(
   monitor: Monitor,
   order: Order,
@@ -83,28 +43,7 @@ pub fn build(
   kept: [Id],
   hides_idle: Bool = false,
 ) -> Outline {
-  claim every id in kept { has_row(result.rows, id) }
-
-  claim every row in result.rows {
-    if row.shape is :folded { folded.has(row.id) }
-  }
-
-  // A fold hides all that's below it, apart from the way down to what's kept.
-  claim every row in result.rows {
-    not is_folded_away(monitor.ledger.parents, folded, row.id)
-      or any id in kept { monitor.ledger.parents.descends(id, row.id) }
-  }
-
-  // Nothing else hides a running process, unless it's idle and idle rows are hidden.
-  claim every id in monitor.running {
-    is_folded_away(monitor.ledger.parents, folded, id)
-      or hides_idle and is_idle(monitor, id)
-      or has_row(result.rows, id)
-  }
-
-  claim every id: Id {
-    has_row(result.rows, id) == is_due_a_row(monitor, folded, kept, hides_idle, id)
-  }
+  claim are_right(result.rows, monitor, folded, kept, hides_idle)
 
   seen = kept.filter(id => monitor.has_seen(id))
   var outline = families(monitor, order, folded, seen, hides_idle)
@@ -112,7 +51,8 @@ pub fn build(
   outline
 }
 
-// The same, for `kept` processes that have all been seen.
+// Lays out the processes that the monitor has seen. That's the whole outline, but for the rows of
+// kept processes that it hasn't, which `build` leaves out of `kept`.
 fn families(
   monitor: Monitor,
   order: Order,
@@ -120,26 +60,7 @@ fn families(
   kept: [Id],
   hides_idle: Bool,
 ) -> Outline {
-  claim every id in kept { has_row(result.rows, id) }
-
-  claim every row in result.rows {
-    if row.shape is :folded { folded.has(row.id) }
-  }
-
-  claim every row in result.rows {
-    not is_folded_away(monitor.ledger.parents, folded, row.id)
-      or any id in kept { monitor.ledger.parents.descends(id, row.id) }
-  }
-
-  claim every id in monitor.running {
-    is_folded_away(monitor.ledger.parents, folded, id)
-      or hides_idle and is_idle(monitor, id)
-      or has_row(result.rows, id)
-  }
-
-  claim every id: Id {
-    has_row(result.rows, id) == is_due_a_row(monitor, folded, kept, hides_idle, id)
-  }
+  claim are_right(result.rows, monitor, folded, kept, hides_idle)
 
   parents = monitor.ledger.parents
   members = parents.with_ancestors(monitor.running.keys() + kept)
@@ -349,21 +270,5 @@ fn Outline.add_exits(edit self, monitor: Monitor) {
     edit exits = if nearest is some(at) { @rows[at].exits } else { @stray_exits }
     exits.count += 1
     exits.ticks_by_name.get_or_insert(monitor.name(id), 0) += monitor.current_use(id).own
-  }
-}
-
-// Hiding never takes away the row of a branch in which a process used a tick.
-pub proof fn busy_rows_stay(
-  monitor: Monitor,
-  order: Order,
-  folded: Set<Id>,
-  kept: [Id],
-  busy: Id,
-  top: Id,
-) {
-  require monitor.current_use(busy).own > 0, monitor.ledger.parents.descends(busy, top)
-  claim if build(monitor, order, folded, kept, hides_idle: false) returns all
-      and build(monitor, order, folded, kept, hides_idle: true) returns left {
-    has_row(left.rows, top) == has_row(all.rows, top)
   }
 }
