@@ -1,4 +1,6 @@
-// Adds up all the intervals of a history along the family tree, in one walk.
+// Adds up all the intervals of a history along the family tree, in one walk. charges.stet says why
+// a Tally has a walk of its own.
+import ./charges
 import ./history { Gains, Interval, Position, history_size }
 import ./parents { Parents }
 import ./record { Id }
@@ -60,12 +62,7 @@ pub fn Descendants.new(history: [Interval], parents: Parents) -> Descendants {
   claim terminates
 
   var owed = owed_to_parents(history), series = Map<Id?, Series>()
-  parents_owed = owed.keys().filter_map(id => id)
-  prove every id: Id {
-    if owed.has(id) { parents_owed.has(id) }
-  }
-
-  top_down = parents.with_ancestors(parents_owed)
+  top_down = charges.way_up(parents, owed.keys())
   for done, id in reverse top_down {
     invariant every one: Id {
       if owed.has(one) { top_down[..done].has(one) }

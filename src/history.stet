@@ -1,5 +1,7 @@
-// The latest intervals, and what each process used itself in them.
+// The latest intervals, and what each process used itself in them. charges.stet says how Gains
+// differ from a Tally, and why.
 import bytes { Bytes }
+import ./charges { Charges }
 import ./parents { Parents }
 import ./record { Id, Ticks }
 
@@ -14,7 +16,7 @@ pub type Gains {
   // The ticks that each process used itself. Most are idle, and this leaves those out.
   pub readonly own: Map<Id, i128> = Map(),
   // The same ticks, by their processes' parents.
-  pub readonly by_parent: Map<Id?, i128> = Map(),
+  pub readonly by_parent: Charges = Map(),
 }
 
 pub fn Gains.new() -> Gains { Gains {} }
@@ -43,10 +45,6 @@ pub proof fn copy_is_as_good(gains: Gains, parents: Parents, original: Gains, be
   claim every id: Id { gains.of(id) == original.of(id) }
 }
 
-fn Gains.pass_to(edit self, parent: Id?, ticks: i128) {
-  @by_parent[parent] = (@by_parent.get(parent) else 0) + ticks
-}
-
 // Records that a process has used `ticks` more.
 pub fn Gains.charge(edit self, parents: Parents, id: Id, ticks: Ticks) {
   proved require @goes_by(parents)
@@ -57,7 +55,7 @@ pub fn Gains.charge(edit self, parents: Parents, id: Id, ticks: Ticks) {
 
   if ticks == 0 { return }
   @own[id] = @of(id) + ticks
-  @pass_to(parents.get(id), ticks)
+  charges.add(edit @by_parent, parents.get(id), ticks)
 }
 
 // Moves a process's ticks from its former parent to its new one, after its parent has changed.
@@ -68,14 +66,10 @@ pub fn Gains.move_child(
   child: Id,
   former: Id?,
 ) {
-  proved require @goes_by(before) and before.get(child) == former
-  proved require every id: Id { id == child or parents.get(id) == before.get(id) }
+  proved require @goes_by(before) and parents.has_moved(before, child, former)
   claim @goes_by(parents) and identical(@own, old @own)
 
-  ticks = @of(child)
-  if ticks == 0 { return }
-  @pass_to(former, -ticks)
-  @pass_to(parents.get(child), ticks)
+  charges.move(edit @by_parent, parents, child, former, @of(child))
 }
 
 // The time between two snapshots, and what was used in it.

@@ -29,6 +29,7 @@ test "old ticks are in the lifetime's total, but aren't current use" {
   ledger.record_reading(make, 9000, :unknown)
   ledger.record_reading(make, 9004, :current)
   ledger.close_interval(100)
+  ledger.add_up()
   expect ledger.lifetime.total == 9004 and branch_history(ledger, make) == [4]
 }
 
@@ -55,7 +56,8 @@ test "ancestors that share a descendant's ticks don't get what joins the line ab
 }
 
 test "only the latest intervals are kept" {
-  ledger = after_readings(List.filled_by(25, i => (i + 1) * (i + 1)))
+  var ledger = after_readings(List.filled_by(25, i => (i + 1) * (i + 1)))
+  ledger.add_up()
   expect branch_history(ledger, compiler) == List.filled_by(20, i => i128(11 + 2 * i))
   expect ledger.lifetime.total == 625
 }

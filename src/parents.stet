@@ -188,6 +188,11 @@ pub spec fn Parents.allows(self, child: Id, parent: Id?) -> Bool {
   if parent is some(id) { id.started <= child.started and not @descends(id, child) } else { true }
 }
 
+// It differs from `before` in nothing but the parent of `child`, which was `former`.
+pub spec fn Parents.has_moved(self, before: Parents, child: Id, former: Id?) -> Bool {
+  before.get(child) == former and every id: Id { id == child or @get(id) == before.get(id) }
+}
+
 pub fn Parents.set(edit self, child: Id, parent: Id?) {
   proved require @allows(child, parent)
   claim every id: Id {

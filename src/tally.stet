@@ -1,5 +1,7 @@
-// All the ticks that have been used, added up along the family tree.
+// All the ticks that have been used, added up along the family tree. charges.stet says how this
+// differs from Gains, and why.
 import bytes { Bytes }
+import ./charges { Charges }
 import ./parents { Parents }
 import ./record { Id, Ticks }
 
@@ -12,8 +14,8 @@ pub type Tally {
   // Most processes are idle, so this leaves out the branches that used nothing.
   pub readonly uses: Map<Id, Use> = Map(),
   pub readonly total: i128 = 0,
-  // Children's ticks that won't reach their parent's `below`, or anything above, until `add_up`.
-  pub readonly owed: Map<Id, i128> = Map(),
+  // Children's ticks that won't reach their parent's `below`, or the total, until `add_up`.
+  pub readonly owed: Charges = Map(),
 }
 
 pub Tally is Bytes
@@ -45,14 +47,8 @@ pub spec fn Tally.adds_up(self, parents: Parents) -> Bool {
 
 // It adds up, but for what's owed.
 pub spec fn Tally.will_add_up(self, parents: Parents) -> Bool {
-  @total + @owed.values().sum() == @own_total() and every parent: Id? {
-    @shortfall(parents, parent) == if parent is some(id) { @owed.get(id) else 0 } else { 0 }
-  }
-}
-
-// A child's ticks are owed to its parent, and a root's go straight to the total.
-fn Tally.pass_to(edit self, parent: Id?, ticks: i128) {
-  if parent is some(id) { @owed[id] = (@owed.get(id) else 0) + ticks } else { @total += ticks }
+  @total + @owed.values().sum() == @own_total()
+    and every parent: Id? { @shortfall(parents, parent) == (@owed.get(parent) else 0) }
 }
 
 // Records that a process has used `ticks` more.
@@ -66,7 +62,7 @@ pub fn Tally.charge(edit self, parents: Parents, id: Id, ticks: Ticks) {
   if ticks == 0 { return }
   use = @use_of(id)
   @uses[id] = Use { ..use, own: use.own + ticks }
-  @pass_to(parents.get(id), ticks)
+  charges.add(edit @owed, parents.get(id), ticks)
 }
 
 // Moves a branch's ticks from its former parent to its new one, after its parent has changed.
@@ -77,15 +73,11 @@ pub fn Tally.move_branch(
   child: Id,
   former: Id?,
 ) {
-  proved require @will_add_up(before) and before.get(child) == former
-  proved require every id: Id { id == child or parents.get(id) == before.get(id) }
+  proved require @will_add_up(before) and parents.has_moved(before, child, former)
   claim @will_add_up(parents)
   claim every id: Id { @use_of(id).own == (old self).use_of(id).own }
 
-  ticks = @use_of(child).branch()
-  if ticks == 0 { return }
-  @pass_to(former, -ticks)
-  @pass_to(parents.get(child), ticks)
+  charges.move(edit @owed, parents, child, former, @use_of(child).branch())
 }
 
 // Passes all that's owed up the tree. Children go first, so each process takes one step, however
@@ -96,14 +88,18 @@ pub fn Tally.add_up(edit self, parents: Parents) {
   claim every id: Id { @use_of(id).own == (old self).use_of(id).own }
   claim terminates
 
-  top_down = parents.with_ancestors(@owed.keys())
+  top_down = charges.way_up(parents, @owed.keys())
   for at, id in reverse top_down {
     invariant @will_add_up(parents)
-    invariant every owed_id, _ in @owed { top_down[..at].has(owed_id) }
+    invariant every one: Id {
+      if @owed.has(one) { top_down[..at].has(one) }
+    }
 
     ticks = @owed.swap_remove(id) else continue
     use = @use_of(id)
     @uses[id] = Use { ..use, below: use.below + ticks }
-    @pass_to(parents.get(id), ticks)
+    charges.add(edit @owed, parents.get(id), ticks)
   }
+
+  @total += @owed.swap_remove(none) else 0
 }
