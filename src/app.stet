@@ -110,6 +110,7 @@ fn App.lay_out(edit self) {
   @outline = Outline {}
   shown = if @travel.held is some(held) { held.monitor } else { @recording.monitor }
   @outline = outline.build(shown, @order, @folded, kept, @hides_idle)
+  proof outline.kept_have_rows(@outline.rows, shown, @folded, kept, @hides_idle)
   if @selected is none { @selected = @outline.rows.first()?.id }
 }
 

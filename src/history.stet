@@ -69,6 +69,12 @@ pub fn Gains.move_child(
   proved require @goes_by(before) and parents.has_moved(before, child, former)
   claim @goes_by(parents) and identical(@own, old @own)
 
+  // The child's ticks leave one parent's sum, and join another's.
+  prove every parent: Id? {
+    @children_total(parents, parent) - (if parent == parents.get(child) { @of(child) } else { 0 })
+      == @children_total(before, parent) - (if parent == former { @of(child) } else { 0 })
+  }
+
   charges.move(edit @by_parent, parents, child, former, @of(child))
 }
 
