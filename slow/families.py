@@ -7,12 +7,13 @@ import pathlib
 import sys
 
 sys.path.insert(0, str(pathlib.Path(__file__).resolve().parent.parent / "test"))
-from jobs import SIX_HOURS, loading_seconds
+from files import SIX_HOURS
+from jobs import loading_seconds
 
 FAMILIES = {
     "comb": dict(generations_back=lambda job: 2 - job % 2),
     "idle chain": dict(generations_back=lambda job: 1, ticks=0),
-    "idle chain below a fold": dict(generations_back=lambda job: 1, ticks=0, first_keys=b" "),
+    "idle chain below a fold": dict(generations_back=lambda job: 1, ticks=0, first_keys=" "),
 }
 
 flat = loading_seconds("flat", SIX_HOURS)

@@ -3,7 +3,8 @@
 import itertools
 import random
 
-from driver import check, exit_record, process, snapshot
+from costs import seconds_to_load_and_browse
+from files import exit_record, process, snapshot
 
 # Work that grows with the square of a file's size takes a hundred times as long as it should.
 MOST_SLOWDOWN = 10
@@ -41,7 +42,7 @@ def family_file(shape, order, start):
 
 def family_seconds(*kind):
     # These are init's OWN%, DESC%, TOTAL% and TICKS.
-    return check(", ".join(kind), family_file(*kind), "0.0  200.0  200.0  60000")
+    return seconds_to_load_and_browse(", ".join(kind), family_file(*kind), "0.0  200.0  200.0  60000")
 
 
 def dynasty_file(shape):
@@ -56,7 +57,8 @@ def dynasty_file(shape):
 
 def dynasty_seconds(shape):
     # These are init's OWN%, DESC%, TOTAL% and TICKS.
-    return check(f"{shape}, over many snapshots", dynasty_file(shape), "77.0    0.0   77.0  60077")
+    name = f"{shape}, over many snapshots"
+    return seconds_to_load_and_browse(name, dynasty_file(shape), "77.0    0.0   77.0  60077")
 
 
 def churn_file(numbers, lost_share, told_by):
@@ -82,7 +84,8 @@ def churn_file(numbers, lost_share, told_by):
 
 def churn_seconds(*kind):
     # These are the whole machine's TOTAL% and TICKS.
-    return check("{} numbers, {:.0%} lost, told by {}".format(*kind), churn_file(*kind), "77.0  50077")
+    name = "{} numbers, {:.0%} lost, told by {}".format(*kind)
+    return seconds_to_load_and_browse(name, churn_file(*kind), "77.0  50077")
 
 
 flat_seconds = family_seconds("flat", "parents first", "one by one")
@@ -126,7 +129,7 @@ def skipping_seconds(backlog, lines):
     family = [process(pid, 1, 1, started=pid) for pid in range(2, FAMILY_SIZE + 2)]
     records = backlog(family) + [SKIPPED_LINES[lines]] * FAMILY_SIZE
     warning = f"Skipped line {len(records)} and {FAMILY_SIZE - 1} earlier"
-    return check(f"{lines}, after {backlog.__name__}", records, warning)
+    return seconds_to_load_and_browse(f"{lines}, after {backlog.__name__}", records, warning)
 
 
 for kind in itertools.product([counted_exits, running_processes, waiting_exits], SKIPPED_LINES):

@@ -1,6 +1,7 @@
 #!/usr/bin/env python3
-"""Gives the built program, $PROGRAM, a long, a wide and a deep file, and checks its totals."""
-from driver import check, exit_record, process, snapshot
+"""Gives the built program, $PROGRAM, large files of several shapes, and checks its totals and its speed."""
+from costs import seconds_to_load_and_browse
+from files import exit_record, process, snapshot
 
 
 def long_file(parent_of=lambda pid: 1):
@@ -63,19 +64,26 @@ def rebooted_file():
 def unbroken_file():
     for at in range(100, 1_000_001, 100):
         for pid in range(2, 22):
-            yield exit_record(at - 5, {**process(pid, 1, 3, started=at - 50), "name": "cc"})
+            yield exit_record(at - 5, process(pid, 1, 3, started=at - 50, name="cc"))
         yield snapshot(at, [process(1, 0, 0)])
 
 
-# These are the first process's OWN%, DESC%, TOTAL% and TICKS.
-usual_seconds = check("long", long_file(), "77.0 3000.0 3077.0  1500k")
-# Looking for their parents again at each snapshot takes over 30 times as long.
-assert check("roots", long_file_of_roots(), "77.0    0.0   77.0     77") < 10 * usual_seconds
-assert check("lossy", lossy_file(), "0.0  100.0  100.0   750k") < 5 * usual_seconds
-check("wide", wide_file(), "0.0 3333.3 3333.3   200k")
-check("deep", deep_file(), "0.0   83.0   83.0     83")
-assert check("runaway", runaway_file(), "0.0  200.0  200.0  40000") < 3 * usual_seconds
+# Each has its file, and the first process's OWN%, DESC%, TOTAL% and TICKS.
+FILES = {
+    "long": (long_file, "77.0 3000.0 3077.0  1500k"),
+    "roots": (long_file_of_roots, "77.0    0.0   77.0     77"),
+    "lossy": (lossy_file, "0.0  100.0  100.0   750k"),
+    "wide": (wide_file, "0.0 3333.3 3333.3   200k"),
+    "deep": (deep_file, "0.0   83.0   83.0     83"),
+    "runaway": (runaway_file, "0.0  200.0  200.0  40000"),
+    "unbroken": (unbroken_file, "0.0   60.0   60.0   600k"),
+}
+seconds = {name: seconds_to_load_and_browse(name, file(), figures) for name, (file, figures) in FILES.items()}
 
-unbroken_seconds = check("unbroken", unbroken_file(), "0.0   60.0   60.0   600k")
+# Looking for the roots' parents again at each snapshot takes over 30 times as long.
+assert seconds["roots"] < 10 * seconds["long"]
+assert seconds["lossy"] < 5 * seconds["long"]
+assert seconds["runaway"] < 3 * seconds["long"]
+
 warning = "Skipped line 210001 and 9999 earlier: the snapshot isn't later than the one at 100000000"
-assert check("rebooted", rebooted_file(), warning, columns=100) < 2 * unbroken_seconds
+assert seconds_to_load_and_browse("rebooted", rebooted_file(), warning, columns=100) < 2 * seconds["unbroken"]

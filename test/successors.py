@@ -2,7 +2,8 @@
 """Checks the costs of a job that keeps starting its own successor, against those of unrelated jobs."""
 import random
 
-from jobs import SIX_HOURS, loading_seconds
+from files import SIX_HOURS
+from jobs import loading_seconds
 
 rng = random.Random(1)
 flat = loading_seconds("flat", SIX_HOURS)

@@ -1,10 +1,10 @@
 #!/usr/bin/env python3
 """Travels through six hours of 300 busy processes and 100,000 exits, and checks the costs."""
-import os
+from costs import travel
+from driver import loaded
+from files import SIX_HOURS, exit_record, process, write_busy_machine
 
-from driver import REDRAW, loaded, peak_bytes, processor_seconds, wait_for
-
-SNAPSHOTS, PROCESSES, EXITS = 21_600, 300, 100_000
+SNAPSHOTS, PROCESSES, EXITS = SIX_HOURS, 300, 100_000
 
 # Each gives how many processes have exited by a snapshot. Early exits make every checkpoint large.
 PACES = {
@@ -13,22 +13,15 @@ PACES = {
 }
 
 
-def write_file(exited_by):
+
+def interval(exited_by, number):
     """Every process uses a tick in every interval, and each helper uses three."""
-    listed = ",".join(
-        f'{{"pid":{pid},"started":{pid},"ppid":{pid // 2},"ticks":TICKS,"name":"a-worker-{pid}"}}'
-        for pid in range(1, PROCESSES + 1)
-    )
-    with open("ps.jsonl", "w") as file:
-        for number in range(1, SNAPSHOTS + 1):
-            at = 1000 + number * 100
-            for helper in range(exited_by(max(number - 1, 1)), exited_by(number)):
-                file.write(
-                    f'{{"type":"exit","at":{at - 5},"pid":{1000 + helper},"started":{at - 50},'
-                    f'"ppid":{1 + helper % PROCESSES},"ticks":3,"name":"cc1"}}\n'
-                )
-            processes = listed.replace("TICKS", str(number))
-            file.write(f'{{"type":"snapshot","at":{at},"processes":[{processes}]}}\n')
+    at = 1000 + number * 100
+    exits = [
+        exit_record(at - 5, process(1000 + helper, 1 + helper % PROCESSES, 3, started=at - 50, name="cc1"))
+        for helper in range(exited_by(max(number - 1, 1)), exited_by(number))
+    ]
+    return exits, at, number, []
 
 
 def figures(exited_by, number):
@@ -47,30 +40,22 @@ def tour(exited_by):
     return stops
 
 
-def travel(name, exited_by):
-    write_file(exited_by)
+def check_costs(name, exited_by):
+    write_busy_machine(range(1, PROCESSES + 1), (interval(exited_by, n) for n in range(1, SNAPSHOTS + 1)))
+
     # The long steps cover a whole stretch between two checkpoints, where they're furthest apart.
     steps = [("[", SNAPSHOTS - 1), ("]", SNAPSHOTS), *(("{", SNAPSHOTS - 60 * n) for n in range(1, 31))]
     steps += [("}", SNAPSHOTS - 60 * 29), *(("b", stop) for stop in tour(exited_by)[:10]), ("n", None)]
     # Hiding costs most when every branch is busy.
     steps += [("i", None), ("[", SNAPSHOTS - 1), ("b", tour(exited_by)[0]), ("n", None)]
 
-    with loaded(name) as (program, keyboard, _):
-        loading = processor_seconds(program)
-        slowest = 0
-        for key, number in steps:
-            before = processor_seconds(program)
-            os.write(keyboard, key.encode() + REDRAW)
-            place = f"Snapshot {number} of {SNAPSHOTS}," if number else "b n travel"
-            wait_for(name, keyboard, figures(exited_by, number or SNAPSHOTS), place)
-            slowest = max(slowest, processor_seconds(program) - before)
-        memory, size = peak_bytes(program), os.path.getsize("ps.jsonl")
+    stops = [(key, number, figures(exited_by, number or SNAPSHOTS)) for key, number in steps]
+    with loaded(name) as famtop:
+        loading, slowest = travel(famtop, SNAPSHOTS, stops)
 
-    print(f"{name}: read in {loading:.1f} s, slowest key {slowest:.2f} s, {memory >> 20} of {size >> 20} MiB")
-    assert memory < size
     # A machine that takes over 5 s to load the file gets as much longer for a key.
     assert slowest < max(0.5, loading / 10)
 
 
 for name, exited_by in PACES.items():
-    travel(name, exited_by)
+    check_costs(name, exited_by)
