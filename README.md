@@ -1,26 +1,81 @@
 # famtop
 
-A full-screen process monitor that charges processor use to whole families, including children that
-have already exited. It follows a file of snapshots and exit records, which something else writes.
+When a machine slows down, the culprit may be a parent that launches hundreds of brief helpers. famtop
+is a full-screen process monitor that finds it, by charging processor use to whole families, including
+children that have already exited. It follows a file of snapshots and exit records, which something else
+writes, and it can look back at any snapshot in that file.
 
-    All 16 running                                           503.0   8027 ▁▁▂█▆██▇▇█
-    PROCESS                               PID   OWN%  DESC% TOTAL%  TICKS    HISTORY
-    ▾ init                                  1    0.0  503.0  503.0   8027 ▁▁▂█▆██▇▇█
-    ├─▾ sshd                                5    0.0  366.0  366.0   5610    █▆▆▇▆▆█
-    │ └─▾ bash                             13    0.0  366.0  366.0   5610    █▆▆▇▆▆█
-    │   └── make +182 exited: cc1          14    2.0  364.0  366.0   5610    █▆▆▇▆▆█
+## An example
+In this file, make uses 2 ticks between two snapshots that are 100 apart. Meanwhile its child cc starts,
+uses 40 and exits, so neither snapshot lists it. Run these commands in the project's folder:
 
-To build it, and watch a made-up machine for two minutes:
+```sh
+stet build
+cat > tmp/example.jsonl <<'EOF'
+{"type":"snapshot","at":100,"processes":[{"pid":10,"started":5,"ppid":1,"ticks":7,"name":"make"}]}
+{"type":"exit","at":160,"pid":11,"started":110,"ppid":10,"ticks":40,"name":"cc"}
+{"type":"snapshot","at":200,"processes":[{"pid":10,"started":5,"ppid":1,"ticks":9,"name":"make"}]}
+EOF
+tmp/main tmp/example.jsonl
+```
 
-    stet build
-    python3 demo/busy_machine.py > tmp/demo.jsonl &
-    sleep 1; tmp/main tmp/demo.jsonl
+In a window of 80 columns and 7 lines, they give this screen. Press q to quit.
+
+```
+All 1 running                                             42.0     49          ▄
+PROCESS                               PID   OWN%  DESC% TOTAL%  TICKS    HISTORY
+─ make +1 exited: cc                   10    2.0   40.0   42.0     49          ▄
+
+
+make (10): started at 5; 40.0% went to 1 that just exited
+q quit  ↑↓ move  Space fold  s r sort  p pin  i idle  []{} b n travel   by total
+```
 
 OWN%, DESC% and TOTAL% are what a process, its descendants and both used between the last two
-snapshots, where 100 is one processor. TICKS is all that the branch has ever used. HISTORY is its
-last 10 totals, or 20 on a wide screen. `+182 exited: cc1` counts the descendants that have just
-ended, and gives the name that used the most.
+snapshots, where 100 is one processor. They show as `-` until there's a second snapshot. TICKS is all
+that the branch has ever used. HISTORY is its last 10 totals, or 20 on a wide screen. `+1 exited: cc`
+counts the descendants that have just ended, and gives the name that used the most.
 
+The screen keeps up as lines are added. To watch a larger, made-up machine for two minutes, run:
+
+```sh
+python3 demo/busy_machine.py > tmp/demo.jsonl &
+sleep 1; tmp/main tmp/demo.jsonl
+```
+
+## The file
+Each line is a snapshot of every running process, or one process's exit, with the fields in the example.
+A line counts once its newline is written.
+
+`ticks` is all the processor time that a process has used itself, **without its children's**. On
+Linux that's utime + stime. `at` and `started` are times on one clock, in the same ticks. A process is
+known by its `pid` and `started` together. Numbers are whole and not negative, and other fields are
+ignored.
+
+### A process that was left out
+The file can't say when a process used its ticks while snapshots were leaving it out. So when a snapshot
+lists a process that the one before left out, its gain is taken over the span since the last snapshot
+that listed it, or since it started if none did. If that span is longer than the interval, the interval
+gets the gain times its own length, divided by the span and rounded up to a whole tick. Otherwise it gets
+all of it. TICKS gets the whole gain. The rest is in no share, and earlier intervals don't change. The
+first reading of a process that's older than the first snapshot is in no share at all.
+
+An exit record is charged in full to the interval that the file's next snapshot ends. So an exit that's
+written early, late or after skipped snapshots can make one interval too high.
+
+### The file's limits
+- **A number mustn't change hands within a tick.** If it does, no record can say whose a child from that
+  tick is. It goes to the earlier holder once a record shows that one in that tick, and otherwise to
+  the newcomer, so its ticks may be charged to the wrong family. Two holders that start in one tick are
+  taken for one process, with the higher of their readings. A finer clock avoids both.
+- **A file is only ever added to or replaced.** An edit in place goes unnoticed if the first and last
+  1,024 bytes that were read stay as they were. The old numbers then stay, with no warning.
+- **A file has one clock, so a recorder must start a new file after a reboot.** If it carries on, its
+  snapshots are skipped with a warning until the new clock passes the old. From then on, a process with
+  the number and starting time of one from the earlier boot is taken for that one, and gets its history.
+  One snapshot that's dated far in the future likewise has all that follow it skipped.
+
+## The keys
 | Key | What it does |
 |-|-|
 | ↑ ↓ or k j, Page Up, Page Down, Home, End | Move the selection |
@@ -36,15 +91,16 @@ ended, and gives the name that used the most.
 | n | Return to the live view |
 | q | Quit |
 
-## Hiding idle rows
+### Hiding idle rows
 After i, a row is hidden if nothing in its branch used a tick or exited in the interval on the screen,
 live or held. One tick is enough to keep it, even if that shows as 0.0, and so is an exit with no ticks.
 Nothing is idle in the first snapshot. The selected and pinned processes keep their rows even when
-they're idle, and so do their ancestors. A branch's figures still include its hidden rows.
+they're idle, and so do their ancestors. The rows that are left keep their order, figures, notes and
+marks, so a branch's figures still include its hidden rows.
 
 The top line then says `All 6 running, 4 hidden`, which is how many rows a second i would bring back.
 
-## Looking back
+### Looking back
 The keys that go to a snapshot hold the view there, and the last line says `Snapshot 3 of 5, at 300`.
 You see what a file ending with that snapshot would show. New lines are still read, and warnings cover
 the whole file. The selection, pin, order and folds stay with their processes. If the selected or pinned
@@ -55,65 +111,29 @@ has time for. Until there has been a row to select, as when all are idle and hid
 stop takes its full time.
 
 The busiest snapshot has the highest share on the top line. Each further b goes to the busiest that's
-more than 60 snapshots from all that it has visited, and begins again if there's none, or after one of
-the other five keys.
+more than 60 snapshots from all that it has visited, and begins again if there's none. Of the other
+keys, only [, ], {, } and n make it begin again.
 
-The past is kept in memory. These costs were measured on a 467 MB file: six hours of 300 processes that
-are all busy, with a snapshot each second and 100,000 exits.
+## Time and memory
+Every process is remembered, so that no record is too late to be counted right. That takes about 300 MB
+for each million. The whole past stays in memory too. These costs were measured on six hours of 300 busy
+processes, with a snapshot each second. The times are rough, and varied by up to half between runs.
 
-| | Exits spread evenly | All in the first 100 seconds | Before there was a past |
-|-|-|-|-|
-| Loading | 3.4 s | 3.5 s | 3.0 s |
-| Memory once it's loaded | 340 MB | 355 MB | 40 to 45 MB |
-| Most memory while travelling | 375 MB | 400 MB | |
-| A key that travels, usually | 0.07 s | 0.10 s | |
-| The slowest of 250 | 0.17 s | 0.22 s | |
+| The exits | File | Loading | Memory, and at most while travelling | A key that travels |
+|-|-|-|-|-|
+| 100,000, spread evenly | 470 MB | 4 s | 340 MB, 375 MB | 0.1 to 0.2 s |
+| 100,000, all in the first 100 seconds | 470 MB | 4 s | 360 MB, 405 MB | 0.1 to 0.2 s |
+| The same, with 200-byte names | 490 MB | 4 s | 405 MB, 470 MB | up to 0.5 s |
+| 86,000, each the parent of the next | 455 MB | 6 s | 370 MB, 435 MB | 0.3 to 0.6 s |
+| Four million, none of them parents | 825 MB | 16 s | 1.8 GB, 2.8 GB | up to 10 s |
+| Four million, half of them parents | 830 MB | 17 s | 1.6 GB, 2.8 GB | up to 12 s |
 
-A key takes longer the more there is to know about each process: up to 0.4 s if the exits all have
-200-byte names, or parents with no record, and 0.5 s if they form one chain 86,000 deep. With four
-million exits it takes 1.4 s, and a held view nearly doubles the memory. Hiding idle rows adds at most
-about 0.1 s for 100,000 processes that were busy or exited in one interval.
+With four million exits, a key takes about 1.4 s only if none of them are parents, and it goes to a
+snapshot by which about a million had exited. Later snapshots take longer.
 
-## The file
-Each line is a snapshot of every running process, or one process's exit. Here, make's total is 42%:
-
-    {"type":"snapshot","at":100,"processes":[{"pid":10,"started":5,"ppid":1,"ticks":7,"name":"make"}]}
-    {"type":"exit","at":160,"pid":11,"started":110,"ppid":10,"ticks":40,"name":"cc"}
-    {"type":"snapshot","at":200,"processes":[{"pid":10,"started":5,"ppid":1,"ticks":9,"name":"make"}]}
-
-`ticks` is all the processor time that a process has used itself, **without its children's**. On
-Linux that's utime + stime. `at` and `started` are times on one clock, in the same ticks. A process is
-known by its `pid` and `started` together. Numbers are whole and not negative, and other fields are
-ignored.
-
-The file can't say when a process used its ticks while snapshots were leaving it out. So when a snapshot
-lists a process that the one before left out, its gain is taken over the span since the last snapshot
-that listed it, or since it started if none did. If that span is longer than the interval, the interval
-gets the gain times its own length, divided by the span and rounded up to a whole tick. Otherwise it gets
-all of it. TICKS gets the whole gain. The rest is in no share, and earlier intervals don't change. The
-first reading of a process that's older than the first snapshot is in no share at all.
-
-An exit record is charged in full to the interval that the file's next snapshot ends. So an exit that's
-written early, late or after skipped snapshots can make one interval too high.
-
-The format has three limits:
-- **A number mustn't change hands within a tick.** If it does, no record can say whose a child from that
-  tick is. It goes to the earlier holder once a record shows that one in that tick, and otherwise to
-  the newcomer, so its ticks may be charged to the wrong family. Two holders that start in one tick are
-  taken for one process, with the higher of their readings. A finer clock avoids both.
-- **A file is only ever added to or replaced.** An edit in place goes unnoticed if the first and last
-  1,024 bytes that were read stay as they were. The old numbers then stay, with no warning.
-- **A file has one clock, so a recorder must start a new file after a reboot.** If it carries on, its
-  snapshots are skipped with a warning until the new clock passes the old. From then on, a process with
-  the number and starting time of one from the earlier boot is taken for that one, and gets its history.
-  One snapshot that's dated far in the future likewise has all that follow it skipped.
-
-Every process is remembered, so that no record is too late to be counted right. That takes about
-300 MB for each million. An 840 MB file with four million exits loads in about 7 seconds. A family's
-depth costs little: a chain 20,000 deep loads in under a second. With a job that starts its own successor
-four times a second, six or twelve hours take about twice as long to load, and still less memory than
-the file's size. Processes that name each other as parents in a circle are tried again at every snapshot,
-so a file of 100,000 circles takes 20 seconds.
+A chain of 20,000 running processes loads in under a second, and hiding idle rows takes about 0.1 s for
+100,000 busy processes. Processes that name each other as parents in a circle are tried again at every
+snapshot, so a file of 100,000 circles over 1,000 snapshots takes about 50 s to load.
 
 ## What's proved
 These hold for any file and any keys, until the file is replaced and everything starts again. Unless one
@@ -186,26 +206,25 @@ and key, and that hiding looks at the same interval as the figures on the screen
 
 ## What's only tested
 The proofs start at the bytes that were read and stop at the rows and their numbers. These are tested:
-- reading the file as it grows, handing its lines on, and starting everything again when it's replaced;
-- which lines the parser accepts, what it reads from them, that no line makes it panic, and that a
-  skipped line gets a warning;
-- that each process has just one row, below its parent's, the order of siblings, and the notes on exits;
-- which processes count as having just exited, the count of hidden rows, and that the rows which are left
-  keep their order, marks and notes and are joined up rightly;
-- a held view's names and notes on exits, the place of a `(not yet seen)` row, and that the screen is
-  drawn from the held snapshot;
-- that the view catches up with the keys, and that keys which arrive together leave the same screen as
-  slow ones;
-- names, percentages, bars and drawing, which key does what, where a move or a page lands, and which line
-  a new pin gets;
-- that deep families, reused numbers, lost records and skipped lines don't make a file slow to load,
-  and the time and memory that travelling takes.
+- The file is read as it grows, its lines are handed on, and everything starts again when it's replaced.
+- The parser accepts the right lines and reads the right values from them. No line makes it panic, and a
+  skipped line gets a warning.
+- Each process has just one row, below its parent's. Siblings are in order, and exits are noted rightly.
+- The right processes count as having just exited, and the count of hidden rows is right. The rows that
+  are left keep their order, marks and notes, and are joined up rightly.
+- The screen is drawn from the held snapshot, with its names and its notes on exits, and a
+  `(not yet seen)` row is in its place.
+- The view catches up with the keys, and keys that arrive together leave the same screen as slow ones.
+- Names, percentages and bars are drawn rightly. Each key does what the table says, a move or a page lands
+  where it should, and a new pin gets the line that its row was on.
+- Deep families, reused numbers, lost records and skipped lines don't make a file slow to load, and
+  travelling through six hours is quick, and takes less memory than the file's size.
 
 That the parent which the records point to is the real one is tested too, against a simulated machine.
 It reuses numbers, has several events in one tick, and gives orphans a new `ppid`. It delays, repeats
 and loses exit records, writes them ahead of earlier snapshots, and leaves live processes out. After
 each snapshot, every parent, total and interval is compared with a plain account of its file. Where the
-file can't tell who a parent was, NOTES.md and the limits above say what's chosen. On the same files,
+file can't tell who a parent was, the rules above and NOTES.md say what's chosen. On the same files,
 with any keys, the screen is compared with that of a monitor which has read no further than the held
 snapshot, and the rows that hiding leaves are compared with a plain filter of all the rows.
 

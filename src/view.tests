@@ -7,6 +7,26 @@ import ./samples {
 }
 import ./screens { app_after, end_key, press, screen, selected }
 
+test "the example in README.md gives the screen that it shows" {
+  var app = App.new()
+  file = [
+    `{"type":"snapshot","at":100,"processes":[{"pid":10,"started":5,"ppid":1,"ticks":7,"name":"make"}]}`,
+    `{"type":"exit","at":160,"pid":11,"started":110,"ppid":10,"ticks":40,"name":"cc"}`,
+    `{"type":"snapshot","at":200,"processes":[{"pid":10,"started":5,"ppid":1,"ticks":9,"name":"make"}]}`,
+  ]
+
+  app.read_lines(file.map(line => copy line.bytes))
+  expect press(edit app, "", (80, 7)).text().trim_end() == """
+    All 1 running                                             42.0     49          ▄
+    PROCESS                               PID   OWN%  DESC% TOTAL%  TICKS    HISTORY
+    ─ make +1 exited: cc                   10    2.0   40.0   42.0     49          ▄
+
+
+    make (10): started at 5; 40.0% went to 1 that just exited
+    q quit  ↑↓ move  Space fold  s r sort  p pin  i idle  []\{} b n travel   by total
+    """
+}
+
 test "each branch shows its own share, its descendants' and its history" {
   var app = app_after(busy_build)
   expect press(edit app, "").text().lines()[..6].join("\n") == """
