@@ -252,6 +252,7 @@ pub fn App.step_in(edit self) {
 // Notes where a key that travels leads. The screen doesn't change until `arrive`.
 pub fn App.set_out(edit self, trip: Trip) {
   claim @travel.has_set_out(old @travel, trip, @recording.timeline)
+  claim identical(self, App { ..old self, travel: @travel })
 
   @travel.set_out(trip, @recording.timeline)
 }
