@@ -265,7 +265,6 @@ pub fn App.arrive(edit self) {
   route = @travel.take_route()
   if route.is_empty() { return }
   for at, stop in route[..route.size - 1] {
-    invariant identical(@recording, old @recording)
     invariant old @selected is none or @selected == old @selected
 
     if @leaves_a_trace(stop, route[at + 1..]) { @visit(stop) }

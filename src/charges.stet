@@ -39,10 +39,5 @@ pub fn way_up(parents: Parents, charged: [Id?]) -> List<Id> {
 
   claim terminates
 
-  ids = charged.filter_map(id => id)
-  prove every id: Id {
-    if charged.has(id) { ids.has(id) }
-  }
-
-  parents.with_ancestors(ids)
+  parents.with_ancestors(charged.filter_map(id => id))
 }

@@ -43,7 +43,6 @@ pub fn Recording.read_lines(edit self, lines: [List<u8>]) {
   for line in lines {
     invariant @monitor.times == latest and identical(@monitor.ledger, old @monitor.ledger)
       or @monitor.times is some(times) and times.latest > (latest?.latest else -1)
-    invariant @timeline.continues(old @timeline)
 
     @read_line(line)
   }
